@@ -1,6 +1,6 @@
-const column = Disc { center: Point { x: 500, y: 500 }, radius: 50 }
+import ./fixtures { at }
 
-fn at(x: Int, y: Int) -> Point { Point { x, y } }
+const column = Disc { center: Point { x: 500, y: 500 }, radius: 50 }
 
 expect at(0, 0).millimeters_to(at(300, 400)) == 5000
 expect at(0, 0).millimeters_to(at(1, 1)) == 15
