@@ -1,0 +1,63 @@
+// What stands in a hall, and where the bearer has room to walk.
+import ./geometry { Disc, Point }
+import ./patch { Patch }
+
+// These are in centimeters.
+pub const wall_clearance = 50
+pub const bearer_radius = 18
+pub const seat_radius = 26
+
+// The outline goes clockwise and is convex, so a wall never hides one part of the room from
+// another. The visitor sits on one of the seats.
+pub data Room {
+  outline: List<Point>,
+  door: Point,
+  columns: List<Disc>,
+  seats: List<Point>,
+  patches: List<Patch>,
+}
+
+pub data Wall { from: Point, to: Point }
+
+pub fn Room.wall(self, index: Int) -> Wall {
+  Wall { from: @outline[index], to: @outline[(index + 1) % @outline.size] }
+}
+
+pub fn Room.walls(self) -> List<Wall> { List.filled_by(@outline.size, index => @wall(index)) }
+
+// Whether the point is on the inner side of the wall, and at least `clearance` away from it.
+pub fn Wall.clears(self, point: Point, clearance: u8) -> Bool {
+  along = @from.to(@to)
+  inward = along.cross(@from.to(point))
+  inward > 0 and inward * inward >= Int(clearance) * clearance * along.squared()
+}
+
+pub fn Room.is_inside(self, point: Point) -> Bool {
+  @outline.size.all_below(index => @wall(index).clears(point, wall_clearance))
+}
+
+// The bearer has shoulders, so the middle of the walk has to stay outside these discs.
+pub fn Room.obstacles(self) -> List<Disc> { @columns.map(around_column) + @seats.map(around_seat) }
+
+fn around_column(column: Disc) -> Disc { Disc { ..column, radius: column.radius + bearer_radius } }
+
+fn around_seat(seat: Point) -> Disc { Disc { center: seat, radius: seat_radius + bearer_radius } }
+
+// Whether the bearer can walk straight from one point to the other.
+pub fn Room.is_open(self, from: Point, to: Point) -> Bool {
+  claim if result { @is_inside(from) and @is_inside(to) }
+  claim if result {
+    every column in @columns { not column.blocks(from, to) }
+  }
+
+  claim if result {
+    every seat in @seats {
+      not Disc { center: seat, radius: seat_radius }.blocks(from, to)
+    }
+  }
+
+  @is_inside(from)
+    and @is_inside(to)
+    and not @columns.any(column => around_column(column).blocks(from, to))
+    and not @seats.any(seat => around_seat(seat).blocks(from, to))
+}
