@@ -1,0 +1,37 @@
+// A room with a candle that's known to be long enough for it.
+import ./room { Room }
+import ./walk { Route, Walk, follow }
+
+// Candles are cut to a whole number of half meters.
+const wax_step = 500
+
+// `par` is the length of the known route. Only `Hall.of` can make a Hall.
+pub type Hall {
+  pub readonly room: Room,
+  pub readonly known_route: Route,
+  pub readonly par: Size,
+  pub readonly wax: Size,
+}
+  claim @room.patches.size > 0 and @known_route.seat < @room.seats.size and 0 < @par <= @wax
+  // Every hall allows enough wax for its known route.
+  claim follow(@room, @known_route, @wax).ending == :complete
+  claim follow(@room, @known_route, @wax).burned == @par
+
+// Cuts a candle that has `spare_percent` more wax than the route needs. It's none if the route
+// doesn't complete the picture, or if there's nothing to walk for.
+pub fn Hall.of(room: Room, known_route: Route, spare_percent: u8) -> Hall? {
+  claim if result is some(hall) { hall.room == room and hall.known_route == known_route }
+
+  if room.patches.is_empty() or known_route.seat >= room.seats.size { return none }
+  needed = follow(room, known_route, Size.largest()).burned
+  wax = (needed + needed * spare_percent / 100).round_up(wax_step)
+  trial = follow(room, known_route, wax)
+  if trial.ending != :complete or trial.burned == 0 { return none }
+  Hall { room, known_route, par: trial.burned, wax }
+}
+
+pub fn Hall.walk(self, route: Route) -> Walk {
+  require route.seat < @room.seats.size
+
+  follow(@room, route, @wax)
+}
