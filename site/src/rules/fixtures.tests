@@ -1,6 +1,8 @@
 // Small pieces that the tests share.
 import ./geometry { Disc, Offset, Point }
+import ./hall { Hall }
 import ./patch { Patch }
+import ./walk { Route }
 import ./room { Room }
 
 pub fn at(x: Int, y: Int) -> Point { Point { x, y } }
@@ -18,4 +20,9 @@ pub const plain_room = Room {
     Patch { at: at(500, 100), facing: Offset { x: 0, y: 100 }, spread: 10 },
     Patch { at: at(500, 900), facing: Offset { x: 0, y: -100 }, spread: 10 },
   ],
+}
+
+// Its known route is 5.1 m long, and its candle lasts for 15.5 m.
+pub fn plain_hall() -> Hall {
+  Hall.of(plain_room, Route { corners: [at(1000, 400)] }, 200) else panic("the route is complete")
 }

@@ -1,0 +1,57 @@
+// A walk as the player draws it.
+import ./detour
+import ../rules/geometry { Point }
+import ../rules/hall { Hall }
+import ../rules/walk { Route, Walk }
+import ../vector
+
+// The marks are the places that the player chose. The route has those, and any corners that it
+// takes to get around columns between them.
+pub data Draft { seat: Size = 0, marks: List<Point> = [] }
+
+pub fn Draft.walk(self, hall: Hall) -> Walk {
+  hall.walk(Route { seat: @seat, corners: detour.corners_through(hall.room, @marks) })
+}
+
+// The place that the walk has reached before this mark.
+pub fn Draft.before(self, mark: Int, hall: Hall) -> Point {
+  if mark == 0 { hall.room.door } else { @marks[mark - 1] }
+}
+
+pub fn Draft.tip(self, hall: Hall) -> Point { @before(@marks.size, hall) }
+
+// How far, in centimeters, a straightened stroke may stray from what was drawn. The loosest is
+// tried first.
+const tolerances = [24.0, 12.0, 6.0, 3.0]
+
+// A hand wobbles, and each wobble costs wax. This redraws the marks from `first` on with few
+// straight legs, unless that would lose a glint that the player has already seen.
+pub fn Draft.straightened(self, hall: Hall, first: Size) -> Draft {
+  require first <= @marks.size
+  claim keeps_every_glint(@walk(hall), result.walk(hall))
+
+  drawn = @walk(hall)
+  for tolerance in tolerances {
+    stroke = simplified(@before(first, hall), @marks[first..], tolerance)
+    straighter = Draft { ..self, marks: @marks[..first] + stroke }
+    if keeps_every_glint(drawn, straighter.walk(hall)) { return straighter }
+  }
+
+  self
+}
+
+fn keeps_every_glint(before: Walk, after: Walk) -> Bool {
+  before.glints.size.all_below(i => before.glints[i] is none or after.glints[i] is not none)
+}
+
+// Douglas and Peucker's method: keep the mark that strays furthest, and do the same on each side.
+fn simplified(start: Point, marks: [Point], tolerance: F64) -> List<Point> {
+  end = marks.last() else return []
+  strays =
+    marks.map(mark => vector.distance_to_line(vector.of(start), vector.of(end), vector.of(mark)))
+  worst = strays.max() else 0.0
+  if worst <= tolerance { return [end] }
+  split = (strays.find(worst) else panic("the largest is one of them")) + 1
+  simplified(start, marks[..split], tolerance)
+    + simplified(marks[split - 1], marks[split..], tolerance)
+}
