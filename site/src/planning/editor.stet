@@ -1,0 +1,177 @@
+// What pressing, dragging and letting go do to a draft. Each gesture is one step for Undo.
+import extra/undo
+import ./detour
+import ./draft { Draft }
+import ../rules/geometry { Point }
+import ../rules/hall { Hall }
+import ../rules/room { seat_radius }
+import ../rules/walk { Walk }
+import ../vector { Vector }
+
+// These are in centimeters: the gap between the marks of a stroke, and how near a mark has to be
+// dropped to its neighbor to be removed.
+const stroke_gap = 8.0
+const merging_distance = 16.0
+
+// What a press would take hold of. A leg is named by the mark that it leads to.
+pub type Target = seat(Size) | mark(Size) | leg(Size) | floor | nothing
+
+type Grip = drawing(first: Size) | moving(mark: Size)
+
+data Gesture { grip: Grip, before: Draft, pressed_at: Vector, has_moved: Bool = false }
+
+pub type Editor {
+  pub readonly hall: Hall,
+  pub readonly draft: Draft,
+  pub readonly walk: Walk,
+  history: undo.History<Draft> = undo.History<Draft>.new(),
+  gesture: Gesture? = none,
+}
+
+pub fn Editor.new(hall: Hall) -> Editor {
+  Editor { hall, draft: Draft {}, walk: Draft {}.walk(hall) }
+}
+
+fn Editor.show(edit self, take draft: Draft) {
+  @walk = draft.walk(@hall)
+  @draft = draft
+}
+
+pub fn Editor.is_held(self) -> Bool { @gesture is not none }
+
+pub fn Editor.held_mark(self) -> Size? {
+  if @gesture?.grip is some(:moving(mark)) { mark } else { none }
+}
+
+pub fn Editor.can_walk_on(self) -> Bool { @walk.ending == :unfinished }
+
+// `reach` is how far a press may miss by. While the walk can go on, its last mark is the bearer,
+// and dragging from there draws more of it.
+pub fn Editor.target(self, place: Vector, reach: F64) -> Target {
+  movable = if @can_walk_on() { max(@draft.marks.size - 1, 0) } else { @draft.marks.size }
+  if nearest(@draft.marks, place, reach) is some(mark) and mark < movable { return :mark(mark) }
+  if nearest(@hall.room.seats, place, F64(seat_radius) + reach / 2.0) is some(seat) {
+    return if seat == @draft.seat { :nothing } else { :seat(seat) }
+  }
+
+  if @can_walk_on() { return :floor }
+  for mark in 0..@draft.marks.size {
+    if @is_near_leg(mark, place, reach) { return :leg(mark) }
+  }
+
+  :nothing
+}
+
+// Of points that are equally near, this picks the last, which is drawn on top.
+fn nearest(points: [Point], place: Vector, reach: F64) -> Size? {
+  distances = points.map(point => vector.distance(vector.of(point), place))
+  least = try distances.min()
+  distances.find_last_where(distance => distance == least and distance <= reach)
+}
+
+fn Editor.is_near_leg(self, mark: Size, place: Vector, reach: F64) -> Bool {
+  from = @draft.before(mark, @hall)
+  line = ([from] + detour.way(@hall.room.obstacles(), from, @draft.marks[mark])).map(vector.of)
+  (line.size - 1).any_below(i => vector.distance_to_line(line[i], line[i + 1], place) <= reach)
+}
+
+pub fn Editor.press(edit self, place: Vector, reach: F64) {
+  if @is_held() { return }
+  match @target(place, reach) {
+    :seat(seat) => @replace(Draft { ..@draft, seat })
+    :mark(mark) => @hold(:moving(mark), place)
+    :leg(mark) => {
+      @hold(:moving(mark), place)
+      point = detour.footing(@hall.room, place)
+      @show(Draft { ..@draft, marks: @draft.marks[..mark] + [point] + @draft.marks[mark..] })
+    }
+    :floor => {
+      @hold(:drawing(@draft.marks.size), place)
+      @walk_to(place)
+    }
+    :nothing => {}
+  }
+}
+
+fn Editor.hold(edit self, grip: Grip, place: Vector) {
+  @gesture = Gesture { grip, before: @draft, pressed_at: place }
+}
+
+fn Editor.walk_to(edit self, place: Vector) {
+  point = detour.footing(@hall.room, place)
+  is_a_step = vector.distance(vector.of(@draft.tip(@hall)), vector.of(point)) >= stroke_gap
+  if is_a_step and @can_walk_on() { @show(Draft { ..@draft, marks: @draft.marks + [point] }) }
+}
+
+pub fn Editor.drag(edit self, place: Vector) {
+  gesture = copy @gesture else return
+  if not gesture.has_moved and vector.distance(gesture.pressed_at, place) < stroke_gap / 2.0 {
+    return
+  }
+
+  @gesture = Gesture { ..gesture, has_moved: true }
+  match gesture.grip {
+    :drawing(_) => @walk_to(place)
+    :moving(mark) => {
+      var draft = @draft
+      draft.marks[mark] = detour.footing(@hall.room, place)
+      @show(draft)
+    }
+  }
+}
+
+pub fn Editor.release(edit self) {
+  gesture = @gesture.take() else return
+  match gesture.grip {
+    :drawing(first) => @show(@draft.straightened(@hall, first))
+    :moving(mark) if gesture.has_moved => @merge(mark)
+
+    // This was a click on an earlier part of the walk, which is as good a place to go as any.
+    :moving(_) => {
+      @show(gesture.before)
+      @walk_to(gesture.pressed_at)
+    }
+  }
+
+  if @draft != gesture.before { @history.record(gesture.before) }
+}
+
+// Removes a mark that has been dropped on the one before it or the one after it.
+fn Editor.merge(edit self, mark: Size) {
+  neighbors =
+    [@draft.before(mark, @hall)] + @draft.marks[mark + 1..min(mark + 2, @draft.marks.size)]
+  if nearest(neighbors, vector.of(@draft.marks[mark]), merging_distance) is none { return }
+  @show(Draft { ..@draft, marks: @draft.marks[..mark] + @draft.marks[mark + 1..] })
+}
+
+// Puts the draft back as it was before the press.
+pub fn Editor.cancel(edit self) {
+  if @gesture.take() is some(gesture) { @show(gesture.before) }
+}
+
+// Shows another draft, as a step that can be undone. It ignores one for a seat that isn't here.
+pub fn Editor.replace(edit self, draft: Draft) {
+  @cancel()
+  if draft == @draft or draft.seat >= @hall.room.seats.size { return }
+  @history.record(@draft)
+  @show(draft)
+}
+
+pub fn Editor.can_undo(self) -> Bool { @history.can_undo() }
+
+pub fn Editor.can_redo(self) -> Bool { @history.can_redo() }
+
+// In the middle of a gesture, this takes back just that gesture.
+pub fn Editor.undo(edit self) {
+  if @is_held() { return @cancel() }
+  var draft = @draft
+  @history.undo(edit draft)
+  @show(draft)
+}
+
+pub fn Editor.redo(edit self) {
+  @cancel()
+  var draft = @draft
+  @history.redo(edit draft)
+  @show(draft)
+}

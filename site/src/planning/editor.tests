@@ -1,0 +1,116 @@
+import ../rules/fixtures { at, plain_hall }
+
+const reach = 25.0
+
+fn stroke(edit editor: Editor, points: [Point]) {
+  editor.press(vector.of(points[0]), reach)
+  for point in points[1..] { editor.drag(vector.of(point)) }
+  editor.release()
+}
+
+fn clicked(points: [Point]) -> Editor {
+  var editor = Editor(plain_hall())
+  for point in points { stroke(edit editor, [point]) }
+
+  editor
+}
+
+test "each click adds a leg, and Undo and Redo go a click at a time" {
+  var editor = clicked([at(500, 400), at(500, 600)])
+  expect editor.walk.burned == 3000
+  editor.undo()
+  expect editor.walk.burned == 1000
+  editor.redo()
+  expect editor.draft.marks == [at(500, 400), at(500, 600)] and not editor.can_redo()
+}
+
+test "a second click in the same place adds nothing, not even a step to undo" {
+  var editor = clicked([at(500, 400), at(502, 401)])
+  editor.undo()
+  expect editor.draft.marks.is_empty() and not editor.can_undo()
+}
+
+test "a stroke is straightened, and is one step" {
+  var editor = clicked([])
+  stroke(edit editor, [at(400, 400), at(450, 405), at(500, 396), at(600, 400), at(600, 500)])
+  expect editor.draft.marks == [at(600, 400), at(600, 500)]
+  editor.undo()
+  expect editor.draft.marks.is_empty()
+}
+
+test "dragging from the bearer draws on, and dragging an earlier mark moves it" {
+  var editor = clicked([at(500, 300), at(600, 400)])
+  stroke(edit editor, [at(601, 401), at(600, 600)])
+  stroke(edit editor, [at(505, 305), at(450, 250)])
+  expect editor.draft.marks == [at(450, 250), at(600, 400), at(600, 600)]
+}
+
+test "a click on an earlier mark walks back to it" {
+  editor = clicked([at(500, 300), at(600, 400), at(500, 300)])
+  expect editor.draft.marks == [at(500, 300), at(600, 400), at(500, 300)]
+}
+
+test "a mark that's dropped on its neighbor is removed" {
+  var editor = clicked([at(500, 300), at(600, 400), at(600, 600)])
+  stroke(edit editor, [at(600, 400), at(605, 595)])
+  expect editor.draft.marks == [at(500, 300), at(600, 600)]
+  stroke(edit editor, [at(500, 300), at(400, 405)])
+  expect editor.draft.marks == [at(600, 600)]
+}
+
+test "once the picture is complete, the walk can be reshaped but not made longer" {
+  var editor = clicked([at(1000, 400), at(1000, 800), at(700, 400)])
+  expect editor.draft.marks == [at(1000, 400)]
+  stroke(edit editor, [at(1000, 400), at(1100, 500)])
+  stroke(edit editor, [at(750, 450), at(700, 300)])
+  expect editor.draft.marks == [at(700, 300), at(1100, 500)]
+}
+
+test "a stroke stops growing when the candle goes out" {
+  var editor = clicked([])
+  stroke(edit editor, [at(400, 800), at(400, 200), at(420, 800), at(600, 200), at(600, 800)])
+  expect editor.walk.ending == :burnt_out and editor.draft.marks.size == 3
+}
+
+test "a press on an empty seat moves the visitor there, and keeps the walk" {
+  editor = clicked([at(600, 400), at(300, 700), at(300, 700)])
+  expect editor.draft == Draft { seat: 1, marks: [at(600, 400)] }
+  expect editor.walk.lit_count(2000) == 1
+}
+
+test "Undo in the middle of a stroke takes back only that stroke" {
+  var editor = clicked([at(500, 400)])
+  editor.press(vector.xy(600.0, 600.0), reach)
+  editor.undo()
+  editor.drag(vector.xy(700.0, 700.0))
+  editor.release()
+  expect editor.draft.marks == [at(500, 400)] and editor.can_undo()
+}
+
+type Step = press(Point) | press_mark(u8) | drag(Point) | release | cancel | undo | redo | sit(u8)
+
+test "whatever the player does, the walk is the draft's, and Undo leads back to the door" (
+  steps: List<Step>,
+) {
+  var editor = clicked([])
+  for step in steps {
+    match step {
+      :press(point) => editor.press(vector.of(point), reach)
+      :press_mark(n) => {
+        point = editor.draft.before(n % (editor.draft.marks.size + 1), editor.hall)
+        editor.press(vector.of(point), reach)
+      }
+      :drag(point) => editor.drag(vector.of(point))
+      :release => editor.release()
+      :cancel => editor.cancel()
+      :undo => editor.undo()
+      :redo => editor.redo()
+      :sit(seat) => editor.replace(Draft { seat: seat % 3 })
+    }
+
+    expect editor.walk == editor.draft.walk(editor.hall) and editor.walk.ending != :blocked
+  }
+
+  while editor.is_held() or editor.can_undo() { editor.undo() }
+  expect editor.draft == Draft {}
+}
