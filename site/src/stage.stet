@@ -1,44 +1,85 @@
-// The canvas with the floor plan.
+// The canvas with the floor plan, and the pointer on it.
 import browser
-import ./halls/levels { levels }
-import ./halls/wedge
-import ./paint/floor
-import ./paint/furniture
-import ./paint/patches
-import ./paint/light
-import ./paint/brush { Pen, fit_to_screen, layer, pen_of }
-import ./paint/viewport { Viewport, plan_center }
-import ./vector
+import ./game
+import ./paint/brush { fit_to_screen, pen_of }
+import ./paint/viewport { Viewport }
+import ./scene { Aim }
+import ./vector { Vector, xy }
 
-fn look_at_plan(pen: Pen) {
-  viewport = Viewport { width: F64(pen.canvas.width), height: F64(pen.canvas.height) }
-  pen.reset_transform()
-  pen.translate(viewport.width / 2.0, viewport.height / 2.0)
-  pen.rotate(viewport.angle())
-  pen.scale(viewport.scale(), viewport.scale())
-  pen.translate(-plan_center.x, -plan_center.y)
+// How many pixels a press may miss by.
+const mouse_reach = 13.0
+const finger_reach = 22.0
+
+// Where the player is pointing on the plan, and how many centimeters a press there may miss by.
+data Cursor { place: Vector, reach: F64 }
+
+var cursor: Cursor? = none
+
+// Only the pointer that began a gesture can go on with it, so a second finger does nothing.
+var pointer_id: Int? = none
+
+live aim = if @cursor is some(cursor) and not game.editor.is_held() {
+  Aim { place: cursor.place, target: game.editor.target(cursor.place, cursor.reach) }
+} else {
+  none
 }
 
-fn paint(canvas: HTMLCanvasElement) {
-  _ = fit_to_screen(canvas)
-  pen = pen_of(canvas)
-  room = levels[0].hall.room
-  candle = vector.of(room.door)
-  look_at_plan(pen)
-  floor.paint(pen, room)
-  light.paint(pen, light.new_map(), room.columns, candle, 800.0)
-  for patch in room.patches {
-    patches.paint_wedge(pen, wedge.outline(room, patch, room.seats[0]))
-    patches.paint_patch(pen, room, patch)
-  }
+fn cursor_of(event: PointerEvent) -> Cursor {
+  viewport = Viewport { width: event.width, height: event.height }
+  reach = if event.touch { finger_reach } else { mouse_reach }
+  Cursor { place: viewport.plan_place(xy(event.x, event.y)), reach: reach / viewport.scale() }
+}
 
-  for column in room.columns { furniture.paint_column(pen, column, candle) }
-  for seat in room.seats { furniture.paint_seat(pen, vector.of(seat)) }
-  furniture.paint_visitor(pen, vector.of(room.seats[0]), candle)
-  furniture.paint_bearer(pen, candle, 0.0)
-  furniture.paint_flame(pen, candle, 1.0)
+fn press(event: PointerEvent) {
+  if event.button != 0 or game.editor.is_held() { return }
+  @pointer_id = event.id
+  game.press(cursor_of(event).place, cursor_of(event).reach)
+}
+
+fn move(event: PointerEvent) {
+  @cursor = if event.touch { none } else { cursor_of(event) }
+  if @pointer_id == event.id { game.drag(cursor_of(event).place) }
+}
+
+fn release(event: PointerEvent) {
+  if @pointer_id != event.id { return }
+  @pointer_id = none
+  game.release()
+}
+
+fn cancel(event: PointerEvent) {
+  if @pointer_id != event.id { return }
+  @pointer_id = none
+  game.cancel()
+}
+
+fn animate(canvas: HTMLCanvasElement) {
+  pen = pen_of(canvas)
+  _ = fit_to_screen(canvas)
+  var layers = scene.new_layers(canvas)
+  var last_frame = await Window.next_frame()
+  loop {
+    now = await Window.next_frame()
+
+    // A hidden tab gets no frames, so a long gap counts as a short one.
+    game.advance(min(now - last_frame, 250.0) / 1000.0)
+    last_frame = now
+    if fit_to_screen(canvas) { layers = scene.new_layers(canvas) }
+    scene.paint(pen, layers, @aim, now / 1000.0)
+  }
 }
 
 pub view Stage() {
-  <canvas id="plan" role="img" aria-label="Floor plan" on.mount={paint(element)}></canvas>
+  <canvas
+    id="plan"
+    role="img"
+    aria-label="Floor plan"
+    class.can-grab={@aim?.target is some(:mark(_) | :leg(_) | :seat(_))}
+    on.pointerdown={press(event)}
+    on.pointermove={move(event)}
+    on.pointerup={release(event)}
+    on.pointercancel={cancel(event)}
+    on.pointerleave={@cursor = none}
+    on.mount={await animate(element)}
+  ></canvas>
 }

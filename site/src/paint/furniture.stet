@@ -13,11 +13,11 @@ fn warmth(place: Vector, candle: Vector) -> F64 {
   1.0 / (1.0 + (vector.distance(place, candle) / 300.0).powi(2))
 }
 
-pub fn paint_column(pen: Pen, column: Disc, candle: Vector) {
+pub fn paint_column(pen: Pen, column: Disc, candle: Vector, flame_size: F64) {
   (center, radius) = (vector.of(column.center), F64(column.radius))
   disc(pen, center, radius, "#3b3850")
   lit_side = center + (candle - center).normalize_or_zero() * radius
-  glow = warmth(center, candle)
+  glow = flame_size * warmth(center, candle)
   stops = [(0.0, flame.css(glow)), (0.45, gold.css(0.4 * glow)), (1.0, gold.css(0.0))]
   pen.fill_style = radial(pen, lit_side, 1.7 * radius, stops)
   pen.fill()
@@ -70,6 +70,7 @@ pub fn paint_bearer(pen: Pen, candle: Vector, heading: F64) {
 }
 
 pub fn paint_flame(pen: Pen, candle: Vector, size: F64) {
+  if size == 0.0 { return }
   shining(pen, () => {
     halo(pen, candle, 75.0 * size, gold, 0.55)
     halo(pen, candle, 22.0 * size, flame, 1.0)

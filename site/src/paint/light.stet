@@ -16,7 +16,7 @@ pub fn new_map() -> Pen {
   map
 }
 
-// Darkens what has been painted so far, everywhere but around the candle.
+// Covers the plan with the color of the light that falls on each part of it.
 pub fn paint(pen: Pen, map: Pen, columns: [Disc], candle: Vector, reach: F64) {
   map.fill_style = radial(map, candle, reach, [
     (0.0, "rgb(255 236 190)"),
@@ -31,10 +31,7 @@ pub fn paint(pen: Pen, map: Pen, columns: [Disc], candle: Vector, reach: F64) {
     fill(map, darkness)
   }
 
-  pen.save()
-  pen.global_composite_operation = :multiply
   pen.draw_image(map.canvas, 0, 0, plan_width, plan_height)
-  pen.restore()
 }
 
 // The shadow starts where the light grazes the column, and runs on past the edge of the plan.

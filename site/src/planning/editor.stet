@@ -43,6 +43,11 @@ pub fn Editor.held_mark(self) -> Size? {
   if @gesture?.grip is some(:moving(mark)) { mark } else { none }
 }
 
+// Whether the mark belongs to a stroke that's still being drawn.
+pub fn Editor.is_in_stroke(self, mark: Size) -> Bool {
+  @gesture?.grip is some(:drawing(first)) and mark >= first
+}
+
 pub fn Editor.can_walk_on(self) -> Bool { @walk.ending == :unfinished }
 
 // `reach` is how far a press may miss by. While the walk can go on, its last mark is the bearer,

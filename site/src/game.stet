@@ -1,0 +1,46 @@
+// The state of play, and the things that a player can do to it.
+import ./halls/levels { Level, levels }
+import ./halls/masonry
+import ./halls/wedge
+import ./planning/draft { Draft }
+import ./planning/editor { Editor }
+import ./procession { Pace, Procession }
+import ./rules/room { Room }
+import ./vector { Vector }
+
+pub var level = levels[0]
+pub var editor = Editor(levels[0].hall)
+pub var procession = at_the_door(levels[0].hall.room)
+
+pub live room = @level.hall.room
+pub live visitor = @room.seats[@editor.draft.seat]
+pub live wedges = @room.patches.map(patch => wedge.outline(@room, patch, @visitor))
+
+// These follow the bearer, who may still be on the way to the end of the walk.
+pub live walked = @procession.walked(@editor.walk)
+pub live lit_count = @editor.walk.lit_count(@walked)
+pub live ending = if @walked == @editor.walk.burned { @editor.walk.ending } else { :unfinished }
+
+fn at_the_door(room: Room) -> Procession {
+  inward = masonry.inward(masonry.nearest_wall(room.outline, room.door))
+  Procession(room.patches.size, vector.angle(inward))
+}
+
+pub fn advance(seconds: F64) {
+  pace: Pace = if @editor.held_mark() is not none { :instant } else { :brisk }
+  _ = @procession.advance(@editor.walk, seconds, pace)
+}
+
+pub fn press(place: Vector, reach: F64) { @editor.press(place, reach) }
+
+pub fn drag(place: Vector) { @editor.drag(place) }
+
+pub fn release() { @editor.release() }
+
+pub fn cancel() { @editor.cancel() }
+
+pub fn undo() { @editor.undo() }
+
+pub fn redo() { @editor.redo() }
+
+pub fn start_over() { @editor.replace(Draft { seat: @editor.draft.seat }) }

@@ -1,0 +1,55 @@
+// What the page tests do with the floor plan. Places are in the plan's centimeters.
+import test_tabs { BrowserTab, TestColor, css, open_tab, wait }
+import ./rules/geometry { Point }
+
+pub fn open_game() -> BrowserTab {
+  tab = open_tab("/")
+  tab.set_frame_rate(5)
+  wait(400ms)
+  tab
+}
+
+// The plan is centered in its canvas, and has its left side at the bottom if the canvas is tall.
+pub fn pixel(tab: BrowserTab, point: Point) -> (F64, F64) {
+  box = tab.bounding_box(css("#plan"))
+  (x, y) = (F64(point.x - 800), F64(point.y - 520))
+  if box.height > box.width {
+    scale = min(box.height / 1600.0, box.width / 1040.0)
+    return (box.width / 2.0 + y * scale, box.height / 2.0 - x * scale)
+  }
+
+  scale = min(box.width / 1600.0, box.height / 1040.0)
+  (box.width / 2.0 + x * scale, box.height / 2.0 + y * scale)
+}
+
+pub fn point_at(tab: BrowserTab, point: Point) {
+  (x, y) = pixel(tab, point)
+  tab.point_at(css("#plan"), x, y)
+}
+
+pub fn drag_through(tab: BrowserTab, points: [Point]) {
+  point_at(tab, points[0])
+  tab.pointer_down()
+  for point in points[1..] { point_at(tab, point) }
+  tab.pointer_up()
+  let_the_bearer_arrive()
+}
+
+pub fn click_on(tab: BrowserTab, points: [Point]) {
+  for point in points {
+    point_at(tab, point)
+    tab.pointer_down()
+    tab.pointer_up()
+  }
+
+  let_the_bearer_arrive()
+}
+
+pub fn let_the_bearer_arrive() { wait(1s) }
+
+pub fn color_at(tab: BrowserTab, point: Point) -> TestColor {
+  (x, y) = pixel(tab, point)
+  tab.color_at(css("#plan"), x, y)
+}
+
+pub fn text_of(tab: BrowserTab, selector: Str) -> Text { tab.texts(css(selector)).join(" | ") }

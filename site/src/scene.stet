@@ -1,0 +1,145 @@
+// Paints the state of play on the floor plan, from the floor upward.
+import browser
+import ./game
+import ./paint/brush { Pen, gold, layer, moonlight }
+import ./paint/floor
+import ./paint/furniture
+import ./paint/light
+import ./paint/patches
+import ./paint/trail
+import ./paint/viewport { Viewport, plan_center }
+import ./planning/detour
+import ./planning/editor { Target }
+import ./vector { Vector }
+
+const flash_seconds = 1.1
+
+// Where the player is pointing, and what a press there would take hold of.
+pub data Aim { place: Vector, target: Target }
+
+// What stays the same from frame to frame, for one hall on a canvas of one size.
+pub type Layers { floor: Pen, light_map: Pen }
+
+pub fn new_layers(canvas: HTMLCanvasElement) -> Layers {
+  pen = layer(canvas.width, canvas.height)
+  look_at_plan(pen)
+  floor.paint(pen, game.room)
+  Layers { floor: pen, light_map: light.new_map() }
+}
+
+fn look_at_plan(pen: Pen) {
+  viewport = Viewport { width: F64(pen.canvas.width), height: F64(pen.canvas.height) }
+  pen.translate(viewport.width / 2.0, viewport.height / 2.0)
+  pen.rotate(viewport.angle())
+  pen.scale(viewport.scale(), viewport.scale())
+  pen.translate(-plan_center.x, -plan_center.y)
+}
+
+fn candle() -> Vector { vector.of(game.editor.walk.place(game.walked)) }
+
+// The flame flickers, sinks as the wax runs low, and is 0 once it's out.
+fn flame_size(time: F64) -> F64 {
+  if game.ending == :burnt_out { return 0.0 }
+  left = 1.0 - F64(game.walked) / F64(game.level.hall.wax)
+  flicker = 0.025 * (9.0 * time).sin() + 0.02 * (14.3 * time).sin() + 0.02 * (3.1 * time).sin()
+  (0.72 + 0.28 * left.sqrt()) * (1.0 + flicker)
+}
+
+pub fn paint(pen: Pen, layers: Layers, aim: Aim?, time: F64) {
+  paint_lit_floor(pen, layers, flame_size(time))
+  pen.save()
+  look_at_plan(pen)
+  paint_wedges(pen, aim)
+  trail.paint_walk(pen, game.editor.walk, game.walked)
+  paint_furniture(pen, time)
+  paint_marks(pen, aim)
+  furniture.paint_bearer(pen, candle(), game.procession.heading)
+  paint_glints(pen)
+  furniture.paint_flame(pen, candle(), flame_size(time))
+  pen.restore()
+}
+
+fn paint_lit_floor(pen: Pen, layers: Layers, flame: F64) {
+  pen.save()
+  look_at_plan(pen)
+  light.paint(pen, layers.light_map, game.room.columns, candle(), 1.0 + 850.0 * flame)
+  pen.reset_transform()
+
+  // The first copy is tinted by the light, and the second cuts away all that's outside the walls.
+  pen.global_composite_operation = :multiply
+  pen.draw_image(layers.floor.canvas, 0, 0)
+  pen.global_composite_operation = :destination_in
+  pen.draw_image(layers.floor.canvas, 0, 0)
+  pen.restore()
+}
+
+// A wedge is gold until its patch has glinted, and then fades to blue.
+fn paint_wedges(pen: Pen, aim: Aim?) {
+  aimed_at = if aim is some(it) and it.target == :floor {
+    detour.footing(game.room, it.place)
+  } else {
+    none
+  }
+
+  for i, patch in game.room.patches {
+    if game.procession.shone_for[i] is some(age) {
+      patches.paint_wedge(pen, game.wedges[i], moonlight, 0.22)
+      patches.paint_wedge(pen, game.wedges[i], gold, 2.0 * (1.0 - age / flash_seconds))
+    } else {
+      would_glint = aimed_at is some(point) and patch.glints(point, game.visitor, game.room.columns)
+      patches.paint_wedge(pen, game.wedges[i], gold, if would_glint { 1.7 } else { 1.0 })
+    }
+  }
+}
+
+fn paint_furniture(pen: Pen, time: F64) {
+  for i, patch in game.room.patches {
+    if game.procession.shone_for[i] is none {
+      patches.paint_dark_patch(pen, game.room, patch)
+    } else {
+      patches.paint_lit_patch(pen, game.room, patch, time)
+    }
+  }
+
+  for column in game.room.columns {
+    furniture.paint_column(pen, column, candle(), flame_size(time))
+  }
+
+  for seat in game.room.seats { furniture.paint_seat(pen, vector.of(seat)) }
+  furniture.paint_visitor(pen, vector.of(game.visitor), candle())
+}
+
+fn paint_marks(pen: Pen, aim: Aim?) {
+  for i, mark in game.editor.draft.marks {
+    // The marks of a stroke are too close together to be worth showing until it's straightened.
+    if game.editor.is_in_stroke(i) { break }
+    trail.paint_mark(pen, mark, game.editor.held_mark() == i or aim?.target == :mark(i))
+  }
+
+  some(Aim { place, target }) = aim else return
+  match target {
+    :floor => {
+      (tip, next) = (game.editor.draft.tip(game.level.hall), detour.footing(game.room, place))
+      trail.paint_next_leg(pen, [tip] + detour.way(game.room.obstacles(), tip, next))
+      trail.paint_ring(pen, vector.of(next), 9.0)
+    }
+    :seat(seat) => trail.paint_ring(pen, vector.of(game.room.seats[seat]), 38.0)
+    :leg(_) | :mark(_) | :nothing => trail.paint_ring(pen, place, 9.0)
+  }
+}
+
+// A patch flashes when it's first caught, and goes on gleaming while the candle stays in its wedge.
+fn paint_glints(pen: Pen) {
+  visitor = vector.of(game.visitor)
+  here = game.editor.walk.place(game.walked)
+  for i, patch in game.room.patches {
+    age = game.procession.shone_for[i] else continue
+    glint = game.editor.walk.glints[i] else continue
+    flash = 1.0 - age / flash_seconds
+    if game.ending != :burnt_out and patch.glints(here, game.visitor, game.room.columns) {
+      patches.paint_glint(pen, candle(), vector.of(patch.at), visitor, max(flash, 0.4))
+    } else if flash > 0.0 {
+      patches.paint_glint(pen, vector.of(glint.at), vector.of(patch.at), visitor, flash)
+    }
+  }
+}
