@@ -2,4 +2,80 @@
 
 @palette { color: #e8b44c; gray: warm }
 
-#plan { display: block; width: 1200px; aspect-ratio: 1600 / 1040; touch-action: none; }
+:root {
+  --font-heading: "Iowan Old Style", "Palatino Linotype", Palatino, "Book Antiqua", Georgia, serif;
+  --night: #0b0910;
+  --gold: #f2c46d;
+  --dim: #a79fb3;
+  --rule: #2a2436;
+  background: var(--night);
+}
+
+body { background: var(--night); }
+
+.page {
+  display: grid;
+  grid-template-rows: auto minmax(0, 1fr);
+  max-width: 110rem;
+  height: 100dvh;
+  min-height: 38rem;
+  margin: auto;
+  padding: 0 1.5rem;
+  background: var(--night);
+  color: #f1e9da;
+}
+
+.page > header {
+  display: flex;
+  align-items: center;
+  gap: 0.5rem 1rem;
+  min-height: 3.75rem;
+  border-bottom: 1px solid var(--rule);
+}
+
+h1 { margin: 0 auto 0 0; color: var(--gold); font: italic 1.45rem var(--font-heading); }
+h2 { margin: 0; font: 1.5rem var(--font-heading); }
+
+main {
+  display: grid;
+  grid-template:
+    "title side" auto
+    "stage side" minmax(0, 1fr)
+    "footer side" auto
+    / minmax(0, 1fr) clamp(15rem, 24vw, 24rem);
+  gap: 0.25rem 1.75rem;
+  padding: 0.9rem 0;
+}
+
+main > hgroup { grid-area: title; display: flex; flex-wrap: wrap; align-items: baseline; gap: 0 1rem; }
+main > hgroup p { margin: 0; color: var(--dim); }
+main > aside { grid-area: side; display: flex; flex-direction: column; gap: 1rem; min-height: 0; }
+
+main > footer {
+  grid-area: footer;
+  display: flex;
+  align-items: center;
+  justify-content: space-between;
+  gap: 0.25rem 1rem;
+  min-height: 3rem;
+}
+
+.stage { grid-area: stage; position: relative; }
+
+#plan {
+  position: absolute;
+  inset: 0;
+  width: 100%;
+  height: 100%;
+  border-radius: 0.75rem;
+  cursor: crosshair;
+  touch-action: none;
+  user-select: none;
+}
+
+#plan.can-grab { cursor: pointer; }
+
+.progress { margin: 0; color: var(--gold); }
+.progress.is-trouble { color: #ff9a86; }
+
+.toolbar { display: flex; flex: none; }

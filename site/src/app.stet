@@ -1,9 +1,34 @@
+// Carry the Candle Through: draw the shortest walk that makes every patch of mosaic glint.
+import widgets/shortcuts
+import ./controls { Toolbar }
 import ./game
+import ./gauge { Gauge }
 import ./stage { Stage }
+import ./words
 
 view Page() {
-  <main class="dark">
-    <Stage/>
-    <p id="lit">"{game.lit_count} of {game.room.patches.size}"</p>
-  </main>
+  var listener = shortcuts.Listener()
+
+  <div
+    class="page dark"
+    on.keydown={
+      if @listener.press(event, controls.commands) is some(action) { controls.run(action) }
+    }
+  >
+    <header><h1>"Carry the Candle Through"</h1></header>
+    <main>
+      <hgroup><h2>{game.level.title}</h2><p>{game.level.lesson}</p></hgroup>
+      <div class="stage"><Stage/></div>
+      <footer><Progress/><Toolbar/></footer>
+      <aside><Gauge/></aside>
+    </main>
+  </div>
+}
+
+view Progress() {
+  live dark_count = game.room.patches.size - game.lit_count
+
+  <p role="status" class="progress" class.is-trouble={game.ending is :burnt_out | :blocked}>
+    {words.progress(game.ending, @dark_count, not game.editor.draft.marks.is_empty())}
+  </p>
 }

@@ -1,0 +1,36 @@
+// The buttons under the floor plan, and the keys that do the same.
+import icons { Icon }
+import widgets/shortcuts { Command }
+import ./game
+
+pub type Action = undo | redo | start_over | cancel
+
+pub const commands: List<Command<Action>> = [
+  Command { id: :undo, label: "Undo", keys: "mod+z" },
+  Command { id: :redo, label: "Redo", keys: "mod+shift+z" },
+  Command { id: :start_over, label: "Start over", keys: "r" },
+  Command { id: :cancel, label: "Cancel a drag", keys: "escape" },
+]
+
+pub fn run(action: Action) {
+  match action {
+    :undo => game.undo()
+    :redo => game.redo()
+    :start_over => game.start_over()
+    :cancel => game.cancel()
+  }
+}
+
+pub view Toolbar() {
+  <div class="toolbar">
+    <button class="ghost" disabled={not game.editor.can_undo()} on.click={run(:undo)}>
+      <Icon name={icons.undo_2}/><span>"Undo"</span>
+    </button>
+    <button class="ghost" disabled={not game.editor.can_redo()} on.click={run(:redo)}>
+      <Icon name={icons.redo_2}/><span>"Redo"</span>
+    </button>
+    <button class="ghost" disabled={game.editor.draft.marks.is_empty()} on.click={run(:start_over)}>
+      <Icon name={icons.rotate_ccw}/><span>"Start over"</span>
+    </button>
+  </div>
+}
