@@ -33,3 +33,15 @@ pub fn nearest_on_line(from: Vector, to: Vector, place: Vector) -> Vector {
 pub fn distance_to_line(from: Vector, to: Vector, place: Vector) -> F64 {
   distance(place, nearest_on_line(from, to, place))
 }
+
+// This counts how often the outline crosses a line that runs to the right from the place.
+pub fn encloses(outline: [Vector], place: Vector) -> Bool {
+  var is_inside = false
+  for i, a in outline {
+    b = outline[(i + 1) % outline.size]
+    if (a.y > place.y) == (b.y > place.y) { continue }
+    if place.x < a.x + (b.x - a.x) * (place.y - a.y) / (b.y - a.y) { is_inside = not is_inside }
+  }
+
+  is_inside
+}

@@ -2,18 +2,6 @@ import ./levels { levels }
 import ./masonry { at }
 import ../rules/fixtures { disc, plain_room }
 
-// This counts how often the outline crosses a line that runs to the right from the place.
-fn encloses(corners: [Vector], place: Vector) -> Bool {
-  var is_inside = false
-  for i, a in corners {
-    b = corners[(i + 1) % corners.size]
-    if (a.y > place.y) == (b.y > place.y) { continue }
-    if place.x < a.x + (b.x - a.x) * (place.y - a.y) / (b.y - a.y) { is_inside = not is_inside }
-  }
-
-  is_inside
-}
-
 fn distance_to_edge(corners: [Vector], place: Vector) -> F64? {
   List
     .filled_by(corners.size, i => {
@@ -28,7 +16,7 @@ fn expect_true_outline(room: Room, patch: Patch, visitor: Point) {
     for y in 0..1040 by 23 {
       if not room.is_inside(at(x, y)) { continue }
       place = vector.of(at(x, y))
-      if encloses(corners, place) != patch.glints(at(x, y), visitor, room.columns) {
+      if vector.encloses(corners, place) != patch.glints(at(x, y), visitor, room.columns) {
         expect distance_to_edge(corners, place) is some(error) and error < 4.0
       }
     }
