@@ -3,6 +3,7 @@ import widgets/shortcuts
 import ./controls { Toolbar }
 import ./game
 import ./gauge { Gauge }
+import ./medallion { Medallion }
 import ./stage { Stage }
 import ./words
 
@@ -20,7 +21,7 @@ view Page() {
       <hgroup><h2>{game.level.title}</h2><p>{game.level.lesson}</p></hgroup>
       <div class="stage"><Stage/></div>
       <footer><Progress/><Toolbar/></footer>
-      <aside><Gauge/></aside>
+      <aside><Medallion/><Gauge/></aside>
     </main>
   </div>
 }
