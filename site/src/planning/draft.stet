@@ -2,6 +2,7 @@
 import ./detour
 import ../rules/geometry { Point }
 import ../rules/hall { Hall }
+import ../rules/room { Room }
 import ../rules/walk { Route, Walk }
 import ../vector
 
@@ -9,8 +10,18 @@ import ../vector
 // takes to get around columns between them.
 pub data Draft { seat: Size = 0, marks: List<Point> = [] }
 
-pub fn Draft.walk(self, hall: Hall) -> Walk {
-  hall.walk(Route { seat: @seat, corners: detour.corners_through(hall.room, @marks) })
+pub fn Draft.route(self, room: Room) -> Route {
+  Route { seat: @seat, corners: detour.corners_through(room, @marks) }
+}
+
+pub fn Draft.walk(self, hall: Hall) -> Walk { hall.walk(@route(hall.room)) }
+
+pub fn Draft.without(self, mark: Size) -> Draft {
+  Draft { ..self, marks: @marks[..mark] + @marks[mark + 1..] }
+}
+
+pub fn Draft.with_mark_at(self, mark: Size, point: Point) -> Draft {
+  Draft { ..self, marks: @marks[..mark] + [point] + @marks[mark + 1..] }
 }
 
 // The place that the walk has reached before this mark.

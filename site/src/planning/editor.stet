@@ -117,11 +117,7 @@ pub fn Editor.drag(edit self, place: Vector) {
   @gesture = Gesture { ..gesture, has_moved: true }
   match gesture.grip {
     :drawing(_) => @walk_to(place)
-    :moving(mark) => {
-      var draft = @draft
-      draft.marks[mark] = detour.footing(@hall.room, place)
-      @show(draft)
-    }
+    :moving(mark) => @show(@draft.with_mark_at(mark, detour.footing(@hall.room, place)))
   }
 }
 
@@ -146,7 +142,7 @@ fn Editor.merge(edit self, mark: Size) {
   neighbors =
     [@draft.before(mark, @hall)] + @draft.marks[mark + 1..min(mark + 2, @draft.marks.size)]
   if nearest(neighbors, vector.of(@draft.marks[mark]), merging_distance) is none { return }
-  @show(Draft { ..@draft, marks: @draft.marks[..mark] + @draft.marks[mark + 1..] })
+  @show(@draft.without(mark))
 }
 
 // Puts the draft back as it was before the press.
