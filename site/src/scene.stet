@@ -7,10 +7,10 @@ import ./paint/furniture
 import ./paint/light
 import ./paint/patches
 import ./paint/trail
-import ./paint/viewport { Viewport, plan_center }
+import ./paint/viewport { Viewport }
 import ./planning/detour
 import ./planning/editor { Target }
-import ./vector { Vector }
+import ./vector { Vector, plan_center }
 
 const flash_seconds = 1.1
 

@@ -4,6 +4,8 @@ import ./rules/geometry { Point, plan_height, plan_width }
 
 pub type Vector = Vec2<F64>
 
+pub const plan_center = xy(F64(plan_width) / 2.0, F64(plan_height) / 2.0)
+
 pub fn xy(x: F64, y: F64) -> Vector { Vec2 { x, y } }
 
 pub fn of(point: Point) -> Vector { xy(F64(point.x), F64(point.y)) }

@@ -3,10 +3,9 @@ import browser
 import math { pi, tau }
 import random { Rng }
 import ./brush { Pen, disc, fill, placed, stroke, trace_circle, trace_polygon }
-import ./viewport { plan_center }
 import ../halls/masonry
 import ../rules/room { Room }
-import ../vector { xy }
+import ../vector { plan_center, xy }
 
 const slab = 64.0
 const wall_thickness = 40.0

@@ -1,7 +1,7 @@
 // How the plan lies on a canvas. On one that's taller than it's wide, as a phone's is, the plan is
 // turned a quarter so that it fills the screen, with its left side at the bottom.
 import ../rules/geometry { plan_height, plan_width }
-import ../vector { Vector, xy }
+import ../vector { Vector, plan_center, xy }
 
 pub data Viewport { width: F64, height: F64 }
 
@@ -15,8 +15,6 @@ pub fn Viewport.scale(self) -> F64 {
 pub fn Viewport.angle(self) -> F64 {
   if @is_turned() { (-90.0).to_radians() } else { 0.0 }
 }
-
-pub const plan_center = xy(F64(plan_width) / 2.0, F64(plan_height) / 2.0)
 
 // Which way a direction on the screen points on the plan.
 pub fn Viewport.plan_direction(self, direction: Vector) -> Vector {
