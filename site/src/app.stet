@@ -3,6 +3,7 @@ import widgets/shortcuts
 import ./controls { Toolbar }
 import ./game
 import ./gauge { Gauge }
+import ./hall_list { HallList }
 import ./medallion { Medallion }
 import ./stage { Stage }
 import ./words
@@ -16,20 +17,25 @@ view Page() {
       if @listener.press(event, controls.commands) is some(action) { controls.run(action) }
     }
   >
-    <header><h1>"Carry the Candle Through"</h1></header>
+    <header><h1>"Carry the Candle Through"</h1><HallList/></header>
     <main>
       <hgroup><h2>{game.level.title}</h2><p>{game.level.lesson}</p></hgroup>
-      <div class="stage"><Stage/></div>
+      <div class="stage"><Stage key={game.level.title}/></div>
       <footer><Progress/><Toolbar/></footer>
-      <aside><Medallion/><Gauge/></aside>
+      <aside><Medallion key={game.level.title}/><Gauge/></aside>
     </main>
   </div>
 }
 
 view Progress() {
   live dark_count = game.room.patches.size - game.lit_count
+  live is_trouble = game.hidden_count > 0 or game.ending is :burnt_out | :blocked
 
-  <p role="status" class="progress" class.is-trouble={game.ending is :burnt_out | :blocked}>
-    {words.progress(game.ending, @dark_count, not game.editor.draft.marks.is_empty())}
+  <p role="status" class="progress" class.is-trouble={@is_trouble}>
+    if game.hidden_count > 0 {
+      {words.hidden(game.hidden_count)}
+    } else {
+      {words.progress(game.ending, @dark_count, not game.editor.draft.marks.is_empty())}
+    }
   </p>
 }

@@ -8,8 +8,8 @@ with test_tabs
 
 test "the first hall is drawn, with the candle burning at its door" {
   tab = open_game()
-  expect color_at(tab, at(160, 520)).g > 240
-  expect color_at(tab, at(1300, 850)).g < 60
+  expect color_at(tab, at(140, 520)).g > 240
+  expect color_at(tab, at(1000, 850)).g < 60
   expect text_of(tab, "#walked") == "0.00 m"
   expect text_of(tab, ".progress") == "Click the floor to walk there, or drag from the candle."
   expect tab.is_disabled("Undo") and tab.is_disabled("Redo") and tab.is_disabled("Start over")
@@ -20,19 +20,19 @@ test "a click walks the candle there, and leaves a trail" {
   expect color_at(tab, at(400, 520)).b < 150
   click_on(tab, [at(640, 520)])
   expect color_at(tab, at(640, 520)).b > 200 and color_at(tab, at(400, 520)).b > 180
-  expect text_of(tab, "#lit") == "2 of 4" and text_of(tab, "#walked") == "4.80 m"
+  expect text_of(tab, "#lit") == "2 of 4" and text_of(tab, "#walked") == "5.00 m"
   expect text_of(tab, ".progress") == "2 patches still dark. Walk into a gold wedge."
 }
 
 test "a drag does too" {
   tab = open_game()
-  drag_through(tab, [at(160, 520), at(600, 500), at(1040, 480)])
+  drag_through(tab, [at(140, 520), at(600, 500), at(900, 240), at(1400, 620)])
   expect text_of(tab, "#lit") == "4 of 4"
 }
 
 test "Undo, Redo and Start over work by button and by key" {
   tab = open_game()
-  click_on(tab, [at(360, 520), at(360, 620)])
+  click_on(tab, [at(340, 520), at(340, 620)])
   tab.click("Undo")
   expect text_of(tab, "#walked") == "2.00 m"
   tab.press("ctrl+shift+z")
@@ -49,11 +49,11 @@ test "Undo, Redo and Start over work by button and by key" {
 
 test "Escape takes back a stroke, and the rest of that drag draws nothing" {
   tab = open_game()
-  point_at(tab, at(360, 520))
+  point_at(tab, at(340, 520))
   tab.pointer_down()
-  point_at(tab, at(360, 620))
+  point_at(tab, at(340, 620))
   tab.press("escape")
-  point_at(tab, at(360, 820))
+  point_at(tab, at(340, 820))
   tab.pointer_up()
   let_the_bearer_arrive()
   expect text_of(tab, "#walked") == "0.00 m" and tab.is_disabled("Undo")

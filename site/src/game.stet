@@ -15,6 +15,7 @@ pub var procession = at_the_door(levels[0].hall.room)
 pub live room = @level.hall.room
 pub live visitor = @room.seats[@editor.draft.seat]
 pub live wedges = @room.patches.map(patch => wedge.outline(@room, patch, @visitor))
+pub live hidden_count = @wedges.count(outline => outline.is_empty())
 
 // These follow the bearer, who may still be on the way to the end of the walk.
 pub live walked = @procession.walked(@editor.walk)
@@ -24,6 +25,13 @@ pub live ending = if @walked == @editor.walk.burned { @editor.walk.ending } else
 fn at_the_door(room: Room) -> Procession {
   inward = masonry.inward(masonry.nearest_wall(room.outline, room.door))
   Procession(room.patches.size, vector.angle(inward))
+}
+
+pub fn enter(next: Level) {
+  if next.title == @level.title { return }
+  @level = next
+  @editor = Editor(next.hall)
+  @procession = at_the_door(next.hall.room)
 }
 
 pub fn advance(seconds: F64) {

@@ -54,16 +54,16 @@ pub fn color_at(tab: BrowserTab, point: Point) -> TestColor {
 
 pub fn text_of(tab: BrowserTab, selector: Str) -> Text { tab.texts(css(selector)).join(" | ") }
 
-// What percent of the picture is lit, going by the brightest color in each of 24 slices of its rim.
+// What percent of the picture is lit, going by the brightest color in each of 12 slices of its rim.
 pub fn percent_lit(tab: BrowserTab) -> Int {
   middle = tab.bounding_box(css("#picture")).width / 2.0
-  lit = (List.filled_by(24, i => i)).count(slice => {
+  lit = (List.filled_by(12, i => i)).count(slice => {
     3.any_below(i => {
-      angle = (15.0 * F64(slice) + 0.7 * F64(i)).to_radians()
+      angle = (30.0 * F64(slice) + 0.7 * F64(i)).to_radians()
       (x, y) = (middle * (1.0 + 0.963 * angle.cos()), middle * (1.0 + 0.963 * angle.sin()))
       tab.color_at(css("#picture"), x, y).r > 120
     })
   })
 
-  lit * 100 / 24
+  lit * 100 / 12
 }

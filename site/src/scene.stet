@@ -94,7 +94,9 @@ fn paint_wedges(pen: Pen, aim: Aim?) {
 
 fn paint_furniture(pen: Pen, time: F64) {
   for i, patch in game.room.patches {
-    if game.procession.shone_for[i] is none {
+    if game.wedges[i].is_empty() {
+      patches.paint_hidden_patch(pen, game.room, patch, vector.of(game.visitor))
+    } else if game.procession.shone_for[i] is none {
       patches.paint_dark_patch(pen, game.room, patch)
     } else {
       patches.paint_lit_patch(pen, game.room, patch, time)

@@ -13,6 +13,10 @@ pub fn wax_left(wax: Int, walked: Int) -> Text { meters(wax - 10 * centimeters(w
 
 pub fn patches(count: Int) -> Text { count.with_noun("patch", "patches") }
 
+pub fn hidden(count: Int) -> Text {
+  "The visitor can't see {patches(count)} from this seat. Click another seat."
+}
+
 pub fn progress(ending: Ending, dark_count: Int, has_begun: Bool) -> Text {
   match ending {
     :unfinished if not has_begun => "Click the floor to walk there, or drag from the candle."

@@ -48,3 +48,23 @@ pub fn inlay(outline: [Point], near: Point, tilt: Int, spread: Spread) -> Patch 
     spread,
   }
 }
+
+pub fn rectangle(width: Int, height: Int) -> List<Point> {
+  (left, right) = (800 - width / 2, 800 + width / 2)
+  (top, bottom) = (520 - height / 2, 520 + height / 2)
+  [at(left, top), at(right, top), at(right, bottom), at(left, bottom)]
+}
+
+// Points that are spaced evenly along an ellipse, clockwise between two angles in degrees.
+pub fn arc(center: Point, radii: (Int, Int), degrees: (Int, Int), count: Size) -> List<Point> {
+  List.filled_by(count, i => {
+    angle = (F64(degrees.0) + F64((degrees.1 - degrees.0) * i) / F64(count - 1)).to_radians()
+    offset = vector.polar(angle).times(vector.xy(F64(radii.0), F64(radii.1)))
+    vector.nearest_point(vector.of(center) + offset)
+  })
+}
+
+// A column wherever one of the xs meets one of the ys.
+pub fn colonnade(xs: [Int], ys: [Int], radius: Int) -> List<Disc> {
+  ys.flat_map(y => xs.map(x => column(x, y, radius)))
+}

@@ -1,7 +1,6 @@
 // Sets patches on a room's walls at random, in a way that's worth walking.
 import random { Rng }
 import ./masonry
-import ./wedge
 import ../planning/search
 import ../rules/geometry { Point }
 import ../rules/patch { Patch }
@@ -9,7 +8,7 @@ import ../rules/room { Room, Wall }
 import ../vector { plan_center }
 
 const greatest_tilt = 22
-const tries = 24
+const tries = 40
 const choices = 3
 
 // These are in centimeters.
@@ -32,8 +31,8 @@ pub fn tiled(bare: Room, count: Size, visitors: [Point], edit rng: Rng) -> Room 
       if good.size == choices { break }
     }
 
-    // If every wedge crossed the middle of the room, a few steps there would light them all.
-    if good.max_by(patch => remoteness(room, patch, visitors[0])) is some(best) {
+    should_cross = stretch % 2 == 1
+    if good.max_by(patch => merit(room, patch, visitors[0], should_cross)) is some(best) {
       room.patches.push(best)
     }
   }
@@ -72,15 +71,16 @@ fn fits(room: Room, patch: Patch) -> Bool {
     and room.patches.all(other => gap(patch.at, other.at) >= patch_gap)
 }
 
-// A fair patch has room to stand in its wedge, and doesn't glint before the walk has begun.
+// A fair patch has room to stand in its wedge, and none of that is in the doorway.
 fn is_fair(room: Room, patch: Patch, visitor: Point) -> Bool {
-  is_square_enough = (wedge.mirror_angle(patch, visitor) - wedge.facing_angle(patch)).cos() > 0.3
-  is_square_enough
-    and not patch.glints(room.door, visitor, room.columns)
-    and search.standing_places(room, patch, visitor).size >= 20
+  places = search.standing_places(room, patch, visitor)
+  places.size >= 24 and places.all(place => gap(place, room.door) >= door_gap)
 }
 
-fn remoteness(room: Room, patch: Patch, visitor: Point) -> Int {
-  middle = vector.nearest_point(plan_center)
-  search.standing_places(room, patch, visitor).map(place => middle.to(place).squared()).min() else 0
+// Wedges that keep away from the middle make the walk go around the room. Long ones that cross it
+// give the walk choices. A good hall has both.
+fn merit(room: Room, patch: Patch, visitor: Point, should_cross: Bool) -> Int {
+  places = search.standing_places(room, patch, visitor)
+  if should_cross { return places.size }
+  places.map(place => vector.nearest_point(plan_center).to(place).squared()).min() else 0
 }

@@ -36,9 +36,9 @@ pub fn paint_column(pen: Pen, column: Disc, candle: Vector, flame_size: F64) {
 }
 
 pub fn paint_seat(pen: Pen, seat: Vector) {
-  disc(pen, seat, F64(seat_radius), "#3a2622")
-  stroke(pen, "#96704c", 3.0)
-  disc(pen, seat, F64(seat_radius) - 8.0, "#6d2733")
+  disc(pen, seat, F64(seat_radius), "#1d2340")
+  stroke(pen, moonlight.css(0.9), 3.0)
+  disc(pen, seat, F64(seat_radius) - 9.0, "#3c5597")
 }
 
 // Shoulders and a head, facing along the x axis.

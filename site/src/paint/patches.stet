@@ -3,6 +3,7 @@ import browser
 import math { tau }
 import ./brush {
   Color, Pen, fill, flame, gold, halo, placed, radial, shining, stroke, trace_line, trace_polygon,
+  warning,
 }
 import ../halls/masonry
 import ../halls/wedge
@@ -43,6 +44,23 @@ fn paint_tiles(pen: Pen, room: Room, patch: Patch, color_of: fn(Int) -> Text) {
 
 pub fn paint_dark_patch(pen: Pen, room: Room, patch: Patch) {
   paint_tiles(pen, room, patch, tile => "hsl(38 55% {27 + tile * 7 % 12}%)")
+}
+
+// A broken line shows how far the visitor's sight gets, and a cross shows what stops it.
+pub fn paint_hidden_patch(pen: Pen, room: Room, patch: Patch, visitor: Vector) {
+  paint_tiles(pen, room, patch, tile => "hsl(8 45% {30 + tile * 7 % 12}%)")
+  place = vector.of(patch.at)
+  direction = (place - visitor).normalize_or_zero()
+  reach = room.columns.filter_map(column => wedge.reach_to_column(visitor, direction, column)).min()
+  stop = reach.map(length => visitor + direction * (length - 12.0)) else place
+  trace_line(pen, [stop, place])
+  stroke(pen, warning.css(0.25), 2.5, dash: 7.0)
+  trace_line(pen, [visitor, stop])
+  stroke(pen, warning.css(0.8), 2.5, dash: 7.0)
+  for arm in [xy(8.0, 8.0), xy(8.0, -8.0)] {
+    trace_line(pen, [stop - arm, stop + arm])
+    stroke(pen, warning.css(), 4.0)
+  }
 }
 
 pub fn paint_lit_patch(pen: Pen, room: Room, patch: Patch, time: F64) {

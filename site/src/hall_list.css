@@ -1,0 +1,19 @@
+nav { display: flex; gap: 0.3rem; }
+
+button {
+  display: grid;
+  place-content: center;
+  justify-items: center;
+  gap: 0.15rem;
+  width: 2.6rem;
+  height: 2.7rem;
+  border: 1px solid var(--rule);
+  border-radius: 1.3rem 1.3rem 0.25rem 0.25rem;
+  color: var(--dim);
+  font: 1.05rem / 1 var(--font-heading);
+  font-variant-numeric: lining-nums;
+  cursor: pointer;
+}
+
+button:hover { border-color: var(--dim); }
+button[aria-current] { border-color: var(--gold); background: #f2c46d1c; color: var(--gold); }

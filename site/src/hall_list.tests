@@ -1,0 +1,32 @@
+import test_tabs { wait }
+import ./halls/masonry { at }
+import ./player { click_on, color_at, open_game, text_of }
+
+with test_tabs
+
+test "another hall starts afresh, with its own patches and candle" {
+  tab = open_game()
+  click_on(tab, [at(640, 520)])
+  tab.click("The Crypt")
+  wait(400ms)
+  expect text_of(tab, "h2") == "The Crypt" and tab.attribute("The Crypt", "aria-current") == "true"
+  expect text_of(tab, "dd") == "0 of 6 | 0.00 m | 28.50 m" and tab.is_disabled("Undo")
+  expect color_at(tab, at(130, 740)).b > 200 and color_at(tab, at(400, 520)).b < 150
+}
+
+test "choosing the hall that's open keeps the walk" {
+  tab = open_game()
+  click_on(tab, [at(640, 520)])
+  tab.click("The Porch")
+  expect text_of(tab, "#walked") == "5.00 m"
+}
+
+test "the page says when columns hide patches from the visitor, until they change seats" {
+  tab = open_game()
+  tab.click("The Apse")
+  expect text_of(tab, ".progress")
+    == "The visitor can't see 2 patches from this seat. Click another seat."
+  click_on(tab, [at(1250, 520)])
+  expect text_of(tab, ".progress") == "Click the floor to walk there, or drag from the candle."
+  expect text_of(tab, "#walked") == "0.00 m"
+}
