@@ -22,7 +22,7 @@ pub const levels: List<Level> = [
   Level {
     title: "The Baptistery",
     lesson: "Where wedges cross, one step lights several patches.",
-    picture: :morning_star,
+    picture: :fish,
     hall: checked(rooms.baptistery(), 40, Route {
       corners: [at(570, 863), at(906, 939), at(1017, 132)],
     }),
@@ -30,7 +30,7 @@ pub const levels: List<Level> = [
   Level {
     title: "The Crypt",
     lesson: "A column cuts a wedge short, since no light gets through it.",
-    picture: :morning_star,
+    picture: :owl,
     hall: checked(rooms.crypt(), 35, Route {
       corners: [at(355, 303), at(568, 142), at(1202, 273), at(1494, 411), at(1498, 785)],
     }),
@@ -38,7 +38,7 @@ pub const levels: List<Level> = [
   Level {
     title: "The Apse",
     lesson: "The visitor has to see each patch too. Click a seat to move them.",
-    picture: :morning_star,
+    picture: :tree,
     hall: checked(rooms.apse(), 30, Route {
       seat: 1,
       corners: [at(114, 272), at(354, 917), at(563, 876), at(1064, 690), at(1437, 619)],
@@ -47,7 +47,7 @@ pub const levels: List<Level> = [
   Level {
     title: "The Nave",
     lesson: "The nearest wedge isn't always the best one to take first.",
-    picture: :morning_star,
+    picture: :ship,
     hall: checked(rooms.nave(), 25, Route {
       corners: [at(102, 776), at(286, 146), at(1269, 121), at(1331, 284), at(1470, 754)],
     }),
@@ -55,7 +55,7 @@ pub const levels: List<Level> = [
   Level {
     title: "The Rotunda",
     lesson: "Touching the edge of a wedge is enough. Don't go in any further.",
-    picture: :morning_star,
+    picture: :sun,
     hall: checked(rooms.rotunda(), 20, Route {
       corners: [
         at(386, 368), at(559, 294), at(634, 323), at(1197, 366), at(1436, 441), at(1466, 576),
@@ -65,7 +65,7 @@ pub const levels: List<Level> = [
   Level {
     title: "The Cistern",
     lesson: "Only one of these seats has a view of every patch.",
-    picture: :morning_star,
+    picture: :dove,
     hall: checked(rooms.cistern(), 18, Route {
       seat: 2,
       corners: [
@@ -76,7 +76,7 @@ pub const levels: List<Level> = [
   Level {
     title: "The Throne Room",
     lesson: "Twelve patches, three seats, and very little wax to spare.",
-    picture: :morning_star,
+    picture: :peacock,
     hall: checked(rooms.throne_room(), 15, Route {
       seat: 1,
       corners: [

@@ -112,10 +112,6 @@ pub fn Shape.turned(self, turns: F64) -> Shape {
   Shape { ..self, outline: @outline.map(corner => corner.rotate(vector.polar(tau * turns))) }
 }
 
-pub fn Shape.moved(self, by: Spot) -> Shape {
-  Shape { ..self, outline: @outline.map(corner => corner + place(by)) }
-}
-
 // Copies of a shape all the way around the origin. `shift` turns them by that part of a gap.
 pub fn Shape.around(self, count: Size, shift: F64 = 0.0) -> List<Shape> {
   List.filled_by(count, i => @turned((F64(i) + shift) / F64(count)))
