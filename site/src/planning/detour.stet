@@ -13,6 +13,8 @@ const most_bends = 8
 
 // The nearest point to `place` where the bearer can stand.
 pub fn footing(room: Room, place: Vector) -> Point {
+  exact = vector.nearest_point(place)
+  if room.is_open(exact, exact) { return exact }
   var spot = place
 
   // In a corner, stepping away from one wall can bring the spot too near the next.

@@ -46,3 +46,10 @@ test "in every hall, the bearer can get from the edge of any obstacle to the edg
     }
   }
 }
+
+test "a player can draw each known route exactly, even where it brushes a wall" {
+  for level in levels {
+    (room, corners) = (level.hall.room, level.hall.known_route.corners)
+    expect corners_through(room, corners.map(corner => footing(room, vector.of(corner)))) == corners
+  }
+}
