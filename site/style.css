@@ -79,3 +79,6 @@ main > footer {
 .progress.is-trouble { color: #ff9a86; }
 
 .toolbar { display: flex; flex: none; }
+
+.onward { display: flex; gap: 0.5rem; min-height: 2.5rem; margin-top: auto; }
+.onward button { flex: 1; }

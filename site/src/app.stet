@@ -5,6 +5,7 @@ import ./game
 import ./gauge { Gauge }
 import ./hall_list { HallList }
 import ./medallion { Medallion }
+import ./score { Score }
 import ./stage { Stage }
 import ./words
 
@@ -22,7 +23,7 @@ view Page() {
       <hgroup><h2>{game.level.title}</h2><p>{game.level.lesson}</p></hgroup>
       <div class="stage"><Stage key={game.level.title}/></div>
       <footer><Progress/><Toolbar/></footer>
-      <aside><Medallion key={game.level.title}/><Gauge/></aside>
+      <aside><Medallion key={game.level.title}/><Gauge/><Score/><Onward/></aside>
     </main>
   </div>
 }
@@ -30,12 +31,22 @@ view Page() {
 view Progress() {
   live dark_count = game.room.patches.size - game.lit_count
   live is_trouble = game.hidden_count > 0 or game.ending is :burnt_out | :blocked
+  live sentence: Text = match game.ending {
+    _ if game.hidden_count > 0 => words.hidden(game.hidden_count)
+    :unfinished if game.editor.draft.marks.is_empty() => words.invitation
+    :unfinished => words.still_dark(@dark_count)
+    :complete => words.verdict(game.walked, game.level.hall.par)
+    :burnt_out => words.burnt_out(@dark_count)
+    :blocked => words.blocked
+  }
 
-  <p role="status" class="progress" class.is-trouble={@is_trouble}>
-    if game.hidden_count > 0 {
-      {words.hidden(game.hidden_count)}
-    } else {
-      {words.progress(game.ending, @dark_count, not game.editor.draft.marks.is_empty())}
+  <p role="status" class="progress" class.is-trouble={@is_trouble}>{@sentence}</p>
+}
+
+view Onward() {
+  <div class="onward">
+    if game.ending == :complete and game.next_level() is some(next) {
+      <button class="primary" on.click={game.enter(next)}>"Next hall"</button>
     }
-  </p>
+  </div>
 }

@@ -1,16 +1,22 @@
 // The state of play, and the things that a player can do to it.
+import storage
 import ./halls/levels { Level, levels }
 import ./halls/masonry
 import ./halls/wedge
 import ./planning/draft { Draft }
 import ./planning/editor { Editor }
 import ./procession { Pace, Procession }
+import ./records { Best, Records }
+import ./rules/rating { Flames }
 import ./rules/room { Room }
 import ./vector { Vector }
 
 pub var level = levels[0]
 pub var editor = Editor(levels[0].hall)
 pub var procession = at_the_door(levels[0].hall.room)
+
+live records = storage.slot("records", Records {})
+pub live best = @records.value.bests.get(@level.title)
 
 pub live room = @level.hall.room
 pub live visitor = @room.seats[@editor.draft.seat]
@@ -34,6 +40,11 @@ pub fn enter(next: Level) {
   @procession = at_the_door(next.hall.room)
 }
 
+// A player who comes back starts in the first hall that they haven't finished.
+task resume {
+  if levels.first_where(it => flames_in(it) == 0) is some(unfinished) { enter(unfinished) }
+}
+
 pub fn advance(seconds: F64) {
   pace: Pace = if @editor.held_mark() is not none { :instant } else { :brisk }
   _ = @procession.advance(@editor.walk, seconds, pace)
@@ -43,7 +54,30 @@ pub fn press(place: Vector, reach: F64) { @editor.press(place, reach) }
 
 pub fn drag(place: Vector) { @editor.drag(place) }
 
-pub fn release() { @editor.release() }
+pub fn release() {
+  @editor.release()
+  note_record()
+}
+
+fn note_record() {
+  if @editor.walk.ending != :complete { return }
+  (hall, walk) = (@level.title, Best { length: @editor.walk.burned, draft: @editor.draft })
+  if @records.value.is_beaten_by(hall, walk.length) { @records.change(it => it.note(hall, walk)) }
+}
+
+pub fn flames_in(other: Level) -> Flames {
+  record = @records.value.bests.get(other.title) else return 0
+  rating.flames(record.length, other.hall.par)
+}
+
+pub fn restore_best() {
+  if @best is some(best) { @editor.replace(best.draft) }
+}
+
+// The hall after this one, if there is one.
+pub fn next_level() -> Level? {
+  levels.get((try levels.find_where(it => it.title == @level.title)) + 1)
+}
 
 pub fn cancel() { @editor.cancel() }
 

@@ -17,3 +17,4 @@ button {
 
 button:hover { border-color: var(--dim); }
 button[aria-current] { border-color: var(--gold); background: #f2c46d1c; color: var(--gold); }
+button > :global(.flames) { font-size: 0.55rem; }

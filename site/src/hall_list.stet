@@ -1,6 +1,7 @@
 // The row of buttons for choosing a hall.
 import ./game
 import ./halls/levels { levels }
+import ./score { FlameRow }
 
 pub view HallList() {
   <nav aria-label="Halls">
@@ -13,6 +14,7 @@ pub view HallList() {
         on.click={game.enter(level)}
       >
         "{i + 1}"
+        <FlameRow count={game.flames_in(level)}/>
       </button>
     }
   </nav>

@@ -1,4 +1,5 @@
 // A walk as the player draws it.
+import json { Json }
 import ./detour
 import ../rules/geometry { Point }
 import ../rules/hall { Hall }
@@ -9,6 +10,7 @@ import ../vector
 // The marks are the places that the player chose. The route has those, and any corners that it
 // takes to get around columns between them.
 pub data Draft { seat: Size = 0, marks: List<Point> = [] }
+pub Draft is Json
 
 pub fn Draft.route(self, room: Room) -> Route {
   Route { seat: @seat, corners: detour.corners_through(room, @marks) }

@@ -1,10 +1,13 @@
 // Points and discs on the floor plan. Everything is in whole centimeters, so each answer is exact,
 // and the same in every browser. As on a screen, x grows to the right and y grows downward.
 
+import json { Json }
+
 pub const plan_width = 1600
 pub const plan_height = 1040
 
 pub data Point { x: Int where 0 <= it <= plan_width, y: Int where 0 <= it <= plan_height }
+pub Point is Json
 
 // The way from one point to another.
 pub data Offset {

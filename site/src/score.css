@@ -1,0 +1,12 @@
+section { padding-top: 0.9rem; border-top: 1px solid var(--rule); }
+ul { display: grid; gap: 0.25rem; margin: 0; padding: 0; list-style: none; }
+li { display: flex; align-items: center; justify-content: space-between; color: var(--dim); }
+li.is-met { color: var(--gold); }
+
+.flames { display: inline-flex; }
+.flames span { display: flex; color: #3a3348; }
+.flames .is-lit { color: var(--gold); }
+.flames :global(svg) { width: 1.15em; height: 1.15em; fill: currentColor; stroke-width: 1; }
+li:not(.is-met) .is-lit { color: #8b8399; }
+
+.best { display: flex; justify-content: space-between; min-height: 1.5rem; margin: 0.6rem 0 0; }

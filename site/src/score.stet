@@ -1,0 +1,44 @@
+// The lengths that earn flames in this hall, and the player's best walk.
+import icons { Icon }
+import ./game
+import ./rules/rating { Flames }
+import ./words
+
+pub view FlameRow(count: Flames) {
+  <span class="flames" role="img" aria-label={count.with_noun("flame")}>
+    for i in 0..3 {
+      <span class.is-lit={i < count}><Icon name={icons.flame}/></span>
+    }
+  </span>
+}
+
+pub view Score() {
+  live par = game.level.hall.par
+  live earned = game.flames_in(game.level)
+
+  <section aria-label="Flames to earn">
+    <ul>
+      <Goal flames={1} is_met={@earned >= 1}>"Complete the picture"</Goal>
+      <Goal flames={2} is_met={@earned >= 2}>
+        "{words.meters(rating.two_flame_limit(@par))} or less"
+      </Goal>
+      <Goal flames={3} is_met={@earned >= 3}>
+        "{words.meters(rating.three_flame_limit(@par))} or less"
+      </Goal>
+    </ul>
+    <p class="best">
+      if game.best is some(best) {
+        <span id="best">"Your best: {words.meters(best.length)}"</span>
+        if best.draft != game.editor.draft {
+          <button class="link" on.click={game.restore_best()}>"Bring it back"</button>
+        }
+      } else {
+        <span id="best">"No complete walk yet"</span>
+      }
+    </p>
+  </section>
+}
+
+view Goal(flames: Flames, is_met: Bool, children: view()) {
+  <li class.is-met={is_met}><FlameRow count={flames}/><span>children()</span></li>
+}

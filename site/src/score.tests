@@ -1,0 +1,74 @@
+import test_tabs { BrowserTab, css, wait }
+import ./halls/masonry { at }
+import ./player { click_on, drag_through, let_the_bearer_arrive, open_game, text_of }
+
+with test_tabs
+
+// The first three legs come to 13.20 m. The last wedge's edge crosses y = 620 at x = 1330.4, and
+// the first footfall past that is 5.72 m along the last leg.
+fn walk_the_long_way(tab: BrowserTab) {
+  click_on(tab, [at(760, 520), at(760, 220), at(760, 620), at(1400, 620)])
+}
+
+fn flames_of_the_porch(tab: BrowserTab) -> Int { tab.count(css("nav button:first-child .is-lit")) }
+
+test "the goals are 10% and 2% over the known walk of 13.51 m" {
+  tab = open_game()
+  expect tab.texts(css("aside li"))
+    == ["Complete the picture", "14.87 m or less", "13.79 m or less"]
+  expect text_of(tab, "#best") == "No complete walk yet" and flames_of_the_porch(tab) == 0
+  expect not tab.is_visible("Next hall")
+}
+
+test "a long walk earns one flame, and reshaping it earns more" {
+  set_time_limit(120s)
+  tab = open_game()
+  walk_the_long_way(tab)
+  expect text_of(tab, "dd") == "4 of 4 | 18.92 m | 3.08 m" and flames_of_the_porch(tab) == 1
+  expect text_of(tab, ".progress")
+    == "Complete, and 5.41 m over the known walk. Drag the corners to shorten it."
+
+  drag_through(tab, [at(760, 620), at(1398, 618)])
+  expect flames_of_the_porch(tab) == 1
+  drag_through(tab, [at(760, 520), at(620, 450)])
+  expect flames_of_the_porch(tab) == 2 and tab.count(css("li.is-met")) == 2
+}
+
+test "the best walk survives a worse one and a reload, and can be brought back" {
+  set_time_limit(120s)
+  tab = open_game()
+  click_on(tab, [at(541, 384), at(794, 260), at(1334, 614)])
+  expect text_of(tab, ".progress") == "Complete, and as short as the known walk."
+  tab.click("Start over")
+  walk_the_long_way(tab)
+  expect text_of(tab, "#best") == "Your best: 13.51 m" and flames_of_the_porch(tab) == 3
+
+  tab.reload()
+  wait(400ms)
+  expect text_of(tab, "h2") == "The Baptistery"
+  tab.click("The Porch")
+  tab.click("Bring it back")
+  let_the_bearer_arrive()
+  expect text_of(tab, "#walked") == "13.51 m"
+  tab.click("Next hall")
+  expect text_of(tab, "h2") == "The Baptistery" and text_of(tab, "#best") == "No complete walk yet"
+}
+
+test "a candle that burns out earns nothing, and the walk goes no further" {
+  tab = open_game()
+  click_on(tab, [at(1140, 520), at(240, 500), at(1140, 460), at(900, 240)])
+  expect text_of(tab, "dd") == "2 of 4 | 22.00 m | 0.00 m" and tab.count(css(".is-out")) == 1
+  expect text_of(tab, ".progress")
+    == "The candle is out, with 2 patches still dark. Drag a corner, or undo."
+  expect text_of(tab, "#best") == "No complete walk yet"
+  tab.click("Undo")
+  expect text_of(tab, "#walked") == "19.01 m"
+}
+
+test "a saved walk for a seat that isn't there does no harm" {
+  tab = open_game()
+  saved = `{"bests": {"The Porch": {"length": 14000, "draft": {"seat": 5, "marks": []}}}}`
+  tab.store(:local, "records", saved)
+  tab.click("Bring it back")
+  expect text_of(tab, "#walked") == "0.00 m" and tab.is_disabled("Undo")
+}
