@@ -45,8 +45,11 @@ view Progress() {
 
 view Onward() {
   <div class="onward">
-    if game.ending == :complete and game.next_level() is some(next) {
-      <button class="primary" on.click={game.enter(next)}>"Next hall"</button>
+    if game.editor.walk.ending == :complete {
+      <button on.click={game.replay()}>"Watch again"</button>
+      if game.next_level() is some(next) {
+        <button class="primary" on.click={game.enter(next)}>"Next hall"</button>
+      }
     }
   </div>
 }

@@ -1,4 +1,4 @@
-import test_tabs
+import test_tabs { wait }
 import ./halls/masonry { at }
 import ./player {
   click_on, color_at, drag_through, let_the_bearer_arrive, open_game, point_at, text_of,
@@ -57,4 +57,30 @@ test "Escape takes back a stroke, and the rest of that drag draws nothing" {
   tab.pointer_up()
   let_the_bearer_arrive()
   expect text_of(tab, "#walked") == "0.00 m" and tab.is_disabled("Undo")
+}
+
+test "the known walk shows on request, and is put away in the next hall" {
+  tab = open_game()
+  corner = at(794, 260)
+  expect color_at(tab, corner).b < 150
+  tab.click("Known walk")
+  wait(400ms)
+  expect color_at(tab, corner).b > 180 and text_of(tab, "#walked") == "0.00 m"
+  tab.click("The Crypt")
+  expect tab.attribute("Known walk", "aria-pressed") == "false"
+}
+
+test "a replay walks slowly from the door, and a change to the walk ends it" {
+  set_time_limit(120s)
+  tab = open_game()
+  click_on(tab, [at(541, 384), at(794, 260), at(1334, 614)])
+  tab.click("Watch again")
+  wait(2s)
+  expect text_of(tab, "#lit") == "1 of 4"
+  wait(4s)
+  expect text_of(tab, "#lit") == "4 of 4"
+  tab.click("Watch again")
+  tab.click("Undo")
+  let_the_bearer_arrive()
+  expect text_of(tab, "#lit") == "3 of 4" and not tab.is_visible("Watch again")
 }

@@ -3,12 +3,13 @@ import icons { Icon }
 import widgets/shortcuts { Command }
 import ./game
 
-pub type Action = undo | redo | start_over | cancel
+pub type Action = undo | redo | start_over | cancel | hint
 
 pub const commands: List<Command<Action>> = [
   Command { id: :undo, label: "Undo", keys: "mod+z" },
   Command { id: :redo, label: "Redo", keys: "mod+shift+z" },
   Command { id: :start_over, label: "Start over", keys: "r" },
+  Command { id: :hint, label: "Show or hide the known walk", keys: "k" },
   Command { id: :cancel, label: "Cancel a drag", keys: "escape" },
 ]
 
@@ -18,6 +19,7 @@ pub fn run(action: Action) {
     :redo => game.redo()
     :start_over => game.start_over()
     :cancel => game.cancel()
+    :hint => game.toggle_hint()
   }
 }
 
@@ -31,6 +33,9 @@ pub view Toolbar() {
     </button>
     <button class="ghost" disabled={game.editor.draft.marks.is_empty()} on.click={run(:start_over)}>
       <Icon name={icons.rotate_ccw}/><span>"Start over"</span>
+    </button>
+    <button class="ghost" aria-pressed={game.shows_hint} on.click={run(:hint)}>
+      <Icon name={icons.footprints}/><span>"Known walk"</span>
     </button>
   </div>
 }

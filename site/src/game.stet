@@ -14,6 +14,10 @@ import ./vector { Vector }
 pub var level = levels[0]
 pub var editor = Editor(levels[0].hall)
 pub var procession = at_the_door(levels[0].hall.room)
+pub var shows_hint = false
+
+// The draft that's being replayed. Any change to the draft ends the replay.
+var replayed: Draft? = none
 
 live records = storage.slot("records", Records {})
 pub live best = @records.value.bests.get(@level.title)
@@ -38,6 +42,7 @@ pub fn enter(next: Level) {
   @level = next
   @editor = Editor(next.hall)
   @procession = at_the_door(next.hall.room)
+  @shows_hint = false
 }
 
 // A player who comes back starts in the first hall that they haven't finished.
@@ -46,9 +51,21 @@ task resume {
 }
 
 pub fn advance(seconds: F64) {
-  pace: Pace = if @editor.held_mark() is not none { :instant } else { :brisk }
-  _ = @procession.advance(@editor.walk, seconds, pace)
+  if @replayed != @editor.draft or @ending == :complete { @replayed = none }
+  _ = @procession.advance(@editor.walk, seconds, pace())
 }
+
+fn pace() -> Pace {
+  if @editor.held_mark() is not none { return :instant }
+  if @replayed is none { :brisk } else { :stately }
+}
+
+pub fn replay() {
+  @procession = at_the_door(@room)
+  @replayed = @editor.draft
+}
+
+pub fn toggle_hint() { @shows_hint = not @shows_hint }
 
 pub fn press(place: Vector, reach: F64) { @editor.press(place, reach) }
 

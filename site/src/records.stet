@@ -10,7 +10,8 @@ pub data Records { bests: Map<Text, Best> = Map() }
 pub Records is Json
 
 pub fn Records.is_beaten_by(self, hall: Str, length: Size) -> Bool {
-  @bests.get(hall).map(best => length < best.length) else true
+  best = @bests.get(hall) else return true
+  length < best.length
 }
 
 pub fn Records.note(edit self, hall: Str, walk: Best) {

@@ -50,6 +50,7 @@ pub fn paint(pen: Pen, layers: Layers, aim: Aim?, time: F64) {
   pen.save()
   look_at_plan(pen)
   paint_wedges(pen, aim)
+  if game.shows_hint { trail.paint_known_route(pen, game.level.hall) }
   trail.paint_walk(pen, game.editor.walk, game.walked)
   paint_furniture(pen, time)
   paint_marks(pen, aim)
