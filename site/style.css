@@ -82,3 +82,42 @@ main > footer {
 
 .onward { display: flex; gap: 0.5rem; min-height: 2.5rem; margin-top: auto; }
 .onward button { flex: 1; }
+
+/* A phone on its side has room for only the plan, so the rest is reached by scrolling. */
+@media (max-height: 38rem) {
+  .page { height: auto; }
+  main { grid-template-rows: auto calc(100dvh - 3.5rem) auto; }
+}
+
+@media (max-width: 75rem) {
+  .toolbar span { position: absolute; width: 1px; height: 1px; overflow: hidden; clip-path: inset(50%); }
+}
+
+/* On a tall screen the plan is turned on its side, and the picture goes above it, to stay in view. */
+@media (max-width: 46rem), (orientation: portrait) and (max-width: 62rem) {
+  .page { height: auto; padding: 0 0.75rem; }
+  .page > header { flex-wrap: wrap; padding: 0.4rem 0 0.5rem; gap: 0.25rem; }
+  h1 { font-size: 1.25rem; }
+  h2 { font-size: 1.25rem; }
+
+  main {
+    grid-template:
+      "title title"
+      "picture gauge"
+      "stage stage" clamp(24rem, 100dvh - 15rem - 27vw, 154vw)
+      "footer footer"
+      "onward onward"
+      "score score"
+      / clamp(6.5rem, 27vw, 13rem) minmax(0, 1fr);
+    gap: 0.4rem 0.75rem;
+    padding-top: 0.5rem;
+  }
+
+  main > aside { display: contents; }
+  main > hgroup p, .progress { font-size: 0.85rem; line-height: 1.3; }
+  .medallion { grid-area: picture; }
+  .gauge { grid-area: gauge; }
+  .score { grid-area: score; }
+  .onward { grid-area: onward; min-height: 0; }
+  .toolbar button { padding-inline: 0.6rem; }
+}

@@ -49,3 +49,8 @@ dd { margin: 0; font: 1.3rem var(--font-heading); font-variant-numeric: lining-n
 @media (prefers-reduced-motion: reduce) {
   .flame { animation: none; }
 }
+
+@media (max-width: 46rem), (orientation: portrait) and (max-width: 62rem) {
+  .gauge { gap: 0.75rem; padding-block: 0.4rem; }
+  dd { font-size: 1.1rem; }
+}

@@ -14,3 +14,7 @@ figcaption { margin-top: 0.5rem; color: var(--dim); font: italic 1.1rem var(--fo
 
 .is-complete canvas { box-shadow: 0 0 3.5rem #f2b13d55; }
 .is-complete figcaption { color: var(--gold); }
+
+@media (max-width: 46rem), (orientation: portrait) and (max-width: 62rem) {
+  figcaption { display: none; }
+}

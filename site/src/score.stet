@@ -16,7 +16,7 @@ pub view Score() {
   live par = game.level.hall.par
   live earned = game.flames_in(game.level)
 
-  <section aria-label="Flames to earn">
+  <section class="score" aria-label="Flames to earn">
     <ul>
       <Goal flames={1} is_met={@earned >= 1}>"Complete the picture"</Goal>
       <Goal flames={2} is_met={@earned >= 2}>

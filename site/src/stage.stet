@@ -1,4 +1,4 @@
-// The canvas with the floor plan, and the pointer on it.
+// The canvas with the floor plan, and the pointer and the keys that draw on it.
 import browser
 import ./game
 import ./paint/brush { fit_to_screen, pen_of }
@@ -9,6 +9,11 @@ import ./vector { Vector, xy }
 // How many pixels a press may miss by.
 const mouse_reach = 13.0
 const finger_reach = 22.0
+
+// These are in centimeters: how far an arrow key moves the cursor, without Shift and with it.
+const key_step = 20.0
+const fine_key_step = 4.0
+const key_reach = 15.0
 
 // Where the player is pointing on the plan, and how many centimeters a press there may miss by.
 data Cursor { place: Vector, reach: F64 }
@@ -31,7 +36,11 @@ fn cursor_of(event: PointerEvent) -> Cursor {
 }
 
 fn press(event: PointerEvent) {
-  if event.button != 0 or game.editor.is_held() { return }
+  if event.button != 0 { return }
+
+  // A mark that was picked up by the keys is put down first.
+  if @pointer_id is none { game.release() }
+  if game.editor.is_held() { return }
   @pointer_id = event.id
   game.press(cursor_of(event).place, cursor_of(event).reach)
 }
@@ -53,8 +62,52 @@ fn cancel(event: PointerEvent) {
   game.cancel()
 }
 
+table arrow(key: Str) -> Vector? {
+  "ArrowLeft"  => xy(-1.0, 0.0)
+  "ArrowRight" => xy(1.0, 0.0)
+  "ArrowUp"    => xy(0.0, -1.0)
+  "ArrowDown"  => xy(0.0, 1.0)
+  else         => none
+}
+
+fn use_key(event: KeyEvent) {
+  if @pointer_id is not none or event.ctrl or event.meta or event.alt { return }
+  if arrow(event.key) is some(direction) {
+    event.prevent_default()
+    nudge(direction * (if event.shift { fine_key_step } else { key_step }))
+  } else if event.key is "Enter" | " " {
+    event.prevent_default()
+    if not event.repeat { click_by_key() }
+  }
+}
+
+fn key_place() -> Vector {
+  @cursor?.place else vector.of(game.editor.draft.tip(game.level.hall))
+}
+
+fn nudge(step: Vector) {
+  canvas = document.element("canvas#plan")
+  viewport = Viewport { width: F64(canvas.client_width), height: F64(canvas.client_height) }
+  place = vector.of(vector.nearest_point(key_place() + viewport.plan_direction(step)))
+  @cursor = Cursor { place, reach: key_reach }
+  game.drag(place)
+}
+
+// This is a whole click, except on a mark, which stays in hand until the key is pressed again.
+fn click_by_key() {
+  if game.editor.is_held() { return game.release() }
+  game.press(key_place(), key_reach)
+  if game.editor.held_mark() is none { game.release() }
+}
+
+fn lose_focus() {
+  @cursor = none
+  if @pointer_id is none { game.release() }
+}
+
 fn animate(canvas: HTMLCanvasElement) {
   pen = pen_of(canvas)
+  (@cursor, @pointer_id) = (none, none)
   _ = fit_to_screen(canvas)
   var layers = scene.new_layers(canvas)
   var last_frame = await Window.next_frame()
@@ -72,14 +125,17 @@ fn animate(canvas: HTMLCanvasElement) {
 pub view Stage() {
   <canvas
     id="plan"
-    role="img"
-    aria-label="Floor plan"
+    role="application"
+    tabindex="0"
+    aria-label="Floor plan. The arrow keys aim, and Enter walks there."
     class.can-grab={@aim?.target is some(:mark(_) | :leg(_) | :seat(_))}
     on.pointerdown={press(event)}
     on.pointermove={move(event)}
     on.pointerup={release(event)}
     on.pointercancel={cancel(event)}
     on.pointerleave={@cursor = none}
+    on.keydown={use_key(event)}
+    on.blur={lose_focus()}
     on.mount={await animate(element)}
   ></canvas>
 }

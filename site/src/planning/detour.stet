@@ -11,7 +11,7 @@ const standing_margin = 1.5
 const swinging_margin = 4.0
 const most_bends = 8
 
-// The nearest point to `place` where the bearer can stand.
+// The place itself if the bearer can stand there, or else a point just clear of what's in the way.
 pub fn footing(room: Room, place: Vector) -> Point {
   exact = vector.nearest_point(place)
   if room.is_open(exact, exact) { return exact }

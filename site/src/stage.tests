@@ -1,0 +1,84 @@
+import test_tabs { BrowserTab, css, wait }
+import ./halls/masonry { at }
+import ./player { click_on, color_at, let_the_bearer_arrive, open_game, pixel, point_at, text_of }
+import ./rules/geometry { Point }
+
+with test_tabs
+
+fn press_times(tab: BrowserTab, key: Str, count: Int) {
+  for _ in 0..count { tab.press(key) }
+}
+
+fn walked(tab: BrowserTab) -> Text {
+  let_the_bearer_arrive()
+  text_of(tab, "#walked")
+}
+
+test "the keys can draw a walk and move a corner of it" {
+  set_time_limit(120s)
+  tab = open_game()
+  tab.focus(css("#plan"))
+  press_times(tab, "right", 4)
+  tab.press("enter")
+  press_times(tab, "up", 3)
+  tab.press("space")
+  expect walked(tab) == "1.40 m"
+
+  // The corner goes from 80 cm ahead of the door to 100 cm, and then the second leg is 63.3 cm.
+  press_times(tab, "down", 3)
+  tab.press("enter")
+  press_times(tab, "shift+right", 5)
+  tab.press("enter")
+  expect walked(tab) == "1.64 m"
+  tab.press("ctrl+z")
+  expect walked(tab) == "1.40 m"
+}
+
+fn touch(tab: BrowserTab, point: Point, finger: Int = 1) {
+  (x, y) = pixel(tab, point)
+  tab.finger_down(css("#plan"), x, y, finger: finger)
+}
+
+test "a second finger doesn't disturb the first, and an interrupted touch leaves no walk" {
+  set_time_limit(120s)
+  tab = open_game()
+  touch(tab, at(340, 520))
+  touch(tab, at(900, 800), finger: 2)
+  tab.finger_up(finger: 2)
+  expect walked(tab) == "2.00 m"
+  tab.cancel_touch()
+  expect walked(tab) == "0.00 m"
+  touch(tab, at(440, 520))
+  tab.finger_up()
+  expect walked(tab) == "3.00 m"
+}
+
+test "the right button draws nothing" {
+  tab = open_game()
+  point_at(tab, at(640, 520))
+  tab.right_click(css("#plan"))
+  expect walked(tab) == "0.00 m"
+}
+
+test "a click on a column or outside the walls walks as near as the bearer can get" {
+  set_time_limit(120s)
+  tab = open_game()
+  click_on(tab, [at(140, 1010)])
+  expect color_at(tab, at(171, 898)).b > 200
+  click_on(tab, [at(500, 710)])
+  expect color_at(tab, at(465, 710)).b > 200
+}
+
+test "on a phone the plan is turned, everything fits, and the walk is kept" {
+  set_time_limit(120s)
+  tab = open_game()
+  click_on(tab, [at(640, 520)])
+  tab.resize(390, 800)
+  wait(400ms)
+  box = tab.bounding_box(css("#plan"))
+  expect box.height > box.width and box.y + box.height <= 800.0
+  expect not tab.overflows_horizontally(css("html"))
+  expect color_at(tab, at(640, 520)).b > 200
+  click_on(tab, [at(900, 240)])
+  expect text_of(tab, "#lit") == "3 of 4"
+}
