@@ -78,7 +78,7 @@ main > footer {
 .progress { margin: 0; color: var(--gold); }
 .progress.is-trouble { color: #ff9a86; }
 
-.toolbar { display: flex; flex: none; }
+.toolbar, .settings { display: flex; flex: none; }
 
 .onward { display: flex; gap: 0.5rem; min-height: 2.5rem; margin-top: auto; }
 .onward button { flex: 1; }

@@ -1,9 +1,12 @@
 // Carry the Candle Through: draw the shortest walk that makes every patch of mosaic glint.
+import icons { Icon }
 import widgets/shortcuts
+import ./chimes
 import ./controls { Toolbar }
 import ./game
 import ./gauge { Gauge }
 import ./hall_list { HallList }
+import ./help { Help }
 import ./medallion { Medallion }
 import ./score { Score }
 import ./stage { Stage }
@@ -11,6 +14,7 @@ import ./words
 
 view Page() {
   var listener = shortcuts.Listener()
+  var shows_help = false
 
   <div
     class="page dark"
@@ -18,13 +22,30 @@ view Page() {
       if @listener.press(event, controls.commands) is some(action) { controls.run(action) }
     }
   >
-    <header><h1>"Carry the Candle Through"</h1><HallList/></header>
+    <header>
+      <h1>"Carry the Candle Through"</h1>
+      <HallList/>
+      <div class="settings">
+        <button
+          class="ghost icon"
+          aria-label="Mute"
+          aria-pressed={chimes.is_muted}
+          on.click={chimes.toggle()}
+        >
+          <Icon name={if chimes.is_muted { icons.volume_x } else { icons.volume_2 }}/>
+        </button>
+        <button class="ghost icon" aria-label="How to play" on.click={@shows_help = true}>
+          <Icon name={icons.circle_question_mark}/>
+        </button>
+      </div>
+    </header>
     <main>
       <hgroup><h2>{game.level.title}</h2><p>{game.level.lesson}</p></hgroup>
       <div class="stage"><Stage key={game.level.title}/></div>
       <footer><Progress/><Toolbar/></footer>
       <aside><Medallion key={game.level.title}/><Gauge/><Score/><Onward/></aside>
     </main>
+    if @shows_help { <Help on.close={@shows_help = false}/> }
   </div>
 }
 

@@ -84,3 +84,21 @@ test "a replay walks slowly from the door, and a change to the walk ends it" {
   let_the_bearer_arrive()
   expect text_of(tab, "#lit") == "3 of 4" and not tab.is_visible("Watch again")
 }
+
+test "the help opens and closes, and its keys don't reach the walk behind it" {
+  tab = open_game()
+  click_on(tab, [at(340, 520)])
+  tab.click("How to play")
+  tab.press("r")
+  tab.click("Back to the hall")
+  expect not tab.is_visible("Back to the hall") and text_of(tab, "#walked") == "2.00 m"
+}
+
+test "muting is remembered" {
+  tab = open_game()
+  tab.press("m")
+  tab.reload()
+  expect tab.attribute("Mute", "aria-pressed") == "true"
+  tab.click("Mute")
+  expect tab.attribute("Mute", "aria-pressed") == "false"
+}

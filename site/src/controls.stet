@@ -1,15 +1,17 @@
 // The buttons under the floor plan, and the keys that do the same.
 import icons { Icon }
 import widgets/shortcuts { Command }
+import ./chimes
 import ./game
 
-pub type Action = undo | redo | start_over | cancel | hint
+pub type Action = undo | redo | start_over | cancel | hint | mute
 
 pub const commands: List<Command<Action>> = [
   Command { id: :undo, label: "Undo", keys: "mod+z" },
   Command { id: :redo, label: "Redo", keys: "mod+shift+z" },
   Command { id: :start_over, label: "Start over", keys: "r" },
   Command { id: :hint, label: "Show or hide the known walk", keys: "k" },
+  Command { id: :mute, label: "Turn the sound off or on", keys: "m" },
   Command { id: :cancel, label: "Cancel a drag", keys: "escape" },
 ]
 
@@ -20,6 +22,7 @@ pub fn run(action: Action) {
     :start_over => game.start_over()
     :cancel => game.cancel()
     :hint => game.toggle_hint()
+    :mute => chimes.toggle()
   }
 }
 

@@ -1,5 +1,6 @@
 // The state of play, and the things that a player can do to it.
 import storage
+import ./chimes
 import ./halls/levels { Level, levels }
 import ./halls/masonry
 import ./halls/wedge
@@ -52,7 +53,17 @@ task resume {
 
 pub fn advance(seconds: F64) {
   if @replayed != @editor.draft or @ending == :complete { @replayed = none }
-  _ = @procession.advance(@editor.walk, seconds, pace())
+  new_glints = @procession.advance(@editor.walk, seconds, pace())
+  chimes.ring_glints(@lit_count, new_glints)
+}
+
+task sound_the_ending {
+  restart on @ending
+
+  // While a mark is being moved, the ending can come and go many times a second.
+  if @editor.held_mark() is not none { return }
+  if @ending == :complete { chimes.ring_complete() }
+  if @ending == :burnt_out { chimes.ring_burnt_out() }
 }
 
 fn pace() -> Pace {

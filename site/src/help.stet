@@ -1,0 +1,27 @@
+// The dialog that explains the game.
+import ./controls
+import widgets/dialog
+import widgets/shortcuts
+
+pub view Help(on.close) {
+  <dialog.Dialog class="help" aria-label="How to play" on.close={on.close()}>
+    <h2 tabindex="-1" autofocus>"How to play"</h2>
+    <p>
+      "The gold tiles on these walls are set at slight angles. Each patch throws the candle's light "
+      "to the seated visitor only while the flame is in its wedge of floor, and no column is in the "
+      "way. Make every patch glint before the candle burns down, by as short a walk as you can."
+    </p>
+    <ul>
+      <li><b>"Click"</b>" the floor to walk there, or "<b>"drag"</b>" to draw a walk by hand."</li>
+      <li><b>"Drag a corner"</b>" to move it. Drop it on the next corner to remove it."</li>
+      <li>"Once the walk has ended, "<b>"drag its line"</b>" to add a corner."</li>
+      <li><b>"Click an empty seat"</b>" to move the visitor. That swings every wedge."</li>
+      <li>
+        "On the plan, the "<b>"arrow keys"</b>" aim, and Shift makes their steps finer. "
+        <b>"Enter"</b>" walks there, or picks up a corner and puts it down."
+      </li>
+    </ul>
+    <shortcuts.Sheet commands={controls.commands}/>
+    <button class="primary" on.click={on.close()}>"Back to the hall"</button>
+  </dialog.Dialog>
+}
