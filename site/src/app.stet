@@ -70,6 +70,8 @@ view Onward() {
       <button on.click={game.replay()}>"Watch again"</button>
       if game.next_level() is some(next) {
         <button class="primary" on.click={game.enter(next)}>"Next hall"</button>
+      } else if game.level.title != game.tonight?.title {
+        <button class="primary" on.click={game.enter_tonight()}>"Play tonight's"</button>
       }
     }
   </div>

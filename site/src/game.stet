@@ -1,8 +1,10 @@
 // The state of play, and the things that a player can do to it.
 import storage
+import time
 import ./chimes
 import ./halls/levels { Level, levels }
 import ./halls/masonry
+import ./halls/nightly
 import ./halls/wedge
 import ./planning/draft { Draft }
 import ./planning/editor { Editor }
@@ -15,6 +17,10 @@ import ./vector { Vector }
 pub var level = levels[0]
 pub var editor = Editor(levels[0].hall)
 pub var procession = at_the_door(levels[0].hall.room)
+
+// Tonight's hall takes a moment to make, so that waits until it's first asked for.
+pub var tonight: Level? = none
+
 pub var shows_hint = false
 
 // The draft that's being replayed. Any change to the draft ends the replay.
@@ -44,6 +50,12 @@ pub fn enter(next: Level) {
   @editor = Editor(next.hall)
   @procession = at_the_door(next.hall.room)
   @shows_hint = false
+}
+
+pub fn enter_tonight() {
+  today = time.date(Clock.now() + 1m * Window.utc_offset_minutes())
+  if @tonight?.title != nightly.title(today) { @tonight = nightly.level(today) }
+  if @tonight is some(tonight) { enter(tonight) }
 }
 
 // A player who comes back starts in the first hall that they haven't finished.

@@ -1,5 +1,7 @@
-import test_tabs { wait }
+import test_tabs { css, open_blank_tab, wait }
+import time { Date }
 import ./halls/masonry { at }
+import ./halls/nightly
 import ./player { click_on, color_at, open_game, text_of }
 
 with test_tabs
@@ -29,4 +31,27 @@ test "the page says when columns hide patches from the visitor, until they chang
   click_on(tab, [at(1250, 520)])
   expect text_of(tab, ".progress") == "Click the floor to walk there, or drag from the candle."
   expect text_of(tab, "#walked") == "0.00 m"
+}
+
+test "tonight's hall follows the player's own calendar, and can be completed" {
+  set_time_limit(120s)
+
+  // The test's clock starts at 09:00 UTC on March 1, when it's still February in Hawaii.
+  tab = open_blank_tab()
+  tab.set_time_zone("Pacific/Honolulu")
+  tab.visit("/")
+  tab.set_frame_rate(5)
+  tab.click("Tonight's hall")
+  expect text_of(tab, "h2") == "The Hall of 2027-02-28"
+  hall = nightly.level(Date { year: 2027, month: 2, day: 28 }).hall
+  click_on(tab, hall.known_route.corners)
+  expect text_of(tab, "figcaption") == "Tonight's Rose"
+  expect tab.count(css("nav button:last-child .is-lit")) == 3
+
+  tab.hide()
+  wait(2h)
+  tab.show()
+  tab.click("Tonight's hall")
+  expect text_of(tab, "h2") == "The Hall of 2027-03-01"
+  expect text_of(tab, "#best") == "No complete walk yet"
 }

@@ -1,7 +1,8 @@
 // The pictures that the glints make. Each is a list of shapes, from the back to the front.
-import ./shape { Shape, blob, circle, leaf, paired, polygon, ribbon, star, waves }
+import random
+import ./shape { Glass, Shape, blob, circle, leaf, paired, polygon, ribbon, star, waves }
 
-pub type Picture = morning_star | fish | owl | tree | ship | sun | dove | peacock
+pub type Picture = morning_star | fish | owl | tree | ship | sun | dove | peacock | rose(seed: Int)
 
 pub table Picture.title(self) -> Str {
   :morning_star => "The Morning Star"
@@ -12,6 +13,7 @@ pub table Picture.title(self) -> Str {
   :sun          => "The Unconquered Sun"
   :dove         => "The Dove"
   :peacock      => "The Peacock"
+  :rose(_)      => "Tonight's Rose"
 }
 
 pub fn Picture.shapes(self) -> List<Shape> {
@@ -24,6 +26,7 @@ pub fn Picture.shapes(self) -> List<Shape> {
     :sun => sun()
     :dove => dove()
     :peacock => peacock()
+    :rose(seed) => rose(seed)
   }
 }
 
@@ -194,5 +197,25 @@ fn peacock() -> List<Shape> {
       ribbon(:turquoise, (2, -26), (4, -34), (10, -40), (3.5, 8.0)),
       circle(:lapis, (-1, -20), 10.0),
       circle(:ivory, (-3, -22), 2.6),
+    ]
+}
+
+// A rose window, whose colors and number of petals come from the seed.
+fn rose(seed: Int) -> List<Shape> {
+  var rng = random.new(seed)
+  var darks: List<Glass> = [:lapis, :pine, :ruby]
+  var lights: List<Glass> = [:ivory, :sky, :turquoise, :amber]
+  rng.shuffle(edit darks)
+  rng.shuffle(edit lights)
+  petals = 5 + rng.below(5)
+  width = 230.0 / F64(petals)
+  [circle(darks[0], (0, 0), 100.0)]
+    + circle(lights[0], (0, -78), 8.0).around(petals, shift: 0.5)
+    + leaf(:gold, (0, -8), (0, -93), width).around(petals)
+    + leaf(darks[1], (0, -34), (0, -78), width / 2.2).around(petals)
+    + leaf(lights[1], (0, 0), (0, -62), width / 1.6).around(petals, shift: 0.5)
+    + [
+      circle(darks[2], (0, 0), 25.0),
+      star(:pale_gold, (0, 0), points: petals, outer: 22.0, inner: 11.0),
     ]
 }
