@@ -1,7 +1,7 @@
 // The dialog that explains the game.
-import ./controls
 import widgets/dialog
 import widgets/shortcuts
+import ./controls
 
 pub view Help(on.close) {
   <dialog.Dialog class="help" aria-label="How to play" on.close={on.close()}>

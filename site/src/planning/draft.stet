@@ -41,7 +41,9 @@ const tolerances = [24.0, 12.0, 6.0, 3.0]
 // straight legs, unless that would lose a glint that the player has already seen.
 pub fn Draft.straightened(self, hall: Hall, first: Size) -> Draft {
   require first <= @marks.size
-  claim keeps_every_glint(@walk(hall), result.walk(hall))
+  claim if @walk(hall) returns before and result.walk(hall) returns after {
+    every i, glint in before.glints { glint is none or after.glints[i] is not none }
+  }
 
   drawn = @walk(hall)
   for tolerance in tolerances {
