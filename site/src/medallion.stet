@@ -2,7 +2,7 @@
 import browser
 import ./game
 import ./mosaic/tiling { Tile }
-import ./paint/brush { Pen, fit_to_screen, layer, pen_of }
+import ./paint/brush { Pen, fit_to_screen, layer, pen_of, shimmer_time }
 import ./paint/tiles { kindling_seconds }
 
 // There are too many tiles to paint in every frame, so the ones that aren't changing are kept here.
@@ -53,7 +53,7 @@ fn animate(canvas: HTMLCanvasElement) {
       backing = new_backing(canvas.width, pieces, settled_pieces())
     }
 
-    paint(pen, backing, pieces, now / 1000.0)
+    paint(pen, backing, pieces, shimmer_time(now))
   }
 }
 

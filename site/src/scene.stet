@@ -17,14 +17,16 @@ const flash_seconds = 1.1
 // Where the player is pointing, and what a press there would take hold of.
 pub data Aim { place: Vector, target: Target }
 
-// What stays the same from frame to frame, for one hall on a canvas of one size.
-pub type Layers { floor: Pen, light_map: Pen }
+// What's kept from frame to frame, for one hall on a canvas of one size. Lighting the floor is the
+// slowest part of a frame, so `lit_for` has the place and the size of the flame that it was last
+// done for.
+pub type Layers { floor: Pen, light_map: Pen, lit_floor: Pen, lit_for: (Vector, F64)? = none }
 
 pub fn new_layers(canvas: HTMLCanvasElement) -> Layers {
   pen = layer(canvas.width, canvas.height)
   look_at_plan(pen)
   floor.paint(pen, game.room)
-  Layers { floor: pen, light_map: light.new_map() }
+  Layers { floor: pen, light_map: light.new_map(), lit_floor: layer(canvas.width, canvas.height) }
 }
 
 fn look_at_plan(pen: Pen) {
@@ -37,17 +39,25 @@ fn look_at_plan(pen: Pen) {
 
 fn candle() -> Vector { vector.of(game.editor.walk.place(game.walked)) }
 
-// The flame flickers, sinks as the wax runs low, and is 0 once it's out.
-fn flame_size(time: F64) -> F64 {
+// The flame sinks as the wax runs low, and is 0 once it's out.
+fn flame_size() -> F64 {
   if game.ending == :burnt_out { return 0.0 }
   left = 1.0 - F64(game.walked) / F64(game.level.hall.wax)
-  flicker = 0.025 * (9.0 * time).sin() + 0.02 * (14.3 * time).sin() + 0.02 * (3.1 * time).sin()
-  (0.72 + 0.28 * left.sqrt()) * (1.0 + flicker)
+  0.72 + 0.28 * left.sqrt()
 }
 
-pub fn paint(pen: Pen, layers: Layers, aim: Aim?, time: F64) {
-  paint_lit_floor(pen, layers, flame_size(time))
-  pen.save()
+fn flicker(time: F64) -> F64 {
+  1.0 + 0.05 * (9.0 * time).sin() + 0.04 * (14.3 * time).sin() + 0.04 * (3.1 * time).sin()
+}
+
+pub fn paint(pen: Pen, edit layers: Layers, aim: Aim?, time: F64) {
+  if layers.lit_for != (candle(), flame_size()) {
+    light_the_floor(layers)
+    layers.lit_for = (candle(), flame_size())
+  }
+
+  pen.reset()
+  pen.draw_image(layers.lit_floor.canvas, 0, 0)
   look_at_plan(pen)
   paint_wedges(pen, aim)
   if game.shows_hint { trail.paint_known_route(pen, game.level.hall) }
@@ -56,14 +66,14 @@ pub fn paint(pen: Pen, layers: Layers, aim: Aim?, time: F64) {
   paint_marks(pen, aim)
   furniture.paint_bearer(pen, candle(), game.procession.heading)
   paint_glints(pen)
-  furniture.paint_flame(pen, candle(), flame_size(time))
-  pen.restore()
+  furniture.paint_flame(pen, candle(), flame_size() * flicker(time))
 }
 
-fn paint_lit_floor(pen: Pen, layers: Layers, flame: F64) {
-  pen.save()
+fn light_the_floor(layers: Layers) {
+  pen = layers.lit_floor
+  pen.reset()
   look_at_plan(pen)
-  light.paint(pen, layers.light_map, game.room.columns, candle(), 1.0 + 850.0 * flame)
+  light.paint(pen, layers.light_map, game.room.columns, candle(), 1.0 + 850.0 * flame_size())
   pen.reset_transform()
 
   // The first copy is tinted by the light, and the second cuts away all that's outside the walls.
@@ -71,7 +81,6 @@ fn paint_lit_floor(pen: Pen, layers: Layers, flame: F64) {
   pen.draw_image(layers.floor.canvas, 0, 0)
   pen.global_composite_operation = :destination_in
   pen.draw_image(layers.floor.canvas, 0, 0)
-  pen.restore()
 }
 
 // A wedge is gold until its patch has glinted, and then fades to blue.
@@ -104,9 +113,7 @@ fn paint_furniture(pen: Pen, time: F64) {
     }
   }
 
-  for column in game.room.columns {
-    furniture.paint_column(pen, column, candle(), flame_size(time))
-  }
+  for column in game.room.columns { furniture.paint_column(pen, column, candle(), flame_size()) }
 
   for seat in game.room.seats { furniture.paint_seat(pen, vector.of(seat)) }
   furniture.paint_visitor(pen, vector.of(game.visitor), candle())

@@ -1,7 +1,7 @@
 // The canvas with the floor plan, and the pointer and the keys that draw on it.
 import browser
 import ./game
-import ./paint/brush { fit_to_screen, pen_of }
+import ./paint/brush { fit_to_screen, pen_of, shimmer_time }
 import ./paint/viewport { Viewport }
 import ./scene { Aim }
 import ./vector { Vector, xy }
@@ -118,7 +118,7 @@ fn animate(canvas: HTMLCanvasElement) {
     game.advance(min(now - last_frame, 250.0) / 1000.0)
     last_frame = now
     if fit_to_screen(canvas) { layers = scene.new_layers(canvas) }
-    scene.paint(pen, layers, @aim, now / 1000.0)
+    scene.paint(pen, edit layers, @aim, shimmer_time(now))
   }
 }
 

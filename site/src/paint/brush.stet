@@ -39,6 +39,12 @@ pub fn fit_to_screen(canvas: HTMLCanvasElement) -> Bool {
   true
 }
 
+// The clock, in seconds, for flickers and twinkles. It stands still for those who'd rather not see
+// them.
+pub fn shimmer_time(frame_time: F64) -> F64 {
+  if Window.matches_media("(prefers-reduced-motion: reduce)") { 0.0 } else { frame_time / 1000.0 }
+}
+
 pub fn trace_line(pen: Pen, places: [Vector]) {
   pen.begin_path()
   for place in places { pen.line_to(place.x, place.y) }
