@@ -15,7 +15,7 @@ body { background: var(--night); }
 
 .page {
   display: grid;
-  grid-template-rows: auto minmax(0, 1fr);
+  grid-template: auto minmax(0, 1fr) / minmax(0, 1fr);
   max-width: 110rem;
   height: 100dvh;
   min-height: 38rem;

@@ -21,5 +21,5 @@ button > :global(.flames) { font-size: 0.55rem; }
 
 @media (max-width: 46rem) {
   nav { order: 1; width: 100%; gap: 0.2rem; }
-  button { flex: 1; height: 2.4rem; }
+  button { flex: 1; width: auto; min-width: 0; height: 2.4rem; }
 }
