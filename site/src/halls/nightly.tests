@@ -18,3 +18,12 @@ test "on any night, a player who draws the known route completes the picture" {
     expect walk.lit_count(0) == 0 and hall.room.patches.size >= 7
   }
 }
+
+// On these nights, a sliver of a wedge used to reach the door between two columns.
+test "no patch glints before the walk has begun" {
+  set_time_limit(120s)
+  for night in ["2028-08-09", "2029-03-27", "2031-05-25"] {
+    hall = level(Date.parse(night) else panic("it's a date")).hall
+    expect Draft {}.walk(hall).lit_count(0) == 0
+  }
+}

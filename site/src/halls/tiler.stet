@@ -74,7 +74,9 @@ fn fits(room: Room, patch: Patch) -> Bool {
 // A fair patch has room to stand in its wedge, and none of that is in the doorway.
 fn is_fair(room: Room, patch: Patch, visitor: Point) -> Bool {
   places = search.standing_places(room, patch, visitor)
-  places.size >= 24 and places.all(place => gap(place, room.door) >= door_gap)
+  places.size >= 24
+    and not patch.glints(room.door, visitor, room.columns)
+    and places.all(place => gap(place, room.door) >= door_gap)
 }
 
 // Wedges that keep away from the middle make the walk go around the room. Long ones that cross it
