@@ -1,6 +1,7 @@
 // Carry the Candle Through: draw the shortest walk that makes every patch of mosaic glint.
 import icons { Icon }
 import widgets/shortcuts
+import widgets/tooltips
 import ./chimes
 import ./controls { Toolbar }
 import ./game
@@ -28,13 +29,13 @@ view Page() {
       <div class="settings">
         <button
           class="ghost icon"
-          aria-label="Mute"
+          aria-label="Mute" data-tip="Mute"
           aria-pressed={chimes.is_muted}
           on.click={chimes.toggle()}
         >
           <Icon name={if chimes.is_muted { icons.volume_x } else { icons.volume_2 }}/>
         </button>
-        <button class="ghost icon" aria-label="How to play" on.click={@shows_help = true}>
+        <button class="ghost icon" aria-label="How to play" data-tip="How to play" on.click={@shows_help = true}>
           <Icon name={icons.circle_question_mark}/>
         </button>
       </div>
@@ -45,6 +46,7 @@ view Page() {
       <footer><Progress/><Toolbar/></footer>
       <aside><Medallion key={game.level.title}/><Gauge/><Score/><Onward/></aside>
     </main>
+    <tooltips.Tooltips/>
     if @shows_help { <Help on.close={@shows_help = false}/> }
   </div>
 }

@@ -119,7 +119,11 @@ pub fn next_level() -> Level? {
   levels.get((try levels.find_where(it => it.title == @level.title)) + 1)
 }
 
-pub fn cancel() { @editor.cancel() }
+// A change of seat takes effect at the press, so even a gesture that's canceled can set a record.
+pub fn cancel() {
+  @editor.cancel()
+  note_record()
+}
 
 pub fn undo() { @editor.undo() }
 

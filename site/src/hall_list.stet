@@ -19,7 +19,7 @@ pub view HallList() {
 view Niche(title: Str, level: Level?, children: view(), on.click) {
   <button
     class="plain"
-    title={title}
+    data-tip={title}
     aria-label={title}
     aria-current={if level?.title == game.level.title { "true" }}
     on.click={on.click()}

@@ -2,7 +2,7 @@
 
 canvas {
   display: block;
-  width: min(100%, 40dvh);
+  width: min(100%, max(9rem, 100dvh - 27rem));
   aspect-ratio: 1;
   margin: auto;
   border-radius: 50%;

@@ -93,7 +93,7 @@ fn paint_wedges(pen: Pen, aim: Aim?) {
 
   for i, patch in game.room.patches {
     if game.procession.shone_for[i] is some(age) {
-      patches.paint_wedge(pen, game.wedges[i], moonlight, 0.22)
+      patches.paint_wedge(pen, game.wedges[i], moonlight, 0.3)
       patches.paint_wedge(pen, game.wedges[i], gold, 2.0 * (1.0 - age / flash_seconds))
     } else {
       would_glint = aimed_at is some(point) and patch.glints(point, game.visitor, game.room.columns)

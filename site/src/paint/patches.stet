@@ -22,7 +22,7 @@ pub fn paint_wedge(pen: Pen, outline: [Vector], color: Color, strength: F64) {
     )
     pen.fill_style = radial(pen, apex, 1400.0, stops)
     pen.fill()
-    stroke(pen, color.css(0.12 + 0.2 * strength), 1.5)
+    stroke(pen, color.css(0.38 * strength.sqrt()), 1.5)
   })
 }
 
