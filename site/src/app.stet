@@ -29,13 +29,19 @@ view Page() {
       <div class="settings">
         <button
           class="ghost icon"
-          aria-label="Mute" data-tip="Mute"
+          aria-label="Mute"
+          data-tip="Mute"
           aria-pressed={chimes.is_muted}
           on.click={chimes.toggle()}
         >
           <Icon name={if chimes.is_muted { icons.volume_x } else { icons.volume_2 }}/>
         </button>
-        <button class="ghost icon" aria-label="How to play" data-tip="How to play" on.click={@shows_help = true}>
+        <button
+          class="ghost icon"
+          aria-label="How to play"
+          data-tip="How to play"
+          on.click={@shows_help = true}
+        >
           <Icon name={icons.circle_question_mark}/>
         </button>
       </div>

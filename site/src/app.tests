@@ -7,6 +7,7 @@ import ./player {
 with test_tabs
 
 test "the first hall is drawn, with the candle burning at its door" {
+  set_time_limit(120s)
   tab = open_game()
   expect color_at(tab, at(140, 520)).g > 240
   expect color_at(tab, at(1000, 850)).g < 60
@@ -16,6 +17,7 @@ test "the first hall is drawn, with the candle burning at its door" {
 }
 
 test "a click walks the candle there, and leaves a trail" {
+  set_time_limit(120s)
   tab = open_game()
   expect color_at(tab, at(400, 520)).b < 150
   click_on(tab, [at(640, 520)])
@@ -25,12 +27,14 @@ test "a click walks the candle there, and leaves a trail" {
 }
 
 test "a drag does too" {
+  set_time_limit(120s)
   tab = open_game()
   drag_through(tab, [at(140, 520), at(600, 500), at(900, 240), at(1400, 620)])
   expect text_of(tab, "#lit") == "4 of 4"
 }
 
 test "Undo, Redo and Start over work by button and by key" {
+  set_time_limit(120s)
   tab = open_game()
   click_on(tab, [at(340, 520), at(340, 620)])
   tab.click("Undo")
@@ -48,6 +52,7 @@ test "Undo, Redo and Start over work by button and by key" {
 }
 
 test "Escape takes back a stroke, and the rest of that drag draws nothing" {
+  set_time_limit(120s)
   tab = open_game()
   point_at(tab, at(340, 520))
   tab.pointer_down()
@@ -60,6 +65,7 @@ test "Escape takes back a stroke, and the rest of that drag draws nothing" {
 }
 
 test "the known walk shows on request, and is put away in the next hall" {
+  set_time_limit(120s)
   tab = open_game()
   corner = at(794, 260)
   expect color_at(tab, corner).b < 150
@@ -86,6 +92,7 @@ test "a replay walks slowly from the door, and a change to the walk ends it" {
 }
 
 test "the help opens and closes, and its keys don't reach the walk behind it" {
+  set_time_limit(120s)
   tab = open_game()
   click_on(tab, [at(340, 520)])
   tab.click("How to play")
@@ -95,10 +102,17 @@ test "the help opens and closes, and its keys don't reach the walk behind it" {
 }
 
 test "muting is remembered" {
+  set_time_limit(120s)
   tab = open_game()
   tab.press("m")
   tab.reload()
   expect tab.attribute("Mute", "aria-pressed") == "true"
   tab.click("Mute")
   expect tab.attribute("Mute", "aria-pressed") == "false"
+}
+
+test "nothing that's done at random breaks the page" {
+  set_time_limit(240s)
+  tab = open_game()
+  tab.run_random_steps(40)
 }

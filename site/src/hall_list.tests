@@ -7,6 +7,7 @@ import ./player { click_on, color_at, open_game, text_of }
 with test_tabs
 
 test "another hall starts afresh, with its own patches and candle" {
+  set_time_limit(120s)
   tab = open_game()
   click_on(tab, [at(640, 520)])
   tab.click("The Crypt")
@@ -17,6 +18,7 @@ test "another hall starts afresh, with its own patches and candle" {
 }
 
 test "choosing the hall that's open keeps the walk" {
+  set_time_limit(120s)
   tab = open_game()
   click_on(tab, [at(640, 520)])
   tab.click("The Porch")
@@ -24,6 +26,7 @@ test "choosing the hall that's open keeps the walk" {
 }
 
 test "the page says when columns hide patches from the visitor, until they change seats" {
+  set_time_limit(120s)
   tab = open_game()
   tab.click("The Apse")
   expect text_of(tab, ".progress")

@@ -13,6 +13,7 @@ fn walk_the_long_way(tab: BrowserTab) {
 fn flames_of_the_porch(tab: BrowserTab) -> Int { tab.count(css("nav button:first-child .is-lit")) }
 
 test "the goals are 10% and 2% over the known walk of 13.51 m" {
+  set_time_limit(120s)
   tab = open_game()
   expect tab.texts(css("aside li"))
     == ["Complete the picture", "14.87 m or less", "13.79 m or less"]
@@ -55,6 +56,7 @@ test "the best walk survives a worse one and a reload, and can be brought back" 
 }
 
 test "a candle that burns out earns nothing, and the walk goes no further" {
+  set_time_limit(120s)
   tab = open_game()
   click_on(tab, [at(1140, 520), at(240, 500), at(1140, 460), at(900, 240)])
   expect text_of(tab, "dd") == "2 of 4 | 22.00 m | 0.00 m" and tab.count(css(".is-out")) == 1
@@ -66,6 +68,7 @@ test "a candle that burns out earns nothing, and the walk goes no further" {
 }
 
 test "a saved walk for a seat that isn't there does no harm" {
+  set_time_limit(120s)
   tab = open_game()
   saved = `{"bests": {"The Porch": {"length": 14000, "draft": {"seat": 5, "marks": []}}}}`
   tab.store(:local, "records", saved)

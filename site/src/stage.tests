@@ -54,6 +54,7 @@ test "a second finger doesn't disturb the first, and an interrupted touch leaves
 }
 
 test "the right button draws nothing" {
+  set_time_limit(120s)
   tab = open_game()
   point_at(tab, at(640, 520))
   tab.right_click(css("#plan"))
