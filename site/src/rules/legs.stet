@@ -82,7 +82,6 @@ pub fn footfalls_along(legs: [Leg], door: Point, wax: Size) -> List<Footfall> {
 
     reach = min(leg.end(), wax)
     while walked < reach {
-      invariant min(wax, leg.start) <= walked <= reach
       invariant footfalls.last()?.walked == walked and do_follow(footfalls, legs, door)
 
       walked = min(walked + stride, reach)

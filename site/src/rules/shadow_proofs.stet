@@ -17,6 +17,8 @@ pub proof fn a_covered_line_is_blocked(disc: Disc, from: Point, to: Point, part:
   line = from.to(to)
   to_center = from.to(disc.center)
   ahead = line.dot(to_center)
+
+  // Being covered means that a parabola dips below zero, and `blocks` looks at its lowest point.
   distances_along(disc, from, to, part, whole)
   lowest_point(line.squared(), ahead, to_center.squared() - disc.radius * disc.radius, part, whole)
 }
@@ -69,12 +71,11 @@ proof fn lowest_point(a: Int, b: Int, c: Int, part: Int, whole: Int) {
     == (a - 2 * b + c) * whole * whole + a * rest * rest + 2 * (b - a) * rest * whole
   prove a * parabola(a, b, c, part, whole) == turn * turn + (a * c - b * b) * whole * whole
   prove turn * turn >= 0
-  if a > 0 { mul_nonnegative(a - 1, -parabola(a, b, c, part, whole)) }
-  if a * c - b * b >= 0 { mul_nonnegative(a * c - b * b, whole * whole) }
 }
 
 proof fn value_at_the_turn(a: Int, b: Int, c: Int) {
   claim if a > 0 and a * c - b * b < 0 { parabola(a, b, c, b, a) < 0 }
 
+  // The turn is `b` out of `a` of the way along.
   prove parabola(a, b, c, b, a) == a * (a * c - b * b)
 }
