@@ -49,3 +49,12 @@ test "the candle beside the plan is as tall as the wax that's left" {
   click_on(tab, [at(690, 520)])
   expect (tab.bounding_box(css(".wax")).height / whole).is_near(0.75, 0.01)
 }
+
+test "the known walk has a ring around the seat that it's for" {
+  set_time_limit(120s)
+  tab = open_game()
+  tab.click("The Apse")
+  tab.click("Known walk")
+  wait(400ms)
+  expect color_at(tab, at(1290, 520)).g > 180 and color_at(tab, at(550, 790)).g < 150
+}

@@ -33,6 +33,10 @@ test "a long walk earns one flame, and reshaping it earns more" {
   expect flames_of_the_porch(tab) == 1
   drag_through(tab, [at(760, 520), at(620, 450)])
   expect flames_of_the_porch(tab) == 2 and tab.count(css("li.is-met")) == 2
+
+  // The same length would earn three flames in the Nave, whose known walk is longer.
+  tab.click("The Nave")
+  expect flames_of_the_porch(tab) == 2 and tab.count(css("li.is-met")) == 0
 }
 
 test "the best walk survives a worse one and a reload, and can be brought back" {

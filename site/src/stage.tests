@@ -83,3 +83,13 @@ test "on a phone the plan is turned, everything fits, and the walk is kept" {
   click_on(tab, [at(900, 240)])
   expect text_of(tab, "#lit") == "3 of 4"
 }
+
+test "the arrow keys follow the screen when the plan is turned" {
+  set_time_limit(120s)
+  tab = open_game()
+  tab.resize(390, 800)
+  tab.focus(css("#plan"))
+  press_times(tab, "up", 8)
+  tab.press("enter")
+  expect walked(tab) == "1.60 m" and text_of(tab, "#lit") == "1 of 4"
+}
