@@ -10,6 +10,7 @@ import ./planning/draft { Draft }
 import ./planning/editor { Editor }
 import ./procession { Pace, Procession }
 import ./records { Best, Records }
+import ./rules/geometry { Point }
 import ./rules/rating { Flames }
 import ./rules/room { Room }
 import ./vector { Vector }
@@ -22,6 +23,7 @@ pub var procession = at_the_door(levels[0].hall.room)
 pub var tonight: Level? = none
 
 pub var shows_hint = false
+pub live dots: List<Point> = if @shows_hint { @level.hall.known_route.corners } else { [] }
 
 // The draft that's being replayed. Any change to the draft ends the replay.
 var replayed: Draft? = none
@@ -90,9 +92,9 @@ pub fn replay() {
 
 pub fn toggle_hint() { @shows_hint = not @shows_hint }
 
-pub fn press(place: Vector, reach: F64) { @editor.press(place, reach) }
+pub fn press(place: Vector, reach: F64) { @editor.press(place, reach, dots: @dots) }
 
-pub fn drag(place: Vector) { @editor.drag(place) }
+pub fn drag(place: Vector, is_slip: Bool = false) { @editor.drag(place, is_slip: is_slip) }
 
 pub fn release() {
   @editor.release()

@@ -1,4 +1,5 @@
 // Following the known walk, as a player who is stuck would.
+import clock { FakeClock }
 import math { tau }
 import random { Rng }
 import test_tabs
@@ -7,7 +8,7 @@ import time { Date }
 import ./halls/levels { levels }
 import ./halls/masonry { at }
 import ./halls/nightly
-import ./player { click_on, let_the_bearer_arrive, open_game, pixel, text_of }
+import ./player { click_on, drag_through, let_the_bearer_arrive, open_game, pixel, text_of }
 import ./rules/geometry { Point }
 import ./vector { xy }
 
@@ -67,4 +68,63 @@ test "in every hall, a hand that takes the ringed seat and follows the dots matc
     expect text_of(tab, "h2, .progress")
       == "{level.title} | Complete, and as short as the known walk."
   }
+}
+
+test "a click in reach of a dot goes to it, as one step, and a click out of reach doesn't" {
+  set_time_limit(120s)
+  tab = open_game()
+  tab.click("Known walk")
+  click_on(tab, [at(547, 384)])
+  expect text_of(tab, "#walked") == "4.24 m"
+  tab.click("Undo")
+  expect text_of(tab, "#walked") == "0.00 m"
+  click_on(tab, [at(581, 384)])
+  expect text_of(tab, "#walked") == "4.62 m"
+}
+
+// The cursor starts at the door, (140, 520), and these keys take it to (540, 376), which is 4.26 m
+// off.
+test "Enter goes to a dot too" {
+  set_time_limit(120s)
+  tab = open_game()
+  tab.click("Known walk")
+  tab.focus(css("#plan"))
+  for key in List.filled(20, "right") + List.filled(7, "up") + ["shift+up", "enter"] {
+    tab.press(key)
+  }
+
+  let_the_bearer_arrive()
+  expect text_of(tab, "#walked") == "4.24 m"
+}
+
+test "a corner that's on a dot can be dragged 4 pixels off it" {
+  set_time_limit(120s)
+  tab = open_game()
+  tab.click("Known walk")
+  click_on(tab, [at(541, 384), at(794, 260)])
+  expect text_of(tab, "#walked") == "7.06 m"
+  drag_through(tab, [at(541, 384), at(541, 391)])
+  expect text_of(tab, "#walked") == "7.07 m"
+}
+
+// The clock reads noon UTC on 2027-01-08.
+test "a slipping finger gets each of three dots that are all within its reach"
+    with Clock = FakeClock { ms: 1_799_409_600_000 } {
+  set_time_limit(120s)
+  tab = open_game()
+  tab.resize(390, 800)
+  tab.click("Tonight's hall")
+  tab.click("Known walk")
+  expect text_of(tab, "h2") == "The Hall of 2027-01-08"
+  dots = nightly.level(Date { year: 2027, month: 1, day: 8 }).hall.known_route.corners
+  expect dots.size == 7 and dots[..3] == [at(251, 260), at(263, 237), at(290, 216)]
+  for dot in dots {
+    (x, y) = pixel(tab, dot)
+    tab.finger_down(css("#plan"), x + 3.0, y)
+    tab.finger_move(css("#plan"), x + 3.0, y + 3.0)
+    tab.finger_up()
+  }
+
+  let_the_bearer_arrive()
+  expect text_of(tab, "#lit") == "9 of 9" and text_of(tab, "#walked") == "22.78 m"
 }

@@ -10,6 +10,9 @@ import ./vector { Vector, xy }
 const mouse_reach = 13.0
 const finger_reach = 22.0
 
+// A press may slip by 3 pixels before it lifts. The rest allows for the browser's rounding.
+const greatest_slip = 3.05
+
 // These are in centimeters: how far an arrow key moves the cursor, without Shift and with it.
 const key_step = 20.0
 const fine_key_step = 4.0
@@ -23,11 +26,21 @@ var cursor: Cursor? = none
 // Only the pointer that began a gesture can go on with it, so a second finger does nothing.
 var pointer_id: Int? = none
 
-live aim = if @cursor is some(cursor) and not game.editor.is_held() {
-  Aim { place: cursor.place, target: game.editor.target(cursor.place, cursor.reach) }
-} else {
-  none
+// This is measured on the window, since the plan can move under a pointer that's held still.
+var pressed_pixel = xy(0.0, 0.0)
+
+live aim = if @cursor is some(cursor) and not game.editor.is_held() { aim_of(cursor) } else { none }
+
+fn aim_of(cursor: Cursor) -> Aim {
+  target = game.editor.target(cursor.place, cursor.reach)
+  if target == :floor and game.editor.dot_near(cursor.place, cursor.reach, game.dots) is some(dot) {
+    return Aim { place: vector.of(dot), target }
+  }
+
+  Aim { place: cursor.place, target }
 }
+
+fn pixel_of(event: PointerEvent) -> Vector { xy(event.client_x, event.client_y) }
 
 fn cursor_of(event: PointerEvent) -> Cursor {
   viewport = Viewport { width: event.width, height: event.height }
@@ -42,12 +55,15 @@ fn press(event: PointerEvent) {
   if @pointer_id is none { game.release() }
   if game.editor.is_held() { return }
   @pointer_id = event.id
+  @pressed_pixel = pixel_of(event)
   game.press(cursor_of(event).place, cursor_of(event).reach)
 }
 
 fn move(event: PointerEvent) {
   @cursor = if event.touch { none } else { cursor_of(event) }
-  if @pointer_id == event.id { game.drag(cursor_of(event).place) }
+  if @pointer_id != event.id { return }
+  is_slip = vector.distance(@pressed_pixel, pixel_of(event)) <= greatest_slip
+  game.drag(cursor_of(event).place, is_slip: is_slip)
 }
 
 fn release(event: PointerEvent) {

@@ -1,6 +1,7 @@
 // What pressing, dragging and letting go do to a draft. Each gesture is one step for Undo.
 import extra/undo
 import ./detour
+import ./dots { next_in_reach }
 import ./draft { Draft }
 import ../rules/geometry { Point }
 import ../rules/hall { Hall }
@@ -18,7 +19,15 @@ pub type Target = seat(Size) | mark(Size) | leg(Size) | floor | nothing
 
 type Grip = drawing(first: Size) | moving(mark: Size)
 
-data Gesture { grip: Grip, before: Draft, pressed_at: Vector, has_moved: Bool = false }
+// A press near a dot draws or drags as any other does. If it turns out to be just a click, the
+// draft in `if_clicked` takes the place of what it did.
+data Gesture {
+  grip: Grip,
+  before: Draft,
+  pressed_at: Vector,
+  if_clicked: Draft?,
+  has_moved: Bool = false,
+}
 
 pub type Editor {
   pub readonly hall: Hall,
@@ -67,6 +76,13 @@ pub fn Editor.target(self, place: Vector, reach: F64) -> Target {
   :nothing
 }
 
+// The dot that a click here is meant for. `dots` has the known walk's corners while it's shown.
+pub fn Editor.dot_near(self, place: Vector, reach: F64, dots: [Point]) -> Point? {
+  corners = @walk.legs.map(leg => leg.to)
+  index = try (next_in_reach(dots, corners, place, reach) else nearest(dots, place, reach))
+  dots[index]
+}
+
 // Of points that are equally near, this picks the last, which is drawn on top.
 fn nearest(points: [Point], place: Vector, reach: F64) -> Size? {
   distances = points.map(point => vector.distance(vector.of(point), place))
@@ -80,26 +96,34 @@ fn Editor.is_near_leg(self, mark: Size, place: Vector, reach: F64) -> Bool {
   (line.size - 1).any_below(i => vector.distance_to_line(line[i], line[i + 1], place) <= reach)
 }
 
-pub fn Editor.press(edit self, place: Vector, reach: F64) {
+pub fn Editor.press(edit self, place: Vector, reach: F64, dots: [Point] = []) {
   if @is_held() { return }
+  if_clicked = @after_click_near_dot(place, reach, dots)
   match @target(place, reach) {
     :seat(seat) => @replace(Draft { ..@draft, seat })
-    :mark(mark) => @hold(:moving(mark), place)
+    :mark(mark) => @hold(:moving(mark), place, if_clicked)
     :leg(mark) => {
-      @hold(:moving(mark), place)
+      @hold(:moving(mark), place, if_clicked)
       point = detour.footing(@hall.room, place)
       @show(Draft { ..@draft, marks: @draft.marks[..mark] + [point] + @draft.marks[mark..] })
     }
     :floor => {
-      @hold(:drawing(@draft.marks.size), place)
+      @hold(:drawing(@draft.marks.size), place, if_clicked)
       @walk_to(place)
     }
     :nothing => {}
   }
 }
 
-fn Editor.hold(edit self, grip: Grip, place: Vector) {
-  @gesture = Gesture { grip, before: @draft, pressed_at: place }
+// It's none if no dot is in reach, or if the walk can't be added to.
+fn Editor.after_click_near_dot(self, place: Vector, reach: F64, dots: [Point]) -> Draft? {
+  if not @can_walk_on() { return none }
+  dot = try @dot_near(place, reach, dots)
+  if dot == @draft.tip(@hall) { @draft } else { Draft { ..@draft, marks: @draft.marks + [dot] } }
+}
+
+fn Editor.hold(edit self, grip: Grip, place: Vector, if_clicked: Draft?) {
+  @gesture = Gesture { grip, before: @draft, pressed_at: place, if_clicked }
 }
 
 fn Editor.walk_to(edit self, place: Vector) {
@@ -108,13 +132,15 @@ fn Editor.walk_to(edit self, place: Vector) {
   if is_a_step and @can_walk_on() { @show(Draft { ..@draft, marks: @draft.marks + [point] }) }
 }
 
-pub fn Editor.drag(edit self, place: Vector) {
+// A slip is a move so small, on the screen, that a press near a dot is still a click.
+pub fn Editor.drag(edit self, place: Vector, is_slip: Bool = false) {
   gesture = copy @gesture else return
   if not gesture.has_moved and vector.distance(gesture.pressed_at, place) < stroke_gap / 2.0 {
     return
   }
 
-  @gesture = Gesture { ..gesture, has_moved: true }
+  if_clicked = if is_slip { gesture.if_clicked } else { none }
+  @gesture = Gesture { ..gesture, if_clicked, has_moved: true }
   match gesture.grip {
     :drawing(_) => @walk_to(place)
     :moving(mark) => @show(@draft.with_mark_at(mark, detour.footing(@hall.room, place)))
@@ -124,6 +150,7 @@ pub fn Editor.drag(edit self, place: Vector) {
 pub fn Editor.release(edit self) {
   gesture = @gesture.take() else return
   match gesture.grip {
+    _ if gesture.if_clicked is some(clicked) => @show(clicked)
     :drawing(first) => @show(@draft.straightened(@hall, first))
     :moving(mark) if gesture.has_moved => @merge(mark)
 

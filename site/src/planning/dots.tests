@@ -1,0 +1,105 @@
+import math { tau }
+import random
+import time { Date }
+import ./draft { Draft }
+import ./editor { Editor }
+import ../halls/levels { levels }
+import ../halls/nightly
+import ../rules/fixtures { at, plain_hall }
+import ../rules/hall { Hall }
+
+const reach = 25.0
+
+fn click(edit editor: Editor, place: Point, dots: [Point]) {
+  editor.press(vector.of(place), reach, dots: dots)
+  editor.release()
+}
+
+fn marks_after(clicks: [Point], dots: [Point]) -> List<Point> {
+  var editor = Editor(plain_hall())
+  for place in clicks { click(edit editor, place, dots) }
+
+  editor.draft.marks
+}
+
+test "a click goes to a dot that's in reach, and to no other" {
+  expect marks_after([at(525, 300)], [at(500, 300)]) == [at(500, 300)]
+  expect marks_after([at(526, 300)], [at(500, 300)]) == [at(526, 300)]
+}
+
+test "dots that are close together are taken in order, and after that by nearness" {
+  dots: List<Point> = [at(500, 300), at(501, 300), at(510, 300)]
+  expect marks_after([at(510, 300), at(510, 300), at(490, 300)], dots) == dots
+  expect marks_after(dots + [at(600, 400), at(503, 300)], dots) == dots + [at(600, 400), dots[1]]
+}
+
+test "a dot that the known walk comes back to counts both times" {
+  dots = [at(500, 300), at(600, 400), at(500, 300), at(510, 300)]
+  expect marks_after(dots, dots) == dots
+}
+
+test "a second click on a dot adds nothing, not even a step to undo" {
+  var editor = Editor(plain_hall())
+  for place in [at(490, 300), at(510, 300)] { click(edit editor, place, [at(500, 300)]) }
+
+  editor.undo()
+  expect editor.draft.marks.is_empty() and not editor.can_undo()
+}
+
+test "a dot doesn't lengthen a walk that has ended" {
+  dots = [at(1000, 400), at(1010, 400)]
+  expect marks_after(dots, dots) == [at(1000, 400)]
+}
+
+test "a drag draws and moves corners just as it does with no dots" (
+  clicks: List<Point>,
+  start: Point,
+  path: List<Point>,
+) {
+  var plain = Editor(plain_hall())
+  for place in clicks { click(edit plain, place, []) }
+
+  for from in [start] + plain.draft.marks[..min(plain.draft.marks.size, 2)] {
+    if plain.target(vector.of(from), reach) is :seat(_) | :nothing { continue }
+    var editors = [plain, plain]
+    editors[0].press(vector.of(from), reach)
+    editors[1].press(vector.of(from), reach, dots: [vector.nearest_point(vector.of(from) * 0.99)])
+    for edit editor in editors {
+      editor.drag(vector.of(from) + vector.xy(9.0, 0.0), is_slip: true)
+      editor.drag(vector.of(from) + vector.xy(20.0, 0.0))
+      for place in path { editor.drag(vector.of(place)) }
+      editor.release()
+    }
+
+    expect editors[1].draft == editors[0].draft
+  }
+}
+
+// Each click misses by any amount that's within reach, and slips.
+fn follow_the_dots(hall: Hall, how_far: F64, seed: Int) {
+  var rng = random.new(seed), editor = Editor(hall)
+  (seat, dots) = (hall.known_route.seat, hall.known_route.corners)
+  editor.replace(Draft { seat })
+  for dot in dots {
+    place = vector.of(dot) + vector.polar(tau * rng.float(), how_far * rng.float())
+    editor.press(place, how_far, dots: dots)
+    editor.drag(place + vector.polar(tau * rng.float(), how_far / 4.0), is_slip: true)
+    editor.release()
+  }
+
+  expect editor.draft == Draft { seat, marks: dots }
+  expect editor.walk.ending == :complete and editor.walk.burned == hall.par
+}
+
+test "the dots of each hall can be followed" (seed: u16) {
+  for level in levels { follow_the_dots(level.hall, 13.0, seed) }
+}
+
+// The first of these has two dots that are 1 cm apart, and the next two are nearly as close.
+test "so can those of nights whose dots are very close together" {
+  set_time_limit(240s)
+  for night in ["2028-03-13", "2027-07-06", "2029-07-08", "2027-01-08"] {
+    hall = nightly.level(Date.parse(night) else panic("it's a date")).hall
+    for seed in 0..10 { follow_the_dots(hall, 13.0, seed) }
+  }
+}
