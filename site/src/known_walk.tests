@@ -8,7 +8,7 @@ import time { Date }
 import ./halls/levels { levels }
 import ./halls/masonry { at }
 import ./halls/nightly
-import ./player { click_on, drag_through, let_the_bearer_arrive, open_game, pixel, text_of }
+import ./player { click_on, drag_through, let_the_bearer_arrive, open_game, pixel, tap_on, text_of }
 import ./rules/geometry { Point }
 import ./vector { xy }
 
@@ -127,4 +127,28 @@ test "a slipping finger gets each of three dots that are all within its reach"
 
   let_the_bearer_arrive()
   expect text_of(tab, "#lit") == "9 of 9" and text_of(tab, "#walked") == "22.78 m"
+}
+
+fn open_the_apse_on_a_phone() -> BrowserTab {
+  tab = open_game()
+  tab.resize(390, 800)
+  tab.click("The Apse")
+  tab.click("Known walk")
+  tab
+}
+
+test "a tap on a dot that's beside a seat walks there, and leaves the visitor be" {
+  set_time_limit(120s)
+  tab = open_the_apse_on_a_phone()
+  tap_on(tab, [at(1250, 520), at(114, 272), at(354, 917), at(563, 876)])
+  expect text_of(tab, "#lit") == "5 of 7"
+  tap_on(tab, [at(1064, 690), at(1437, 619)])
+  expect text_of(tab, "#lit") == "7 of 7" and text_of(tab, "#walked") == "20.65 m"
+}
+
+test "a tap on the seat itself still moves the visitor" {
+  set_time_limit(120s)
+  tab = open_the_apse_on_a_phone()
+  tap_on(tab, [at(1250, 520), at(114, 272), at(354, 917), at(550, 830)])
+  expect text_of(tab, "#lit") == "2 of 7" and text_of(tab, "#walked") == "9.37 m"
 }

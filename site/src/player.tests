@@ -45,6 +45,20 @@ pub fn click_on(tab: BrowserTab, points: [Point]) {
   let_the_bearer_arrive()
 }
 
+pub fn touch(tab: BrowserTab, point: Point, finger: Int = 1) {
+  (x, y) = pixel(tab, point)
+  tab.finger_down(css("#plan"), x, y, finger: finger)
+}
+
+pub fn tap_on(tab: BrowserTab, points: [Point]) {
+  for point in points {
+    touch(tab, point)
+    tab.finger_up()
+  }
+
+  let_the_bearer_arrive()
+}
+
 pub fn let_the_bearer_arrive() { wait(1s) }
 
 pub fn color_at(tab: BrowserTab, point: Point) -> TestColor {

@@ -1,7 +1,6 @@
 import test_tabs { BrowserTab, css, wait }
 import ./halls/masonry { at }
-import ./player { click_on, color_at, let_the_bearer_arrive, open_game, pixel, point_at, text_of }
-import ./rules/geometry { Point }
+import ./player { click_on, color_at, let_the_bearer_arrive, open_game, point_at, text_of, touch }
 
 with test_tabs
 
@@ -32,11 +31,6 @@ test "the keys can draw a walk and move a corner of it" {
   expect walked(tab) == "1.64 m"
   tab.press("ctrl+z")
   expect walked(tab) == "1.40 m"
-}
-
-fn touch(tab: BrowserTab, point: Point, finger: Int = 1) {
-  (x, y) = pixel(tab, point)
-  tab.finger_down(css("#plan"), x, y, finger: finger)
 }
 
 test "a second finger doesn't disturb the first, and an interrupted touch leaves no walk" {
