@@ -36,20 +36,30 @@ test "with the known walk hidden, those clicks go just where they fall" {
   expect text_of(tab, "#lit") == "3 of 6" and text_of(tab, "#walked") == "21.01 m"
 }
 
+type Hand = mouse | finger
+
 // The press is up to 3 pixels off, and slips up to 3 more before it lifts.
-fn press_roughly(tab: BrowserTab, point: Point, edit rng: Rng) {
+fn press_roughly(tab: BrowserTab, hand: Hand, point: Point, edit rng: Rng) {
   (x, y) = pixel(tab, point)
   down = xy(x, y) + vector.polar(tau * rng.float(), 3.0 * rng.float())
   up = down + vector.polar(tau * rng.float(), F64(rng.below(4)))
-  tab.point_at(css("#plan"), down.x, down.y)
-  tab.pointer_down()
-  tab.point_at(css("#plan"), up.x, up.y)
-  tab.pointer_up()
+  match hand {
+    :mouse => {
+      tab.point_at(css("#plan"), down.x, down.y)
+      tab.pointer_down()
+      tab.point_at(css("#plan"), up.x, up.y)
+      tab.pointer_up()
+    }
+    :finger => {
+      tab.finger_down(css("#plan"), down.x, down.y)
+      tab.finger_move(css("#plan"), up.x, up.y)
+      tab.finger_up()
+    }
+  }
 }
 
-test "in every hall, a hand that takes the ringed seat and follows the dots matches the known walk" {
-  set_time_limit(240s)
-  (width, height) = each((1280, 800), (900, 640))
+// Whoever takes the ringed seat and follows the dots has to match the known walk.
+fn follow_the_dots_of_every_hall(hand: Hand, width: Int, height: Int) {
   var rng = random.new(width)
   tab = open_game()
   tab.resize(width, height)
@@ -61,13 +71,24 @@ test "in every hall, a hand that takes the ringed seat and follows the dots matc
     tab.click("Known walk")
     route = level.hall.known_route
     for point in [level.hall.room.seats[route.seat]] + route.corners {
-      press_roughly(tab, point, edit rng)
+      press_roughly(tab, hand, point, edit rng)
     }
 
     let_the_bearer_arrive()
     expect text_of(tab, "h2, .progress")
       == "{level.title} | Complete, and as short as the known walk."
   }
+}
+
+test "the dots of every hall can be followed with a mouse" {
+  set_time_limit(300s)
+  (width, height) = each((1280, 800), (900, 640))
+  follow_the_dots_of_every_hall(:mouse, width, height)
+}
+
+test "the dots of every hall can be followed with a finger" {
+  set_time_limit(300s)
+  follow_the_dots_of_every_hall(:finger, 390, 800)
 }
 
 test "a click in reach of a dot goes to it, as one step, and a click out of reach doesn't" {

@@ -7,6 +7,7 @@ import ../halls/levels { levels }
 import ../halls/nightly
 import ../rules/fixtures { at, plain_hall }
 import ../rules/hall { Hall }
+import ../rules/room { seat_radius }
 
 const reach = 25.0
 
@@ -75,13 +76,17 @@ test "a drag draws and moves corners just as it does with no dots" (
   }
 }
 
-// Each click misses by any amount that's within reach, and slips.
+// Each click misses by any amount that's within reach, short of landing on a seat, and slips.
 fn follow_the_dots(hall: Hall, how_far: F64, seed: Int) {
   var rng = random.new(seed), editor = Editor(hall)
   (seat, dots) = (hall.known_route.seat, hall.known_route.corners)
   editor.replace(Draft { seat })
   for dot in dots {
-    place = vector.of(dot) + vector.polar(tau * rng.float(), how_far * rng.float())
+    var place = vector.of(dot) + vector.polar(tau * rng.float(), how_far * rng.float())
+    if hall.room.seats.any(it => vector.distance(vector.of(it), place) <= F64(seat_radius)) {
+      place = vector.of(dot)
+    }
+
     editor.press(place, how_far, dots: dots)
     editor.drag(place + vector.polar(tau * rng.float(), how_far / 4.0), is_slip: true)
     editor.release()
@@ -91,15 +96,17 @@ fn follow_the_dots(hall: Hall, how_far: F64, seed: Int) {
   expect editor.walk.ending == :complete and editor.walk.burned == hall.par
 }
 
-test "the dots of each hall can be followed" (seed: u16) {
-  for level in levels { follow_the_dots(level.hall, 13.0, seed) }
+// A mouse reaches 13 cm on a large screen, and a finger 100 cm on a small one.
+test "the dots of each hall can be followed, whatever the reach" (seed: u16, extra: u8) {
+  for level in levels { follow_the_dots(level.hall, 5.0 + F64(extra), seed) }
 }
 
-// The first of these has two dots that are 1 cm apart, and the next two are nearly as close.
-test "so can those of nights whose dots are very close together" {
+// 2028-03-13 has two dots that are 1 cm apart, and the two dates after it are nearly as close.
+test "so can those of the nights, even where dots are very close together" {
   set_time_limit(240s)
-  for night in ["2028-03-13", "2027-07-06", "2029-07-08", "2027-01-08"] {
+  january = List.filled_by(10, i => "2027-01-{(i + 1).zero_pad(2)}")
+  for night in january + ["2028-03-13", "2027-07-06", "2029-07-08"] {
     hall = nightly.level(Date.parse(night) else panic("it's a date")).hall
-    for seed in 0..10 { follow_the_dots(hall, 13.0, seed) }
+    for seed in 0..12 { follow_the_dots(hall, 13.0 + 10.0 * F64(seed), seed) }
   }
 }
