@@ -32,7 +32,7 @@ var pressed_pixel = xy(0.0, 0.0)
 live aim = if @cursor is some(cursor) and not game.editor.is_held() { aim_of(cursor) } else { none }
 
 fn aim_of(cursor: Cursor) -> Aim {
-  target = game.editor.target(cursor.place, cursor.reach)
+  target = game.editor.target(cursor.place, cursor.reach, dots: game.dots)
   if target == :floor and game.editor.dot_near(cursor.place, cursor.reach, game.dots) is some(dot) {
     return Aim { place: vector.of(dot), target }
   }

@@ -52,6 +52,34 @@ test "a dot doesn't lengthen a walk that has ended" {
   expect marks_after(dots, dots) == [at(1000, 400)]
 }
 
+// The empty seat is at (300, 700), and its circle ends at x = 326.
+fn draft_after(clicks: [Point], dot: Point) -> Draft {
+  var editor = Editor(plain_hall())
+  for place in clicks {
+    editor.press(vector.of(place), 80.0, dots: [dot])
+    editor.release()
+  }
+
+  editor.draft
+}
+
+test "a dot in reach wins over a seat, except inside the seat's circle" {
+  dot = at(350, 700)
+  expect draft_after([at(327, 700)], dot) == Draft { marks: [dot] }
+  expect draft_after([at(325, 700)], dot) == Draft { seat: 1 }
+  expect draft_after([at(250, 700)], dot) == Draft { seat: 1 }
+}
+
+test "a click inside a seat's circle is the seat's, even once the walk has turned at that dot" {
+  marks: List<Point> = [at(350, 700), at(500, 500)]
+  expect draft_after(marks + [at(300, 700)], marks[0]) == Draft { seat: 1, marks }
+}
+
+test "a click on a dot leaves the visitor be after the walk has ended too" {
+  expect draft_after([at(1000, 400), at(350, 700)], at(350, 700))
+    == Draft { marks: [at(1000, 400)] }
+}
+
 test "a drag draws and moves corners just as it does with no dots" (
   clicks: List<Point>,
   start: Point,

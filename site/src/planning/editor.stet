@@ -60,11 +60,14 @@ pub fn Editor.is_in_stroke(self, mark: Size) -> Bool {
 pub fn Editor.can_walk_on(self) -> Bool { @walk.ending == :unfinished }
 
 // `reach` is how far a press may miss by. While the walk can go on, its last mark is the bearer,
-// and dragging from there draws more of it.
-pub fn Editor.target(self, place: Vector, reach: F64) -> Target {
+// and dragging from there draws more of it. `dots` has the known walk's corners while it's shown.
+pub fn Editor.target(self, place: Vector, reach: F64, dots: [Point] = []) -> Target {
   movable = if @can_walk_on() { max(@draft.marks.size - 1, 0) } else { @draft.marks.size }
   if nearest(@draft.marks, place, reach) is some(mark) and mark < movable { return :mark(mark) }
-  if nearest(@hall.room.seats, place, F64(seat_radius) + reach / 2.0) is some(seat) {
+
+  // With a dot in reach, a seat only takes a press that's inside its own circle.
+  seat_reach = if nearest(dots, place, reach) is none { reach / 2.0 } else { 0.0 }
+  if nearest(@hall.room.seats, place, F64(seat_radius) + seat_reach) is some(seat) {
     return if seat == @draft.seat { :nothing } else { :seat(seat) }
   }
 
@@ -76,7 +79,7 @@ pub fn Editor.target(self, place: Vector, reach: F64) -> Target {
   :nothing
 }
 
-// The dot that a click here is meant for. `dots` has the known walk's corners while it's shown.
+// The dot that a click here is meant for.
 pub fn Editor.dot_near(self, place: Vector, reach: F64, dots: [Point]) -> Point? {
   corners = @walk.legs.map(leg => leg.to)
   index = try (next_in_reach(dots, corners, place, reach) else nearest(dots, place, reach))
@@ -99,7 +102,7 @@ fn Editor.is_near_leg(self, mark: Size, place: Vector, reach: F64) -> Bool {
 pub fn Editor.press(edit self, place: Vector, reach: F64, dots: [Point] = []) {
   if @is_held() { return }
   if_clicked = @after_click_near_dot(place, reach, dots)
-  match @target(place, reach) {
+  match @target(place, reach, dots: dots) {
     :seat(seat) => @replace(Draft { ..@draft, seat })
     :mark(mark) => @hold(:moving(mark), place, if_clicked)
     :leg(mark) => {
@@ -119,6 +122,12 @@ pub fn Editor.press(edit self, place: Vector, reach: F64, dots: [Point] = []) {
 fn Editor.after_click_near_dot(self, place: Vector, reach: F64, dots: [Point]) -> Draft? {
   if not @can_walk_on() { return none }
   dot = try @dot_near(place, reach, dots)
+
+  // A corner that's beside a seat can be dragged from inside its circle, but a click is the seat's.
+  if nearest(@hall.room.seats, place, F64(seat_radius)) is some(seat) {
+    return Draft { ..@draft, seat }
+  }
+
   if dot == @draft.tip(@hall) { @draft } else { Draft { ..@draft, marks: @draft.marks + [dot] } }
 }
 
