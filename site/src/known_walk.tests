@@ -158,6 +158,20 @@ fn open_the_apse_on_a_phone() -> BrowserTab {
   tab
 }
 
+test "until something is drawn, the line says to take the ringed seat and follow the dots" {
+  set_time_limit(120s)
+  tab = open_the_apse_on_a_phone()
+  expect text_of(tab, ".progress") == "Click the ringed seat first, to move the visitor there."
+  tap_on(tab, [at(1250, 520)])
+  expect text_of(tab, ".progress") == "Click the dots in order, starting from the candle."
+  tap_on(tab, [at(114, 272)])
+  expect text_of(tab, ".progress").ends_with("still dark. Walk into a gold wedge.")
+  tab.click("Undo")
+  expect text_of(tab, ".progress") == "Click the dots in order, starting from the candle."
+  tab.click("Known walk")
+  expect text_of(tab, ".progress") == "Click the floor to walk there, or drag from the candle."
+}
+
 test "a tap on a dot that's beside a seat walks there, and leaves the visitor be" {
   set_time_limit(120s)
   tab = open_the_apse_on_a_phone()

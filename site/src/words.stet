@@ -17,6 +17,8 @@ pub fn hidden(count: Int) -> Text {
 }
 
 pub const invitation = "Click the floor to walk there, or drag from the candle."
+pub const take_the_seat = "Click the ringed seat first, to move the visitor there."
+pub const follow_the_dots = "Click the dots in order, starting from the candle."
 pub const blocked = "Something is in the bearer's way. Drag a corner, or undo."
 
 pub fn still_dark(count: Int) -> Text { "{patches(count)} still dark. Walk into a gold wedge." }
