@@ -1,7 +1,10 @@
 // What a player needs has to be in the window at once, since a drag on the plan doesn't scroll.
-import test_tabs { BrowserTab, css }
+import test_tabs { BoundingBox, BrowserTab, css, open_blank_tab }
+import time { Date }
+import ./halls/levels { levels }
 import ./halls/masonry { at }
-import ./player { click_on, open_game, text_of }
+import ./halls/nightly
+import ./player { click_on, open_game, tap_on, text_of }
 
 with test_tabs
 
@@ -41,4 +44,57 @@ test "a short upright phone shows all of a complete walk's message, and Next hal
     == "Complete, and 0.01 m over the known walk. Drag the corners to shorten it."
   expect text_of(tab, ".onward .primary") == "Next hall"
   expect out_of_sight(tab, needed[..] + [".onward .primary"], 390, 700) == []
+}
+
+const phones = [(844, 390), (667, 375), (390, 700), (390, 800)]
+const parts = "button, h1, h2, p, canvas, .candle, dt, dd, li"
+
+// Returns where the plan is.
+fn check_the_fit(tab: BrowserTab, selectors: [Str], width: Int, height: Int) -> BoundingBox {
+  tab.resize(width, height)
+  expect out_of_sight(tab, selectors, width, height) == []
+  expect ["html", ".toolbar", ".onward", "dl"].all(it => not tab.overflows_horizontally(css(it)))
+  boxes = tab.bounding_boxes(css(parts))
+  for i, box in boxes { expect boxes[..i].filter(other => other.overlaps(box)) == [] }
+
+  // The plan is 1600 by 1040, and is as large as its canvas allows.
+  plan = tab.bounding_box(css("#plan"))
+  expect max(plan.width, plan.height) >= 360.0 and min(plan.width, plan.height) >= 234.0
+  expect tab.bounding_box(css(".progress")).y >= plan.y + plan.height
+  plan
+}
+
+test "every hall fits a phone either way up, and its plan stays put as the walk is completed" {
+  set_time_limit(300s)
+
+  // A touch screen gets larger buttons.
+  tab = open_blank_tab()
+  tab.add_touch_screen()
+  tab.visit("/")
+  tab.set_frame_rate(5)
+
+  // The test's clock starts on this date. No button leads on from tonight's hall.
+  tonight = nightly.level(Date { year: 2027, month: 3, day: 1 })
+  for level in levels + [tonight] {
+    is_tonight = level.title == tonight.title
+    tab.click(if is_tonight { "Tonight's hall" } else { level.title })
+    plans = phones.map(((width, height)) => check_the_fit(tab, needed, width, height))
+
+    tab.click("Known walk")
+    route = level.hall.known_route
+    tap_on(tab, [level.hall.room.seats[route.seat]] + route.corners)
+    expect tab.count(css(".onward .primary")) == if is_tonight { 0 } else { 1 }
+    for i, (width, height) in phones {
+      expect check_the_fit(tab, needed[..] + [".onward button"], width, height) == plans[i]
+    }
+  }
+}
+
+test "a laptop has the plan on the left, and a column of 307 pixels beside it" {
+  set_time_limit(120s)
+  tab = open_game()
+  tab.resize(1280, 800)
+  places = tab.bounding_boxes(css("#plan, #picture, .onward"))
+    .map(box => [box.x, box.y, box.width, box.height].map(it => it.to_fixed(0)).join(" "))
+  expect places == ["24 105 897 628", "949 74 307 307", "949 746 307 40"]
 }
