@@ -32,6 +32,7 @@ Where the brief was silent, these were decided:
 - A complete walk earns one flame, one within 10% of the known walk earns two, and one within 2% earns three.
 - The best walk in each hall is saved in the browser. An unfinished walk isn't, and is dropped on leaving its hall.
 - Tonight's hall goes by the device's own date.
+- A phone, either way up, shows the whole plan, the line under it, the four buttons, the figures and the button that leads on, without scrolling. At 844 × 390, 667 × 375 and 390 × 700 the plan is at least 360 pixels long. The flame limits and the best walk are below the window.
 
 While Known walk is shown:
 

@@ -83,41 +83,60 @@ main > footer {
 .onward { display: flex; gap: 0.5rem; min-height: 2.5rem; margin-top: auto; }
 .onward button { flex: 1; }
 
-/* A phone on its side has room for only the plan, so the rest is reached by scrolling. */
-@media (max-height: 38rem) {
-  .page { height: auto; }
-  main { grid-template-rows: auto calc(100dvh - 3.5rem) auto; }
-}
-
-@media (max-width: 75rem) {
+@media (max-width: 75rem), (max-height: 38rem) {
   .toolbar span { position: absolute; width: 1px; height: 1px; overflow: hidden; clip-path: inset(50%); }
 }
 
-/* On a tall screen the plan is turned on its side, and the picture goes above it, to stay in view. */
-@media (max-width: 46rem), (orientation: portrait) and (max-width: 62rem) {
-  .page { height: auto; padding: 0 0.75rem; }
-  .page > header { flex-wrap: wrap; padding: 0.4rem 0 0.5rem; gap: 0.25rem; }
+/* On a small screen, all that's needed to play shares the window, and the plan takes what's left.
+   The score's row has no height, so it hangs below the window. The line and the buttons have room
+   kept for them, so that the plan doesn't move under a finger. */
+@media (max-width: 46rem), (orientation: portrait) and (max-width: 62rem), (max-height: 38rem) {
+  .page { min-height: 0; padding: 0 0.75rem; }
+  .page > header { flex-wrap: wrap; padding: 0.15rem 0 0.4rem; gap: 0 0.25rem; }
   h1 { font-size: 1.25rem; }
-  h2 { font-size: 1.25rem; }
+  h2 { font-size: 1.15rem; }
 
   main {
     grid-template:
-      "title title"
-      "picture gauge"
-      "stage stage" clamp(24rem, 100dvh - 15rem - 27vw, 154vw)
-      "footer footer"
-      "onward onward"
-      "score score"
-      / clamp(6.5rem, 27vw, 13rem) minmax(0, 1fr);
-    gap: 0.4rem 0.75rem;
-    padding-top: 0.5rem;
+      "picture title title" auto
+      "picture gauge gauge" auto
+      "stage stage stage" minmax(20rem, 1fr)
+      "line line line" auto
+      "toolbar toolbar onward" minmax(2.75rem, auto)
+      "score score score" 0
+      / clamp(5rem, 23vw, 13rem) auto minmax(0, 1fr);
+    gap: 0.3rem 0.6rem;
+    padding: 0.4rem 0 0;
   }
 
-  main > aside { display: contents; }
-  main > hgroup p, .progress { font-size: 0.85rem; line-height: 1.3; }
-  .medallion { grid-area: picture; }
+  main > aside, main > footer { display: contents; }
+  main > hgroup p { font-size: 0.8rem; line-height: 1.25; }
+  .progress { grid-area: line; min-height: 2.6em; font-size: 0.85rem; line-height: 1.3; }
+  .medallion { grid-area: picture; align-self: center; }
   .gauge { grid-area: gauge; }
-  .score { grid-area: score; }
-  .onward { grid-area: onward; min-height: 0; }
-  .toolbar button { padding-inline: 0.6rem; }
+  .score { grid-area: score; align-self: start; padding-bottom: 1rem; }
+  .toolbar { grid-area: toolbar; align-self: center; }
+  .toolbar button { width: 2.5rem; padding-inline: 0; }
+  .onward { grid-area: onward; align-items: center; gap: 0.3rem; margin: 0; }
+  .onward button { min-width: 0; padding: 0 0.3rem; font-size: 0.85rem; line-height: 1.1; white-space: normal; }
+}
+
+/* A phone on its side has the plan and its line on the left, and the rest beside them. */
+@media (max-height: 38rem) and (orientation: landscape) {
+  .page > header { flex-wrap: nowrap; min-height: 2.75rem; padding: 0; }
+  h1 { font-size: 1.05rem; }
+
+  main {
+    grid-template:
+      "stage title" auto
+      "stage picture" 1fr
+      "stage gauge" auto
+      "stage toolbar" auto
+      "line onward" minmax(2.75rem, auto)
+      "score score" 0
+      / minmax(0, 1fr) clamp(13.5rem, 28vw, 20rem);
+  }
+
+  .progress { align-self: center; }
+  .toolbar button { flex: 1; }
 }

@@ -61,7 +61,8 @@ view Progress() {
   live dark_count = game.room.patches.size - game.lit_count
   live is_guiding = game.shows_hint and game.editor.draft.marks.is_empty()
   live is_on_ringed_seat = game.editor.draft.seat == game.level.hall.known_route.seat
-  live is_trouble = not @is_guiding and (game.hidden_count > 0 or game.ending is :burnt_out | :blocked)
+  live is_trouble =
+    not @is_guiding and (game.hidden_count > 0 or game.ending is :burnt_out | :blocked)
   live sentence: Text = match game.ending {
     _ if @is_guiding and @is_on_ringed_seat => words.follow_the_dots
     _ if @is_guiding => words.take_the_seat

@@ -50,7 +50,13 @@ dd { margin: 0; font: 1.3rem var(--font-heading); font-variant-numeric: lining-n
   .flame { animation: none; }
 }
 
-@media (max-width: 46rem), (orientation: portrait) and (max-width: 62rem) {
-  .gauge { gap: 0.75rem; padding-block: 0.4rem; }
-  dd { font-size: 1.1rem; }
+@media (max-width: 46rem), (orientation: portrait) and (max-width: 62rem), (max-height: 38rem) {
+  .gauge { gap: 0.6rem; }
+  dl { grid-template-columns: repeat(3, 1fr); align-items: end; }
+  dl div { display: block; white-space: nowrap; }
+  dt { font-size: 0.75rem; }
+  dd { font-size: 1rem; }
+  .candle { width: 1.25rem; margin-top: 0.75rem; border-bottom-width: 3px; }
+  .wax { width: 0.55rem; }
+  .flame { width: 0.35rem; height: 0.65rem; box-shadow: 0 0 8px 2px #ffb03b66; }
 }

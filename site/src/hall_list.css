@@ -23,3 +23,8 @@ button > :global(.flames) { font-size: 0.55rem; }
   nav { order: 1; width: 100%; gap: 0.2rem; }
   button { flex: 1; width: auto; min-width: 0; height: 2.4rem; }
 }
+
+@media (max-height: 38rem) and (orientation: landscape) {
+  nav { order: 0; width: auto; gap: 0.2rem; }
+  button { flex: none; width: 2.1rem; height: 2.3rem; }
+}

@@ -18,7 +18,8 @@ pub view Help(on.close) {
       <li><b>"Click an empty seat"</b>" to move the visitor. That swings every wedge."</li>
       <li>
         <b>"Known walk"</b>" shows a route. Taking its ringed seat, if there is one, and "
-        <b>"clicking its dots in order"</b>" is sure to work. Tracing it by hand may just miss a wedge."
+        <b>"clicking its dots in order"</b>
+        " is sure to work. Tracing it by hand may just miss a wedge."
       </li>
       <li>
         "On the plan, the "<b>"arrow keys"</b>" aim, and Shift makes their steps finer. "

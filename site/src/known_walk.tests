@@ -88,7 +88,8 @@ test "the dots of every hall can be followed with a mouse" {
 
 test "the dots of every hall can be followed with a finger" {
   set_time_limit(300s)
-  follow_the_dots_of_every_hall(:finger, 390, 800)
+  (width, height) = each((390, 800), (667, 375))
+  follow_the_dots_of_every_hall(:finger, width, height)
 }
 
 test "a click in reach of a dot goes to it, as one step, and a click out of reach doesn't" {
