@@ -3,12 +3,15 @@ import clock { FakeClock }
 import math { tau }
 import random { Rng }
 import test_tabs
-import test_tabs { BrowserTab, css }
+import test_tabs { BrowserTab, css, wait }
 import time { Date }
 import ./halls/levels { levels }
 import ./halls/masonry { at }
 import ./halls/nightly
-import ./player { click_on, drag_through, let_the_bearer_arrive, open_game, pixel, tap_on, text_of }
+import ./player {
+  click_on, color_at, drag_through, let_the_bearer_arrive, open_game, pixel, point_at, tap_on,
+  text_of,
+}
 import ./rules/geometry { Point }
 import ./vector { xy }
 
@@ -102,6 +105,19 @@ test "a click in reach of a dot goes to it, as one step, and a click out of reac
   expect text_of(tab, "#walked") == "0.00 m"
   click_on(tab, [at(581, 384)])
   expect text_of(tab, "#walked") == "4.62 m"
+}
+
+test "the ring that shows where a click would go is around the dot that's in reach" {
+  set_time_limit(120s)
+  tab = open_game()
+  tab.click("Known walk")
+  above_the_dot = at(794, 251)
+  point_at(tab, at(794, 290))
+  wait(400ms)
+  expect color_at(tab, above_the_dot).b < 110
+  point_at(tab, at(794, 278))
+  wait(400ms)
+  expect color_at(tab, above_the_dot).b > 150
 }
 
 // The cursor starts at the door, (140, 520), and these keys take it to (540, 376), which is 4.26 m
