@@ -1,9 +1,9 @@
 // `Disc.blocks` decides with a few products. This file proves that it means what it says: some
 // point of the line lies inside the disc. Sight, light and the bearer's steps all rely on that.
-import ./geometry { Disc, Point }
+import ./geometry { Disc, Point, Radius }
 
 // Whether the disc covers the exact point that's `part` out of `whole` of the way along a line.
-spec fn covers(disc: Disc, from: Point, to: Point, part: Int, whole: Int) -> Bool {
+pub spec fn covers(disc: Disc, from: Point, to: Point, part: Int, whole: Int) -> Bool {
   x = (from.x - disc.center.x) * whole + (to.x - from.x) * part
   y = (from.y - disc.center.y) * whole + (to.y - from.y) * part
   0 <= part <= whole and x * x + y * y < disc.radius * disc.radius * whole * whole
@@ -37,6 +37,14 @@ pub proof fn a_blocked_line_is_covered(disc: Disc, from: Point, to: Point) {
   distances_along(disc, from, to, ahead, line.squared())
   beyond = from.to(disc.center).squared() - disc.radius * disc.radius
   value_at_the_turn(line.squared(), ahead, beyond)
+}
+
+pub proof fn a_wider_disc_blocks_more(disc: Disc, radius: Radius, from: Point, to: Point) {
+  require radius >= disc.radius
+  claim if disc.blocks(from, to) { Disc { ..disc, radius }.blocks(from, to) }
+
+  prove radius * radius >= disc.radius * disc.radius
+  prove radius * radius * from.to(to).squared() >= disc.radius * disc.radius * from.to(to).squared()
 }
 
 // Along a line, the squared distance to the center, less the squared radius, is a parabola.
