@@ -16,6 +16,13 @@ pub fn Leg.end(self) -> Int { @start + @length() }
 pub fn Leg.place(self, walked: Int) -> Point {
   require @start < walked <= @end()
 
+  // It's the point that far along the leg, to the nearest centimeter each way.
+  spec length = @from.millimeters_to(@to)
+  spec part = walked - @start
+  claim 2 * ((result.x - @from.x) * length - (@to.x - @from.x) * part).abs() <= length
+  claim 2 * ((result.y - @from.y) * length - (@to.y - @from.y) * part).abs() <= length
+  claim if part == length { result == @to }
+
   @from.toward(@to, walked - @start, @length())
 }
 
@@ -35,6 +42,7 @@ pub spec fn are_joined(legs: [Leg], door: Point) -> Bool {
 // The legs from the door through the corners, up to the first that something is in the way of.
 pub fn open_legs(room: Room, corners: [Point]) -> List<Leg> {
   claim are_joined(result, room.door)
+  claim total_length(result) == result.sum(leg => leg.from.millimeters_to(leg.to))
   claim result.size <= corners.size
   claim every i, leg in result { leg.to == corners[i] and room.is_open(leg.from, leg.to) }
   claim if result.size < corners.size {
@@ -58,11 +66,18 @@ pub spec fn is_on(footfall: Footfall, leg: Leg) -> Bool {
   leg.start < footfall.walked <= leg.end() and footfall.at == leg.place(footfall.walked)
 }
 
-// Whether the footfalls go from the door along the legs, and never skip more than a stride.
+// Whether the footfalls go from the door along the legs, and never skip more than 2 cm.
 pub spec fn do_follow(footfalls: [Footfall], legs: [Leg], door: Point) -> Bool {
   footfalls.first() == Footfall { at: door, walked: 0 } and every i in 1..footfalls.size {
-    0 < footfalls[i].walked - footfalls[i - 1].walked <= stride
+    0 < footfalls[i].walked - footfalls[i - 1].walked <= 20
       and any leg in legs { is_on(footfalls[i], leg) }
+  }
+}
+
+// Whether the candle is held at every corner that the wax lasts to.
+pub spec fn has_every_corner(footfalls: [Footfall], legs: [Leg], wax: Int) -> Bool {
+  every leg in legs {
+    if leg.end() <= wax { footfalls.has(Footfall { at: leg.to, walked: leg.end() }) }
   }
 }
 
@@ -71,6 +86,7 @@ pub spec fn do_follow(footfalls: [Footfall], legs: [Leg], door: Point) -> Bool {
 pub fn footfalls_along(legs: [Leg], door: Point, wax: Size) -> List<Footfall> {
   proved require are_joined(legs, door)
   claim do_follow(result, legs, door)
+  claim has_every_corner(result, legs, wax)
   claim result.last()?.walked == min(wax, total_length(legs))
   claim every footfall in result { 0 <= footfall.walked <= min(wax, total_length(legs)) }
 
@@ -78,14 +94,26 @@ pub fn footfalls_along(legs: [Leg], door: Point, wax: Size) -> List<Footfall> {
   var walked = 0
   for i, leg in legs {
     invariant walked == min(wax, total_length(legs[..i]))
+    invariant has_every_corner(footfalls, legs[..i], wax)
+    invariant if total_length(legs[..i]) <= wax {
+      footfalls.last()?.at == (legs[..i].last()?.to else door)
+    }
+
     invariant footfalls.last()?.walked == walked and do_follow(footfalls, legs, door)
 
     reach = min(leg.end(), wax)
+    prove if leg.length() == 0 { leg.from == leg.to }
     while walked < reach {
+      invariant has_every_corner(footfalls, legs[..i], wax)
+      invariant if walked == leg.end() { footfalls.last()?.at == leg.to }
       invariant footfalls.last()?.walked == walked and do_follow(footfalls, legs, door)
 
       walked = min(walked + stride, reach)
       footfalls.push(Footfall { at: leg.place(walked), walked })
+    }
+
+    prove if leg.end() <= wax {
+      footfalls.last() == Footfall { at: leg.to, walked: leg.end() }
     }
   }
 

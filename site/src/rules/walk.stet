@@ -1,6 +1,8 @@
 // What happens when the bearer follows a route: which patches glint, and how much wax it takes.
 import ./geometry { Point }
-import ./legs { Footfall, Leg, do_follow, footfalls_along, open_legs, total_length }
+import ./legs {
+  Footfall, Leg, do_follow, footfalls_along, has_every_corner, open_legs, total_length,
+}
 import ./patch { Patch }
 import ./room { Room }
 
@@ -28,6 +30,7 @@ pub fn follow(room: Room, route: Route, wax: Size) -> Walk {
   require route.seat < room.seats.size
   claim result.legs == open_legs(room, route.corners)
   claim do_follow(result.footfalls, result.legs, room.door)
+  claim has_every_corner(result.footfalls, result.legs, wax)
   claim result.footfalls.last()?.walked == min(wax, total_length(result.legs))
 
   // A patch counts if it glints at any footfall, and it counts at the first of those.
@@ -44,6 +47,13 @@ pub fn follow(room: Room, route: Route, wax: Size) -> Walk {
   }
 
   claim (result.ending == :burnt_out) == (result.ending != :complete and result.burned == wax)
+
+  // A walk that stops with wax to spare is blocked if something is in the way of some leg of the
+  // route, and is otherwise unfinished.
+  spec stops_early = result.ending != :complete and result.burned < wax
+  claim (result.ending == :blocked) == (stops_early and not is_all_open(room, route.corners))
+  claim (result.ending == :unfinished) == (stops_early and is_all_open(room, route.corners))
+  claim if result.ending == :unfinished { result.legs.map(leg => leg.to) == route.corners }
 
   legs = open_legs(room, route.corners)
   footfalls = footfalls_along(legs, room.door, wax)
@@ -62,6 +72,12 @@ pub fn follow(room: Room, route: Route, wax: Size) -> Walk {
   }
 
   Walk { legs, footfalls, glints, burned, ending }
+}
+
+spec fn is_all_open(room: Room, corners: [Point]) -> Bool {
+  every i, corner in corners {
+    room.is_open(if i == 0 { room.door } else { corners[i - 1] }, corner)
+  }
 }
 
 spec fn is_first_glint(

@@ -29,6 +29,21 @@ test "a walk stops at the corner before a column" {
   expect walk.ending == :blocked and walk.burned == 4000
 }
 
+test "something in the way only blocks a walk that would otherwise have gone on" {
+  into_the_column = Route { corners: [at(800, 400), at(1400, 400)] }
+  expect follow(plain_room, into_the_column, 4001).ending == :blocked
+  expect follow(plain_room, into_the_column, 4000).ending == :burnt_out
+  expect follow(plain_room, Route { corners: [at(1000, 400), at(1400, 400)] }, 9000).ending
+    == :complete
+  expect follow(plain_room, Route { corners: [at(1400, 400)] }, 9000).ending == :blocked
+  expect follow(plain_room, Route {}, 9000).ending == :unfinished
+}
+
+test "a corner that only just touches a wedge makes its patch glint" {
+  walk = follow(plain_room, Route { corners: [at(401, 400), at(746, 400), at(401, 400)] }, 9000)
+  expect walk.glints[0] == Footfall { at: at(746, 400), walked: 3460 }
+}
+
 test "a patch that's hidden from the visitor never glints" {
   room = Room { ..plain_room, columns: [disc(300, 300, 30)] }
   walk = follow(room, eastward, 9000)
