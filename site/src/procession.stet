@@ -20,10 +20,18 @@ pub fn Procession.new(patch_count: Size, heading: F64) -> Procession {
 }
 
 // How far along the walk the bearer is. The walk may have just been made shorter.
-pub fn Procession.walked(self, walk: Walk) -> Int { @millimeters.to_int_clamped(0, walk.burned) }
+pub fn Procession.walked(self, walk: Walk) -> Int {
+  claim 0 <= result <= walk.burned
+
+  @millimeters.to_int_clamped(0, walk.burned)
+}
 
 // Returns how many patches have just glinted.
 pub fn Procession.advance(edit self, walk: Walk, seconds: F64, pace: Pace) -> Int {
+  // The plan and the picture are painted from `shone_for`, so it has just the patches that are lit.
+  claim @shone_for.size == old @shone_for.size
+  claim every patch, age in @shone_for { (age is not none) == walk.is_lit(patch, @walked(walk)) }
+
   end = F64(walk.burned)
   @millimeters = match pace {
     :brisk => min(@millimeters + max(5500.0, 5.0 * (end - @millimeters)) * seconds, end)

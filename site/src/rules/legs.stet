@@ -74,6 +74,12 @@ pub spec fn do_follow(footfalls: [Footfall], legs: [Leg], door: Point) -> Bool {
   }
 }
 
+pub spec fn are_in_order(footfalls: [Footfall]) -> Bool {
+  every later in 0..footfalls.size {
+    every earlier in 0..later { footfalls[earlier].walked < footfalls[later].walked }
+  }
+}
+
 // Whether the candle is held at every corner that the wax lasts to.
 pub spec fn has_every_corner(footfalls: [Footfall], legs: [Leg], wax: Int) -> Bool {
   every leg in legs {
@@ -85,7 +91,7 @@ pub spec fn has_every_corner(footfalls: [Footfall], legs: [Leg], wax: Int) -> Bo
 // a glint at the end of a walk isn't lost when the walk is made longer.
 pub fn footfalls_along(legs: [Leg], door: Point, wax: Size) -> List<Footfall> {
   proved require are_joined(legs, door)
-  claim do_follow(result, legs, door)
+  claim do_follow(result, legs, door) and are_in_order(result)
   claim has_every_corner(result, legs, wax)
   claim result.last()?.walked == min(wax, total_length(legs))
   claim every footfall in result { 0 <= footfall.walked <= min(wax, total_length(legs)) }

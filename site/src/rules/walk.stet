@@ -1,7 +1,8 @@
 // What happens when the bearer follows a route: which patches glint, and how much wax it takes.
 import ./geometry { Point }
 import ./legs {
-  Footfall, Leg, do_follow, footfalls_along, has_every_corner, open_legs, total_length,
+  Footfall, Leg, are_in_order, do_follow, footfalls_along, has_every_corner, open_legs,
+  total_length,
 }
 import ./patch { Patch }
 import ./room { Room }
@@ -23,8 +24,15 @@ pub type Walk {
   // The picture is complete just when every patch has glinted, and no glint comes after the end.
   claim (@ending == :complete) == @glints.all(glint => glint is not none)
   claim every glint in @glints {
-    if glint is some(footfall) { footfall.walked <= @burned }
+    if glint is some(footfall) { footfall.walked <= @burned and @footfalls.has(footfall) }
   }
+  // A complete walk ends at its last glint.
+  claim if @ending == :complete and @glints.size > 0 {
+    any glint in @glints { glint?.walked == @burned }
+  }
+  // The footfalls are in order, and go from the start of the walk to its end.
+  claim @footfalls.first()?.walked == 0 and are_in_order(@footfalls)
+  claim @footfalls.last() is some(last) and 0 <= @burned <= last.walked
 
 pub fn follow(room: Room, route: Route, wax: Size) -> Walk {
   require route.seat < room.seats.size
@@ -108,18 +116,33 @@ fn last_glint_at(glints: [Footfall?]) -> Int {
 
 // Whether a patch has glinted by the time that the bearer has come this far.
 pub fn Walk.is_lit(self, patch: Int, walked: Int) -> Bool {
+  claim result
+    == any footfall in @footfalls { footfall.walked <= walked and @glints[patch] == footfall }
+
   @glints[patch] is some(glint) and glint.walked <= walked
 }
 
 pub fn Walk.lit_count(self, walked: Int) -> Int {
   claim 0 <= result <= @glints.size
-  claim if walked >= @burned { (result == @glints.size) == (@ending == :complete) }
+  claim result == range_list(0, @glints.size).count(patch => @is_lit(patch, walked))
+
+  // The count is full just when the bearer has reached the end of a complete walk.
+  claim if walked >= @burned or @glints.size > 0 {
+    (result == @glints.size) == (@ending == :complete and walked >= @burned)
+  }
 
   @glints.count(glint => glint is some(footfall) and footfall.walked <= walked)
 }
 
 // Where the bearer is after coming this far.
 pub fn Walk.place(self, walked: Int) -> Point {
+  // It's the last footfall that the bearer has reached, and the first if there's none.
+  claim every i, footfall in @footfalls {
+    is_reached = i == 0 or footfall.walked <= walked
+    is_passed = @footfalls.get(i + 1) is some(next) and next.walked <= walked
+    if is_reached and not is_passed { result == footfall.at }
+  }
+
   passed = @footfalls.partition_point(footfall => footfall.walked <= walked)
   @footfalls[max(passed - 1, 0)].at
 }

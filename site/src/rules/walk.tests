@@ -13,6 +13,14 @@ test "each patch glints as the candle enters its wedge, and the walk ends at the
   expect walk.place(0) == at(400, 400) and walk.place(3465) == at(746, 400)
 }
 
+test "the bearer is at the last footfall reached, and waits at either end of the walk" {
+  walk = follow(plain_room, Route { corners: [at(405, 400), at(405, 403)] }, 9000)
+  expect [-300, 19, 20, 49, 50, 79, 80, 500].map(walked => walk.place(walked)) == [
+    at(400, 400), at(400, 400), at(402, 400), at(404, 400), at(405, 400), at(405, 402),
+    at(405, 403), at(405, 403),
+  ]
+}
+
 test "crossing a wedge again doesn't count again" {
   walk = follow(plain_room, Route { corners: [at(880, 400), at(700, 400), at(880, 400)] }, 9000)
   expect walk.lit_count(walk.burned) == 1 and walk.burned == 8400 and walk.ending == :unfinished
