@@ -19,6 +19,10 @@ pub var level = levels[0]
 pub var editor = Editor(levels[0].hall)
 pub var procession = at_the_door(levels[0].hall.room)
 
+// These three are only ever replaced together.
+tested claim @editor.hall == @level.hall
+tested claim @procession.shone_for.size == @level.hall.room.patches.size
+
 // Tonight's hall takes a moment to make, so that waits until it's first asked for.
 pub var tonight: Level? = none
 

@@ -3,6 +3,7 @@
 import ../halls/masonry
 import ../rules/geometry { Disc, Point }
 import ../rules/room { Room, wall_clearance }
+import ../rules/walk { is_all_open }
 import ../vector { Vector }
 
 // These margins, in centimeters, keep a point clear once it's rounded to whole numbers. A detour
@@ -38,6 +39,10 @@ fn beside(disc: Disc, direction: Vector, margin: F64) -> Point {
 
 // The corners of a walk from the door that visits each mark in turn, like a string pulled tight.
 pub fn corners_through(room: Room, marks: [Point]) -> List<Point> {
+  claim result.last() == marks.last()
+  claim every mark in marks { result.has(mark) }
+  claim if is_all_open(room, marks) { result == marks }
+
   obstacles = room.obstacles()
   var corners = List<Point>()
   for mark in marks {
@@ -49,11 +54,17 @@ pub fn corners_through(room: Room, marks: [Point]) -> List<Point> {
 
 // The corners after `from`, of which the last is `to`.
 pub fn way(obstacles: [Disc], from: Point, to: Point) -> List<Point> {
+  claim result.last() == to
+  claim if not obstacles.any(disc => disc.blocks(from, to)) { result == [to] }
+
   without_needless_corners(obstacles, from, bend(obstacles, from, to, most_bends))
 }
 
 // Pushes a blocked line out past the obstacle, on the nearer side, and then mends its two halves.
 fn bend(obstacles: [Disc], from: Point, to: Point, bends_left: Int) -> List<Point> {
+  claim result.last() == to
+  claim if not obstacles.any(disc => disc.blocks(from, to)) { result == [to] }
+
   obstacle = obstacles.first_where(disc => disc.blocks(from, to)) else return [to]
   if bends_left == 0 { return [to] }
   sideways = (vector.of(to) - vector.of(from)).perpendicular()

@@ -4,7 +4,7 @@ import ./detour
 import ../rules/geometry { Point }
 import ../rules/hall { Hall }
 import ../rules/room { Room }
-import ../rules/walk { Route, Walk }
+import ../rules/walk { Route, Walk, follow, is_all_open }
 import ../vector
 
 // The marks are the places that the player chose. The route has those, and any corners that it
@@ -13,10 +13,19 @@ pub data Draft { seat: Size = 0, marks: List<Point> = [] }
 pub Draft is Json
 
 pub fn Draft.route(self, room: Room) -> Route {
+  claim result.seat == @seat and result.corners.last() == @marks.last()
+  claim every mark in @marks { result.corners.has(mark) }
+  claim if is_all_open(room, @marks) { result.corners == @marks }
+
   Route { seat: @seat, corners: detour.corners_through(room, @marks) }
 }
 
-pub fn Draft.walk(self, hall: Hall) -> Walk { hall.walk(@route(hall.room)) }
+pub fn Draft.walk(self, hall: Hall) -> Walk {
+  claim @seat < hall.room.seats.size
+  claim result == follow(hall.room, @route(hall.room), hall.wax)
+
+  hall.walk(@route(hall.room))
+}
 
 pub fn Draft.without(self, mark: Size) -> Draft {
   Draft { ..self, marks: @marks[..mark] + @marks[mark + 1..] }

@@ -36,8 +36,12 @@ pub type Editor {
   history: undo.History<Draft> = undo.History<Draft>.new(),
   gesture: Gesture? = none,
 }
+  // Whatever the player does, the walk that's shown is the draft's.
+  claim @draft.seat < @hall.room.seats.size and @walk == @draft.walk(@hall)
 
 pub fn Editor.new(hall: Hall) -> Editor {
+  claim result.hall == hall and result.draft == Draft {}
+
   Editor { hall, draft: Draft {}, walk: Draft {}.walk(hall) }
 }
 

@@ -32,6 +32,7 @@ pub fn Hall.of(room: Room, known_route: Route, spare_percent: u8) -> Hall? {
 
 pub fn Hall.walk(self, route: Route) -> Walk {
   require route.seat < @room.seats.size
+  claim result == follow(@room, route, @wax)
 
   follow(@room, route, @wax)
 }

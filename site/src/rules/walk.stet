@@ -82,7 +82,8 @@ pub fn follow(room: Room, route: Route, wax: Size) -> Walk {
   Walk { legs, footfalls, glints, burned, ending }
 }
 
-spec fn is_all_open(room: Room, corners: [Point]) -> Bool {
+// Whether the bearer could walk straight from the door to each corner in turn.
+pub spec fn is_all_open(room: Room, corners: [Point]) -> Bool {
   every i, corner in corners {
     room.is_open(if i == 0 { room.door } else { corners[i - 1] }, corner)
   }
