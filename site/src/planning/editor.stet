@@ -3,6 +3,7 @@ import extra/undo
 import ./detour
 import ./dots { next_in_reach }
 import ./draft { Draft }
+import ./nearness { is_in_reach, is_nearest, nearest }
 import ../rules/geometry { Point }
 import ../rules/hall { Hall }
 import ../rules/room { seat_radius }
@@ -85,16 +86,20 @@ pub fn Editor.target(self, place: Vector, reach: F64, dots: [Point] = []) -> Tar
 
 // The dot that a click here is meant for.
 pub fn Editor.dot_near(self, place: Vector, reach: F64, dots: [Point]) -> Point? {
+  claim (result is none) == every dot in dots { not is_in_reach(dot, place, reach) }
+
+  // It's the earliest in reach that the walk doesn't turn at yet, or else the nearest.
+  spec turns = @walk.legs.map(leg => leg.to)
+  claim if result is some(dot) {
+    match next_in_reach(dots, turns, place, reach) {
+      some(index) => dot == dots[index]
+      none => dots.has(dot) and is_nearest(dot, dots, place, reach)
+    }
+  }
+
   corners = @walk.legs.map(leg => leg.to)
   index = try (next_in_reach(dots, corners, place, reach) else nearest(dots, place, reach))
   dots[index]
-}
-
-// Of points that are equally near, this picks the last, which is drawn on top.
-fn nearest(points: [Point], place: Vector, reach: F64) -> Size? {
-  distances = points.map(point => vector.distance(vector.of(point), place))
-  least = try distances.min()
-  distances.find_last_where(distance => distance == least and distance <= reach)
 }
 
 fn Editor.is_near_leg(self, mark: Size, place: Vector, reach: F64) -> Bool {
