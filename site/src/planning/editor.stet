@@ -38,7 +38,9 @@ pub type Editor {
   gesture: Gesture? = none,
 }
   // Whatever the player does, the walk that's shown is the draft's.
-  claim @draft.seat < @hall.room.seats.size and @walk == @draft.walk(@hall)
+  claim @draft.seat < @hall.room.seats.size
+    and @draft.walk(@hall) returns _
+    and @walk == @draft.walk(@hall)
 
 pub fn Editor.new(hall: Hall) -> Editor {
   claim result.hall == hall and result.draft == Draft {}
@@ -108,7 +110,27 @@ fn Editor.is_near_leg(self, mark: Size, place: Vector, reach: F64) -> Bool {
   (line.size - 1).any_below(i => vector.distance_to_line(line[i], line[i + 1], place) <= reach)
 }
 
+// The draft that letting go would leave, while the press in hand is a click near a dot.
+pub spec fn Editor.clicked_draft(self) -> Draft? { @gesture?.if_clicked }
+
+// Whether a press here is free to add to the walk: no other is in hand, and it isn't on a seat.
+pub spec fn Editor.is_free_at(self, place: Vector) -> Bool {
+  not @is_held()
+    and @walk.ending == :unfinished
+    and every seat in @hall.room.seats { not is_in_reach(seat, place, 26.0) }
+}
+
 pub fn Editor.press(edit self, place: Vector, reach: F64, dots: [Point] = []) {
+  spec before = old self
+  claim @hall == before.hall
+  claim if before.is_free_at(place)
+      and before.dot_near(place, reach, dots) is some(dot)
+      and dot != before.draft.tip(@hall) {
+    @clicked_draft() is some(clicked)
+      and clicked.seat == before.draft.seat
+      and clicked.marks == before.draft.marks + [dot]
+  }
+
   if @is_held() { return }
   if_clicked = @after_click_near_dot(place, reach, dots)
   match @target(place, reach, dots: dots) {
@@ -152,6 +174,9 @@ fn Editor.walk_to(edit self, place: Vector) {
 
 // A slip is a move so small, on the screen, that a press near a dot is still a click.
 pub fn Editor.drag(edit self, place: Vector, is_slip: Bool = false) {
+  claim @hall == old @hall
+  claim if is_slip { @clicked_draft() == old @clicked_draft() }
+
   gesture = copy @gesture else return
   if not gesture.has_moved and vector.distance(gesture.pressed_at, place) < stroke_gap / 2.0 {
     return
@@ -166,6 +191,9 @@ pub fn Editor.drag(edit self, place: Vector, is_slip: Bool = false) {
 }
 
 pub fn Editor.release(edit self) {
+  claim @hall == old @hall and not @is_held()
+  claim if old @clicked_draft() is some(clicked) { @draft == clicked }
+
   gesture = @gesture.take() else return
   match gesture.grip {
     _ if gesture.if_clicked is some(clicked) => @show(clicked)

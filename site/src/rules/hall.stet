@@ -1,6 +1,6 @@
 // A room with a candle that's known to be long enough for it.
 import ./room { Room }
-import ./walk { Route, Walk, follow }
+import ./walk { Route, Walk, follow, is_all_open }
 
 // Candles are cut to a whole number of half meters.
 const wax_step = 500
@@ -13,12 +13,14 @@ pub type Hall {
   pub readonly wax: Size,
 }
   claim @room.patches.size > 0 and @known_route.seat < @room.seats.size and 0 < @par <= @wax
+  // Nothing is in the way of any dot of the known route, even one that comes after the last glint.
+  claim is_all_open(@room, @known_route.corners)
   // Every hall allows enough wax for its known route.
   claim follow(@room, @known_route, @wax).ending == :complete
   claim follow(@room, @known_route, @wax).burned == @par
 
 // Cuts a candle that has `spare_percent` more wax than the route needs. It's none if the route
-// doesn't complete the picture, or if there's nothing to walk for.
+// doesn't complete the picture, if something is in its way, or if there's nothing to walk for.
 pub fn Hall.of(room: Room, known_route: Route, spare_percent: u8) -> Hall? {
   claim if result is some(hall) { hall.room == room and hall.known_route == known_route }
 
@@ -27,6 +29,7 @@ pub fn Hall.of(room: Room, known_route: Route, spare_percent: u8) -> Hall? {
   wax = (needed + needed * spare_percent / 100).round_up(wax_step)
   trial = follow(room, known_route, wax)
   if trial.ending != :complete or trial.burned == 0 { return none }
+  if trial.legs.size < known_route.corners.size { return none }
   Hall { room, known_route, par: trial.burned, wax }
 }
 

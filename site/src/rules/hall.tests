@@ -15,8 +15,17 @@ test "there's no hall without a route that completes its picture" {
   expect Hall.of(Room { ..plain_room, patches: [] }, eastward, 20) is none
 }
 
-test "any route that completes the picture makes a hall" (corners: List<Point>, spare: u8) {
+test "there's no hall whose known route runs into a column, even after the last glint" {
+  route = Route { corners: [at(1000, 400), at(1400, 400)] }
+  expect follow(plain_room, route, 9000).ending == :complete
+  expect Hall.of(plain_room, route, 20) is none
+}
+
+test "any open route that completes the picture makes a hall" (corners: List<Point>, spare: u8) {
   route = Route { corners: [at(800, 400)] + corners }
-  is_complete = follow(plain_room, route, 100_000_000).ending == :complete
-  expect (Hall.of(plain_room, route, spare) is not none) == is_complete
+  walk = follow(plain_room, route, 100_000_000)
+  open_part = Route { corners: walk.legs.map(leg => leg.to) }
+  is_complete = walk.ending == :complete
+  expect (Hall.of(plain_room, open_part, spare) is not none) == is_complete
+  expect (Hall.of(plain_room, route, spare) is not none) == (is_complete and route == open_part)
 }
