@@ -9,7 +9,7 @@ import ./halls/wedge
 import ./planning/draft { Draft }
 import ./planning/editor { Editor }
 import ./procession { Pace, Procession }
-import ./records { Best, Records }
+import ./records { Records }
 import ./rules/geometry { Point }
 import ./rules/rating { Flames }
 import ./rules/room { Room }
@@ -32,8 +32,8 @@ pub live dots: List<Point> = if @shows_hint { @level.hall.known_route.corners } 
 // The draft that's being replayed. Any change to the draft ends the replay.
 var replayed: Draft? = none
 
-live records = storage.slot("records", Records {})
-pub live best = @records.value.bests.get(@level.title)
+live records = storage.slot("records", Records())
+pub live best = @records.value.best_in(@level)
 
 pub live room = @level.hall.room
 pub live visitor = @room.seats[@editor.draft.seat]
@@ -107,12 +107,13 @@ pub fn release() {
 
 fn note_record() {
   if @editor.walk.ending != :complete { return }
-  (hall, walk) = (@level.title, Best { length: @editor.walk.burned, draft: @editor.draft })
-  if @records.value.is_beaten_by(hall, walk.length) { @records.change(it => it.note(hall, walk)) }
+  if not @records.value.is_beaten_by(@level, @editor.walk.burned) { return }
+  (played, drawn) = (@level, @editor.draft)
+  @records.change(it => it.note(played, drawn))
 }
 
 pub fn flames_in(other: Level) -> Flames {
-  record = @records.value.bests.get(other.title) else return 0
+  record = @records.value.best_in(other) else return 0
   rating.flames(record.length, other.hall.par)
 }
 

@@ -71,11 +71,55 @@ test "a candle that burns out earns nothing, and the walk goes no further" {
   expect text_of(tab, "#walked") == "19.01 m"
 }
 
+fn save_for_the_porch(tab: BrowserTab, length: Int, draft: Str) {
+  tab.store(
+    :local,
+    "records",
+    `{"bests": {"The Porch": {"length": ` + "{length}" + `, "draft": ` + draft + "}}}",
+  )
+}
+
 test "a saved walk for a seat that isn't there does no harm" {
   set_time_limit(120s)
   tab = open_game()
-  saved = `{"bests": {"The Porch": {"length": 14000, "draft": {"seat": 5, "marks": []}}}}`
-  tab.store(:local, "records", saved)
-  tab.click("Bring it back")
+  save_for_the_porch(tab, 14_000, `{"seat": 5, "marks": []}`)
+  expect text_of(tab, "#best") == "No complete walk yet" and not tab.is_visible("Bring it back")
   expect text_of(tab, "#walked") == "0.00 m" and tab.is_disabled("Undo")
+}
+
+test "a saved walk that doesn't complete the picture earns nothing, and a real one replaces it" {
+  set_time_limit(120s)
+  tab = open_game()
+  save_for_the_porch(tab, 5, `{"seat": 0, "marks": [{"x": 640, "y": 520}]}`)
+  expect text_of(tab, "#best") == "No complete walk yet" and flames_of_the_porch(tab) == 0
+  tab.reload()
+  wait(400ms)
+  expect text_of(tab, "h2") == "The Porch"
+  walk_the_long_way(tab)
+  expect text_of(tab, "#best") == "Your best: 18.92 m" and flames_of_the_porch(tab) == 1
+}
+
+test "a saved walk is as long as it is to walk, whatever length was saved with it" {
+  set_time_limit(120s)
+  tab = open_game()
+  the_long_way = `[{"x":760,"y":520}, {"x":760,"y":220}, {"x":760,"y":620}, {"x":1400,"y":620}]`
+  save_for_the_porch(tab, 5, `{"seat": 0, "marks": ` + the_long_way + "}")
+  expect text_of(tab, "#best") == "Your best: 18.92 m" and flames_of_the_porch(tab) == 1
+  click_on(tab, [at(541, 384), at(794, 260), at(1334, 614)])
+  expect text_of(tab, "#best") == "Your best: 13.51 m" and flames_of_the_porch(tab) == 3
+}
+
+test "two tabs keep each other's records" {
+  set_time_limit(120s)
+  (first, second) = (open_game(), open_game())
+  second.click("The Baptistery")
+  second.click("Known walk")
+  click_on(first, [at(541, 384), at(794, 260), at(1334, 614)])
+  click_on(second, [at(570, 863), at(906, 939), at(1017, 132)])
+  second.click("The Porch")
+  walk_the_long_way(second)
+  expect text_of(first, "#best") == "Your best: 13.51 m"
+  expect text_of(second, "#best") == "Your best: 13.51 m"
+  first.click("The Baptistery")
+  expect text_of(first, "#best") == "Your best: 16.43 m"
 }
