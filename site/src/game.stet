@@ -96,7 +96,12 @@ pub fn replay() {
 
 pub fn toggle_hint() { @shows_hint = not @shows_hint }
 
-pub fn press(place: Vector, reach: F64) { @editor.press(place, reach, dots: @dots) }
+pub fn press(place: Vector, reach: F64) {
+  @editor.press(place, reach, dots: @dots)
+
+  // A change of seat takes effect at the press, and may complete the picture.
+  if not @editor.is_held() { note_record() }
+}
 
 pub fn drag(place: Vector, is_slip: Bool = false) { @editor.drag(place, is_slip: is_slip) }
 
@@ -126,11 +131,7 @@ pub fn next_level() -> Level? {
   levels.get((try levels.find_where(it => it.title == @level.title)) + 1)
 }
 
-// A change of seat takes effect at the press, so even a gesture that's canceled can set a record.
-pub fn cancel() {
-  @editor.cancel()
-  note_record()
-}
+pub fn cancel() { @editor.cancel() }
 
 pub fn undo() { @editor.undo() }
 

@@ -1,6 +1,6 @@
 import test_tabs { BrowserTab, css, wait }
 import ./halls/masonry { at }
-import ./player { click_on, drag_through, let_the_bearer_arrive, open_game, text_of }
+import ./player { click_on, drag_through, let_the_bearer_arrive, open_game, point_at, text_of }
 
 with test_tabs
 
@@ -122,4 +122,20 @@ test "two tabs keep each other's records" {
   expect text_of(second, "#best") == "Your best: 13.51 m"
   first.click("The Baptistery")
   expect text_of(first, "#best") == "Your best: 16.43 m"
+}
+
+test "a walk that a change of seat completes is a record, even if that's undone before the lift" {
+  set_time_limit(120s)
+  tab = open_game()
+  tab.click("The Apse")
+  tab.click("Known walk")
+  click_on(tab, [at(114, 272), at(354, 917), at(563, 876), at(1064, 690), at(1437, 619)])
+  expect text_of(tab, "#best") == "No complete walk yet"
+  point_at(tab, at(1250, 520))
+  tab.pointer_down()
+  tab.press("ctrl+z")
+  tab.pointer_up()
+  tab.click("Redo")
+  let_the_bearer_arrive()
+  expect text_of(tab, "#lit") == "7 of 7" and text_of(tab, "#best") == "Your best: 20.65 m"
 }
