@@ -100,7 +100,7 @@ main > footer {
     grid-template:
       "picture title title" auto
       "picture gauge gauge" auto
-      "stage stage stage" minmax(20rem, 1fr)
+      "stage stage stage" minmax(9rem, 1fr)
       "line line line" auto
       "toolbar toolbar onward" minmax(2.75rem, auto)
       "score score score" 0
@@ -139,4 +139,11 @@ main > footer {
 
   .progress { align-self: center; }
   .toolbar button { flex: 1; }
+}
+
+/* In the shortest windows, the lesson and the picture give up room to the plan. */
+@media (max-height: 32rem) and (orientation: portrait), (max-height: 19rem) {
+  main { row-gap: 0.15rem; }
+  main > hgroup p { display: none; }
+  main > aside > .medallion { max-width: 4.5rem; justify-self: center; }
 }

@@ -8,7 +8,7 @@ import ./player { click_on, open_game, tap_on, text_of }
 
 with test_tabs
 
-const needed = ["#plan", ".progress", ".toolbar button", "#lit", "#wax-left"]
+const needed = ["#plan", ".progress", ".toolbar button", "#lit", "#walked", "#wax-left"]
 
 // The header is among them so that a page that has scrolled doesn't pass.
 fn out_of_sight(tab: BrowserTab, selectors: [Str], width: Int, height: Int) -> List<Text> {
@@ -46,11 +46,18 @@ test "a short upright phone shows all of a complete walk's message, and Next hal
   expect out_of_sight(tab, needed[..] + [".onward .primary"], 390, 700) == []
 }
 
-const phones = [(844, 390), (667, 375), (390, 700), (390, 800)]
+// A window, and how many pixels long the plan has to be drawn in it.
+data Phone { width: Int, height: Int, plan_length: F64 }
+
+fn phones(sizes: [(Int, Int)], plan_length: F64) -> List<Phone> {
+  sizes.map(((width, height)) => Phone { width, height, plan_length })
+}
+
 const parts = "button, h1, h2, p, canvas, .candle, dt, dd, li"
 
 // Returns where the plan is.
-fn check_the_fit(tab: BrowserTab, selectors: [Str], width: Int, height: Int) -> BoundingBox {
+fn check_the_fit(tab: BrowserTab, selectors: [Str], phone: Phone) -> BoundingBox {
+  Phone { width, height, plan_length } = phone
   tab.resize(width, height)
   expect out_of_sight(tab, selectors, width, height) == []
   expect ["html", ".toolbar", ".onward", "dl"].all(it => not tab.overflows_horizontally(css(it)))
@@ -59,34 +66,67 @@ fn check_the_fit(tab: BrowserTab, selectors: [Str], width: Int, height: Int) -> 
 
   // The plan is 1600 by 1040, and is as large as its canvas allows.
   plan = tab.bounding_box(css("#plan"))
-  expect max(plan.width, plan.height) >= 360.0 and min(plan.width, plan.height) >= 234.0
+  expect max(plan.width, plan.height) >= plan_length
+  expect min(plan.width, plan.height) >= plan_length * 1040.0 / 1600.0
   expect tab.bounding_box(css(".progress")).y >= plan.y + plan.height
   plan
 }
 
-test "every hall fits a phone either way up, and its plan stays put as the walk is completed" {
-  set_time_limit(300s)
-
-  // A touch screen gets larger buttons.
+// A touch screen gets larger buttons.
+fn open_on_a_touch_screen() -> BrowserTab {
   tab = open_blank_tab()
   tab.add_touch_screen()
   tab.visit("/")
   tab.set_frame_rate(5)
+  tab
+}
+
+fn check_every_hall(windows: [Phone]) {
+  tab = open_on_a_touch_screen()
 
   // The test's clock starts on this date. No button leads on from tonight's hall.
   tonight = nightly.level(Date { year: 2027, month: 3, day: 1 })
   for level in levels + [tonight] {
     is_tonight = level.title == tonight.title
     tab.click(if is_tonight { "Tonight's hall" } else { level.title })
-    plans = phones.map(((width, height)) => check_the_fit(tab, needed, width, height))
+    plans = windows.map(phone => check_the_fit(tab, needed, phone))
 
     tab.click("Known walk")
     route = level.hall.known_route
     tap_on(tab, [level.hall.room.seats[route.seat]] + route.corners)
     expect tab.count(css(".onward .primary")) == if is_tonight { 0 } else { 1 }
-    for i, (width, height) in phones {
-      expect check_the_fit(tab, needed[..] + [".onward button"], width, height) == plans[i]
+    for i, phone in windows {
+      expect check_the_fit(tab, needed[..] + [".onward button"], phone) == plans[i]
     }
+  }
+}
+
+test "every hall fits a phone either way up, and its plan stays put as the walk is completed" {
+  set_time_limit(300s)
+  check_every_hall(phones([(844, 390), (667, 375), (390, 700), (390, 800)], 360.0))
+}
+
+// The last two are what a browser's bars leave of the smallest phones.
+test "every hall fits a small phone too" {
+  set_time_limit(300s)
+  check_every_hall(phones([(360, 560)], 320.0) + phones([(320, 450), (568, 260)], 240.0))
+}
+
+// The Porch has the longest lesson, and this walk gets the longest line. The sizes include both
+// sides of each height and width at which the styles change.
+test "a complete walk fits the windows in between" {
+  set_time_limit(300s)
+  (widths, heights) = each<(List<Int>, List<Int>)>(
+    ([320, 360, 390, 440], [450, 512, 513, 560, 608, 609, 700, 950]),
+    ([568, 640, 736, 737, 950], [260, 304, 305, 340, 390, 440]),
+  )
+
+  tab = open_on_a_touch_screen()
+  tap_on(tab, [at(541, 384), at(794, 260), at(1400, 660)])
+  expect text_of(tab, ".progress").ends_with("Drag the corners to shorten it.")
+  expect text_of(tab, ".onward button") == "Watch again | Next hall"
+  for phone in phones(widths.flat_map(width => heights.map(height => (width, height))), 240.0) {
+    _ = check_the_fit(tab, needed[..] + [".onward button"], phone)
   }
 }
 
