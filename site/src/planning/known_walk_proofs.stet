@@ -25,7 +25,6 @@ pub fn a_click_adds_the_next_dot(
     and is_in_reach(dots[next], place, reach)
     and dots[next] != before.draft.tip(before.hall)
 
-  prove if is_aimed { before.draft.route(before.hall.room).corners == dots[..next] }
   prove if is_aimed { before.walk.legs.map(leg => leg.to) == dots[..next] }
   editor.press(place, reach, dots: dots)
   spec pressed = editor

@@ -72,9 +72,6 @@ proof fn between_the_ends(a: Point, b: Point, from: Point, to: Point, part: Int,
 
   first = a.to(b).cross(a.to(from))
   last = a.to(b).cross(a.to(to))
-  x = (from.x - a.x) * whole + (to.x - from.x) * part
-  y = (from.y - a.y) * whole + (to.y - from.y) * part
-  prove (b.x - a.x) * y - (b.y - a.y) * x == first * (whole - part) + last * part
   a_mix_is_tall_enough(first, last, a.to(b).squared(), part, whole)
 }
 
@@ -87,8 +84,6 @@ proof fn a_mix_is_tall_enough(first: Int, last: Int, base_squared: Int, part: In
   claim is_tall_enough(mixed, base_squared, whole)
 
   least = min(first, last)
-  prove mixed >= least * whole
-  prove least * whole > 0
   squaring_keeps_order(least * whole, mixed)
   prove least * least * (whole * whole) >= 50 * 50 * base_squared * (whole * whole)
 }

@@ -100,6 +100,8 @@ pub fn footfalls_along(legs: [Leg], door: Point, wax: Size) -> List<Footfall> {
   var walked = 0
   for i, leg in legs {
     invariant walked == min(wax, total_length(legs[..i]))
+
+    // The corners so far are footfalls, and no later step takes one away.
     invariant has_every_corner(footfalls, legs[..i], wax)
     invariant if total_length(legs[..i]) <= wax {
       footfalls.last()?.at == (legs[..i].last()?.to else door)
@@ -110,7 +112,6 @@ pub fn footfalls_along(legs: [Leg], door: Point, wax: Size) -> List<Footfall> {
     reach = min(leg.end(), wax)
     prove if leg.length() == 0 { leg.from == leg.to }
     while walked < reach {
-      invariant has_every_corner(footfalls, legs[..i], wax)
       invariant if walked == leg.end() { footfalls.last()?.at == leg.to }
       invariant footfalls.last()?.walked == walked and do_follow(footfalls, legs, door)
 
@@ -118,6 +119,7 @@ pub fn footfalls_along(legs: [Leg], door: Point, wax: Size) -> List<Footfall> {
       footfalls.push(Footfall { at: leg.place(walked), walked })
     }
 
+    // If the wax lasts, a leg's last step lands on its corner, however short that step is.
     prove if leg.end() <= wax {
       footfalls.last() == Footfall { at: leg.to, walked: leg.end() }
     }

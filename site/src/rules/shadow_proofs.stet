@@ -44,7 +44,6 @@ pub proof fn a_wider_disc_blocks_more(disc: Disc, radius: Radius, from: Point, t
   claim if disc.blocks(from, to) { Disc { ..disc, radius }.blocks(from, to) }
 
   prove radius * radius >= disc.radius * disc.radius
-  prove radius * radius * from.to(to).squared() >= disc.radius * disc.radius * from.to(to).squared()
 }
 
 // Along a line, the squared distance to the center, less the squared radius, is a parabola.
@@ -75,6 +74,8 @@ proof fn lowest_point(a: Int, b: Int, c: Int, part: Int, whole: Int) {
 
   rest = whole - part
   turn = a * part - b * whole
+
+  // The first form measures the parabola from its far end, and the second from its turn.
   prove parabola(a, b, c, part, whole)
     == (a - 2 * b + c) * whole * whole + a * rest * rest + 2 * (b - a) * rest * whole
   prove a * parabola(a, b, c, part, whole) == turn * turn + (a * c - b * b) * whole * whole
