@@ -31,8 +31,9 @@ Where the brief was silent, these were decided:
 - The bearer keeps 50 cm from the walls, and 18 cm from columns and seats. Only columns block light.
 - A complete walk earns one flame, one within 10% of the known walk earns two, and one within 2% earns three.
 - The best walk in each hall is saved in the browser. An unfinished walk isn't, and is dropped on leaving its hall.
+- A saved walk is walked again before it's believed. It's as long as it is to walk, whatever length was saved with it. If it doesn't complete the picture, the hall has no best, and any complete walk replaces it.
 - Tonight's hall goes by the device's own date.
-- A phone, either way up, shows the whole plan, the line under it, the four buttons, the figures and the button that leads on, without scrolling. At 844 × 390, 667 × 375 and 390 × 700 the plan is at least 360 pixels long. The flame limits and the best walk are below the window.
+- A phone, either way up, shows the whole plan, the line under it, the four buttons, the figures and the button that leads on, without scrolling, in a window as small as 320 × 450 upright or 568 × 260 on its side. The plan is at least 240 pixels long, and at 844 × 390, 667 × 375 and 390 × 700 at least 360. The flame limits and the best walk are below the window. The hall's lesson is left out of an upright window that's 512 pixels tall or less, and of any that's 304 or less.
 
 While Known walk is shown:
 
@@ -44,27 +45,34 @@ While Known walk is shown:
 
 ## What's proved
 
-The rules are in site/src/rules. They use whole centimeters, so the proofs are about the very arithmetic that runs. A proof says nothing about a call that panics.
+The four rules are in site/src/rules. They use whole centimeters, so the proofs are about the very arithmetic that runs. A proof says nothing about a call that panics.
 
 - **Glints.** A patch glints exactly when the candle and the visitor are both in front of its tiles, the candle is within the patch's spread of the mirrored line of sight, and no column blocks either line. A column blocks a line exactly when some point of that line is inside it. The candle and the visitor could change places.
 - **Counting.** A patch is counted exactly when it glints at one of the walk's footfalls, and only at the first of those. The picture is complete exactly when every patch is counted.
-- **Wax.** The footfalls follow the route from the door, at most 2 cm of walking apart, until it ends, is blocked or has used all the wax. Each leg costs its true length, rounded up to a millimeter. No more is burned than the candle has, and no glint comes after the end.
-- **Obstacles.** No leg of a walk passes through a column or a seat. That the bearer keeps clear of the walls, and isn't stopped without reason, is only tested.
-- **Dots.** If a walk has followed the dots so far, and the next one is in reach of a press, that's the dot that's picked, however close the others are. Measuring the reach, and sending the bearer to the dot that's picked, are only tested.
-- **Flames and records.** The flames follow the limits above, to the centimeter, and a shorter walk never earns fewer. Noting a walk replaces a hall's record only with a shorter one, and leaves the other halls' alone.
+- **Wax.** The footfalls follow the route from the door, each to the nearest centimeter and at most 2 cm of walking apart, until it ends, is blocked or has used all the wax. Every corner that's reached is a footfall. Each leg costs its true length, rounded up to a millimeter. No more is burned than the candle has, and no glint comes after the end.
+- **Endings.** A walk that isn't complete is burnt out exactly when it has used all the wax. Otherwise it's blocked if some leg of its route isn't open, and unfinished if they all are.
+- **Obstacles.** A leg is open exactly when all of it is at least 50 cm inside every wall, and at least 18 cm from every column and seat. A walk takes its route's legs up to the first that isn't open. That's about the exact line, so a footfall may be nearer by its rounding.
+- **On the way.** At any distance along a walk, a patch is lit exactly when it has glinted at a footfall that has been reached. The count is the number of those, never falls, and is full only at the end of a complete walk. The bearer's place is the last footfall reached, so it's the very place of each glint as that happens. After each frame, the patches that are marked to shine are just the lit ones. How fast the bearer goes, and the painting, are only tested.
+- **Editing.** After any gesture, Undo or Redo, the editor's walk is the one that these rules give for its draft, with its hall's room and wax. The route turns at each of the player's marks and ends at the last, and is just those marks if nothing is in the way.
+- **Dots.** A press picks a dot exactly when one is in reach. However the walk has strayed, it's the earliest in reach that the walk doesn't turn at yet, or else the nearest. Measuring the distance to a dot is only tested.
+- **Following the dots.** In any hall, if the walk has followed the dots so far and can go on, a click in reach of the next dot adds exactly that dot, however it slips. That leaves out a press inside a seat's circle, and a dot that's at the same place as the one before. With the ringed seat and all the dots, the picture is complete, as short as the known walk.
+- **Flames.** They follow the limits above, to the centimeter, and a shorter walk never earns fewer.
+- **Records.** Whatever was saved, a hall has a best exactly when its saved walk completes the picture, and its length is what that walk burns. Once a complete walk is noted, the best is no longer than it. Noting a walk replaces a best only with a shorter one, and leaves the other halls' alone.
 
 Two rules are checked on every call, and the proof is that the check can't be skipped:
 
-- A hall is only made once its known route has been walked, with that hall's wax, and has completed the picture. For the eight halls that happens at build time.
-- A straightened stroke is only used if it keeps every glint of the stroke as drawn.
+- A hall is only made once its known route has been walked, with that hall's wax, has completed the picture, and has nothing in the way of any leg. For the eight halls that happens at build time. That a good route is accepted is only tested.
+- A straightened stroke is only used if it keeps every glint of the stroke as drawn. That strokes do get straightened is only tested.
 
 ## What's only tested
 
 - That the wedges are drawn where the rule says, to within 4 cm, and that the rule agrees with plain trigonometry.
 - That the rooms are convex, so that walls hide nothing, and that a way around the columns is always found.
 - That a hall is found for each night, on a sample of dates. The search for its known route isn't sure to find the shortest. Making that hall uses floating point, so another browser might make a slightly different one.
-- That clicking the dots completes the picture, as short as the known walk, in the eight halls and on a sample of nights, with presses that miss and slip.
-- The pointer, touch, the keys, Undo, saving, the phone's layout, the figures and the drawing, by page tests that read them back.
+- That a known walk doesn't end before its last dot, or have the same dot twice in a row, in the eight halls and on a sample of nights. Those tests click the dots, with presses that miss and slip.
+- That the page gives the rules the right things: the hall that's shown, its dots, the reach, whether a move is a slip, and each complete walk to note. The page tests check after every event that the editor's hall is the one that's shown.
+- The phone's layout: every hall at seven sizes, and the Porch, complete, at 62 from 320 × 450 to 440 × 950 and from 568 × 260 to 950 × 440. Smaller windows, larger text and real phones haven't been tried.
+- What each other gesture does to a draft, and the pointer, touch, the keys, Undo, saving, two tabs, the figures and the drawing, by tests that read them back.
 
 The sounds are played in the tests, but nothing checks what they sound like.
 
@@ -72,11 +80,12 @@ The sounds are played in the tests, but nothing checks what they sound like.
 
 | In site/src | |
 |-|-|
-| rules/ | Geometry, glints, walks, halls and flames, with their claims |
+| rules/ | Geometry, glints, walks, halls and flames, with their claims. Here and in planning/, a file that ends in _proofs has only proofs |
 | planning/ | What gestures do to a draft, which dot a click is for, detours around columns, and the search for short routes |
 | halls/ | The eight halls, the nightly one, and the outlines of wedges |
 | mosaic/ | The pictures, and how they're laid in tiles |
 | paint/ | Canvas drawing, which knows nothing of the page's state |
+| records.stet | The saved best walks |
 | game.stet | The state of play. The files beside it are mostly views |
 
 The page uses Stet's look, icons, dialog, tooltips, shortcuts and extra/undo. It leaves widgets/tabs for the row of halls, since there an arrow key selects as it passes, which would drop the walk in hand. It leaves extra/zoomable, since a drag on the plan has to draw and not pan.
