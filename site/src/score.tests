@@ -109,6 +109,22 @@ test "a saved walk is as long as it is to walk, whatever length was saved with i
   expect text_of(tab, "#best") == "Your best: 13.51 m" and flames_of_the_porch(tab) == 3
 }
 
+test "one damaged entry doesn't take the other halls' records with it" {
+  set_time_limit(120s)
+  tab = open_game()
+  porch =
+    `{"length":13510,"draft":{"marks":[{"x":541,"y":384},{"x":794,"y":260},{"x":1334,"y":614}]}}`
+  nave = `{"length":26000,"draft":{"marks":[{"x":-1,"y":520}]}}`
+  tab.store(:local, "records", `{"bests":{"The Nave":` + nave + `,"The Porch":` + porch + "}}")
+  expect text_of(tab, "#best") == "Your best: 13.51 m"
+
+  tab.click("The Baptistery")
+  click_on(tab, [at(570, 863), at(906, 939), at(1017, 132)])
+  tab.reload()
+  wait(400ms)
+  expect text_of(tab, "h2") == "The Crypt" and flames_of_the_porch(tab) == 3
+}
+
 test "two tabs keep each other's records" {
   set_time_limit(120s)
   (first, second) = (open_game(), open_game())
