@@ -32,7 +32,7 @@ pub live dots: List<Point> = if @shows_hint { @level.hall.known_route.corners } 
 // The draft that's being replayed. Any change to the draft ends the replay.
 var replayed: Draft? = none
 
-live records = storage.slot("records", Records())
+live records = storage.slot("records", Records(), from_text: Records.from_text)
 pub live best = @records.value.best_in(@level)
 
 pub live room = @level.hall.room

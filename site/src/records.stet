@@ -15,6 +15,8 @@ pub Records is Json
 
 pub fn Records.new() -> Records { Records {} }
 
+pub fn Records.from_text(text: Str) -> Records? { json.try_decode<Records>(text) }
+
 spec fn completes(draft: Draft, hall: Hall) -> Bool {
   draft.seat < hall.room.seats.size and draft.walk(hall).ending == :complete
 }

@@ -11,7 +11,7 @@ test "records are saved as they always have been, and read back" {
   text = `{"bests":{"The Porch":{"length":13510,"draft":{"seat":0,"marks":[`
     + `{"x":541,"y":384},{"x":794,"y":260},{"x":1334,"y":614}]}}}}`
   expect json.encode(records) == text
-  expect json.decode<Records>(text).best_in(porch) == Best { length: 13_510, draft: known }
+  expect Records.from_text(text)?.best_in(porch) == Best { length: 13_510, draft: known }
 }
 
 test "only a shorter walk that's complete replaces a record" {
@@ -42,5 +42,37 @@ test "whatever was saved, the known walk then sets a record that can be walked" 
     records.note(level, Draft { seat: route.seat, marks: route.corners })
     best = records.best_in(level) else panic("there's no record")
     expect best.length <= level.hall.par and best.length == best.draft.walk(level.hall).burned
+  }
+}
+
+type Junk = number(Int) | fraction(u8) | words(Text) | null | list | object
+
+fn text_of(junk: Junk) -> Text {
+  match junk {
+    :number(number) => "{number}"
+    :fraction(whole) => "{whole}.5"
+    :words(words) => json.quote(words)
+    :null => "null"
+    :list => "[[]]"
+    :object => `{"x":null}`
+  }
+}
+
+// The Porch's entry is saved between two others, with any one of its parts replaced.
+test "damage to an entry costs no other hall its record, and a length is never needed" (
+  junk: Junk,
+) {
+  var records = Records()
+  for level in [levels[1], porch, levels[2]] {
+    records.note(level, Draft { marks: level.hall.known_route.corners })
+  }
+
+  entry = json.encode(Best { length: 13_510, draft: known })
+  (draft, marks, mark) = (json.encode(known), json.encode(known.marks), json.encode(known.marks[1]))
+  for part in [entry, draft, marks, mark, "794", "13510"] {
+    text = json.encode(records).replace(entry, entry.replace(part, text_of(junk)))
+    damaged = Records.from_text(text) else Records()
+    for level in levels[1..3] { expect damaged.best_in(level)?.length == level.hall.par }
+    if part == "13510" { expect damaged.best_in(porch)?.draft == known }
   }
 }
