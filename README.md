@@ -32,6 +32,7 @@ Where the brief was silent, these were decided:
 - A complete walk earns one flame, one within 10% of the known walk earns two, and one within 2% earns three.
 - The best walk in each hall is saved in the browser. An unfinished walk isn't, and is dropped on leaving its hall.
 - A saved walk is walked again before it's believed. It's as long as it is to walk, whatever length was saved with it. If it doesn't complete the picture, the hall has no best, and any complete walk replaces it.
+- A saved walk that can't be read is left out, and the other halls keep theirs.
 - Tonight's hall goes by the device's own date.
 - A phone, either way up, shows the whole plan, the line under it, the four buttons, the figures and the button that leads on, without scrolling, in a window as small as 320 × 450 upright or 568 × 260 on its side. The plan is at least 240 pixels long, and at 844 × 390, 667 × 375 and 390 × 700 at least 360. The flame limits and the best walk are below the window. The hall's lesson is left out of an upright window that's 512 pixels tall or less, and of any that's 304 or less.
 

@@ -15,7 +15,24 @@ pub Records is Json
 
 pub fn Records.new() -> Records { Records {} }
 
-pub fn Records.from_text(text: Str) -> Records? { json.try_decode<Records>(text) }
+pub fn Records.from_text(text: Str) -> Records? {
+  json.try_decode<Records>(text) else salvaged(text)
+}
+
+// This reads each entry by itself, so a damaged one costs no other hall its record.
+fn salvaged(text: Str) -> Records? {
+  saved = json.parse(text) catch _ { return none }
+  var records = Records()
+  for entry in try saved.at("bests").as_object() {
+    draft = entry.value.at("draft").decode<Draft>() catch _ { continue }
+
+    // A saved length is never believed, so a walk does as well without one.
+    length = entry.value.at("length").decode<Size>() catch _ { 0 }
+    records.bests[entry.name] = Best { length, draft }
+  }
+
+  records
+}
 
 spec fn completes(draft: Draft, hall: Hall) -> Bool {
   draft.seat < hall.room.seats.size and draft.walk(hall).ending == :complete

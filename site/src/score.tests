@@ -123,6 +123,7 @@ test "one damaged entry doesn't take the other halls' records with it" {
   tab.reload()
   wait(400ms)
   expect text_of(tab, "h2") == "The Crypt" and flames_of_the_porch(tab) == 3
+  expect tab.stored(:local, "records.replaced")?.contains(nave) == true
 }
 
 test "two tabs keep each other's records" {
