@@ -87,3 +87,16 @@ test "the arrow keys follow the screen when the plan is turned" {
   tab.press("enter")
   expect walked(tab) == "1.60 m" and text_of(tab, "#lit") == "1 of 4"
 }
+
+// The canvas is 388 pixels wide here, and a seventh of a pixel taller. The plan is drawn unturned.
+test "on a canvas that's all but square, a tap goes to the place that's drawn under it" {
+  set_time_limit(120s)
+  tab = open_game()
+  tab.resize(412, 668)
+  wait(400ms)
+  scale = 388.0 / 1600.0
+  expect tab.color_at(css("#plan"), 140.0 * scale, 194.0).g > 240
+  tab.finger_down(css("#plan"), 640.0 * scale, 194.0)
+  tab.finger_up()
+  expect walked(tab) == "5.00 m"
+}
