@@ -100,3 +100,34 @@ test "on a canvas that's all but square, a tap goes to the place that's drawn un
   tab.finger_up()
   expect walked(tab) == "5.00 m"
 }
+
+fn is_bright(tab: BrowserTab, x: F64, y: F64) -> Bool { tab.color_at(css("#plan"), x, y).b > 180 }
+
+// This goes by the painted pixels alone, and so doesn't need to know which way the plan lies.
+test "around the size where the plan turns, the pointer and the keys agree with what's drawn" {
+  set_time_limit(300s)
+  pixel_ratio = each(1.0, 0.5)
+  tab = open_game()
+  for width in [412, 740] {
+    tab.resize(width, 650)
+    tall = tab.bounding_box(css("#plan"))
+    square_at = 650 - (tall.height - tall.width).floor().to_int_clamped()
+    for height in square_at - 1..=square_at + 1 {
+      tab.resize(width, height, pixel_ratio: pixel_ratio)
+      wait(200ms)
+      box = tab.bounding_box(css("#plan"))
+      expect box.height.is_near(box.width, 2.0)
+      (x, y, meter) = (0.35 * box.width, 0.5 * box.height, box.width / 16.0)
+      tab.point_at(css("#plan"), x, y)
+      tab.pointer_down()
+      tab.pointer_up()
+      let_the_bearer_arrive()
+      expect is_bright(tab, x, y) and not is_bright(tab, x + meter, y)
+      press_times(tab, "right", 5)
+      tab.press("enter")
+      wait(400ms)
+      expect is_bright(tab, x + meter, y)
+      tab.press("r")
+    }
+  }
+}
