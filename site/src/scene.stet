@@ -30,7 +30,7 @@ pub fn new_layers(canvas: HTMLCanvasElement) -> Layers {
 }
 
 fn look_at_plan(pen: Pen) {
-  viewport = Viewport { width: F64(pen.canvas.width), height: F64(pen.canvas.height) }
+  viewport = Viewport(pen.canvas.width, pen.canvas.height)
   pen.translate(viewport.width / 2.0, viewport.height / 2.0)
   pen.rotate(viewport.angle())
   pen.scale(viewport.scale(), viewport.scale())

@@ -42,8 +42,13 @@ fn aim_of(cursor: Cursor) -> Aim {
 
 fn pixel_of(event: PointerEvent) -> Vector { xy(event.client_x, event.client_y) }
 
+fn painted_viewport() -> Viewport {
+  canvas = document.element("canvas#plan")
+  Viewport(canvas.width, canvas.height)
+}
+
 fn cursor_of(event: PointerEvent) -> Cursor {
-  viewport = Viewport { width: event.width, height: event.height }
+  viewport = painted_viewport().shown_at(event.width, event.height)
   reach = if event.touch { finger_reach } else { mouse_reach }
   Cursor { place: viewport.plan_place(xy(event.x, event.y)), reach: reach / viewport.scale() }
 }
@@ -102,9 +107,7 @@ fn key_place() -> Vector {
 }
 
 fn nudge(step: Vector) {
-  canvas = document.element("canvas#plan")
-  viewport = Viewport { width: F64(canvas.client_width), height: F64(canvas.client_height) }
-  place = vector.of(vector.nearest_point(key_place() + viewport.plan_direction(step)))
+  place = vector.of(vector.nearest_point(key_place() + painted_viewport().plan_direction(step)))
   @cursor = Cursor { place, reach: key_reach }
   game.drag(place)
 }
