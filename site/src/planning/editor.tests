@@ -1,3 +1,5 @@
+import math { tau }
+import ../halls/levels { levels }
 import ../rules/fixtures { at, plain_hall }
 
 const reach = 25.0
@@ -85,6 +87,67 @@ test "Undo in the middle of a stroke takes back only that stroke" {
   editor.drag(vector.xy(700.0, 700.0))
   editor.release()
   expect editor.draft.marks == [at(500, 400)] and editor.can_undo()
+}
+
+const throne_room = levels[7].hall
+
+// These are far from the Throne Room's seats, and use up its candle.
+const back_and_forth: List<Point> = [at(1300, 880), at(300, 880), at(1300, 880), at(300, 880)]
+
+// A place from 46 to 109 cm from the middle of a seat, and a reach from 5 to 260 cm.
+data Clash { seat: Int where 0 <= it <= 2, turn: u8, gap: Int where 46 <= it < 110, reach: u8 }
+
+fn Clash.place(self, outward: F64, sideways: F64 = 0.0) -> Vector {
+  direction = vector.polar(tau * F64(@turn) / 256.0)
+  vector.of(throne_room.room.seats[@seat])
+    + direction * outward
+    + direction.perpendicular() * sideways
+}
+
+fn Clash.point(self, sideways: F64 = 0.0) -> Point {
+  vector.nearest_point(@place(F64(@gap), sideways))
+}
+
+fn Clash.target(self, editor: Editor) -> Target {
+  editor.target(vector.of(@point()), 5.0 + F64(@reach))
+}
+
+fn in_the_throne_room(marks: [Point]) -> Editor {
+  var editor = Editor(throne_room)
+  editor.replace(Draft { marks })
+  editor
+}
+
+test "a press right on the candle, a corner or the line is never a seat's" (clash: Clash) {
+  expect clash.target(in_the_throne_room([clash.point()])) == :floor
+  expect clash.target(in_the_throne_room([clash.point(), back_and_forth[0]])) == :mark(0)
+  ended = in_the_throne_room([clash.point(-90.0), clash.point(90.0)] + back_and_forth)
+  expect not ended.can_walk_on() and clash.target(ended) is :leg(_) | :mark(_)
+}
+
+type WithinSeat = Int where -25 <= it <= 25
+
+test "a click inside a seat's circle is the seat's, whatever is beside it" (
+  clash: Clash,
+  miss: WithinSeat,
+  shows_a_dot: Bool,
+) {
+  dots: List<Point> = if shows_a_dot { [clash.point()] } else { [] }
+  for more in [0, 1, back_and_forth.size] {
+    marks = [clash.point()] + back_and_forth[..more]
+    var editor = in_the_throne_room(marks)
+    editor.press(clash.place(F64(miss)), 5.0 + F64(clash.reach), dots: dots)
+    editor.drag(clash.place(F64(miss), 10.0), is_slip: true)
+    editor.release()
+    expect editor.draft == Draft { seat: clash.seat, marks }
+  }
+}
+
+test "a press may miss a seat by half its reach, unless it's nearer to the candle" {
+  // The seat is at x = 520, and its circle has a radius of 26 cm.
+  editor = in_the_throne_room([at(584, 520)])
+  expect [469, 470, 551, 553].map(x => editor.target(vector.of(at(x, 520)), 48.0))
+    == [:floor, :seat(1), :seat(1), :floor]
 }
 
 type Step = press(Point) | press_mark(u8) | drag(Point) | release | cancel | undo | redo | sit(u8)
