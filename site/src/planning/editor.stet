@@ -20,8 +20,8 @@ pub type Target = seat(Size) | mark(Size) | leg(Size) | floor | nothing
 
 type Grip = drawing(first: Size) | moving(mark: Size)
 
-// A press near a dot draws or drags as any other does. If it turns out to be just a click, the
-// draft in `if_clicked` takes the place of what it did.
+// A press near a dot draws or drags as any other does, and one on a seat may drag a corner. If it
+// turns out to be just a click, the draft in `if_clicked` takes the place of what it did.
 data Gesture {
   grip: Grip,
   before: Draft,
@@ -74,16 +74,22 @@ pub fn Editor.target(self, place: Vector, reach: F64, dots: [Point] = []) -> Tar
 
   // With a dot in reach, a seat only takes a press that's inside its own circle.
   seat_reach = if nearest(dots, place, reach) is none { reach / 2.0 } else { 0.0 }
-  if nearest(@hall.room.seats, place, F64(seat_radius) + seat_reach) is some(seat) {
+  if nearest(@hall.room.seats, place, F64(seat_radius) + seat_reach) is some(seat)
+      and not @is_for_the_walk(place, reach, @hall.room.seats[seat]) {
     return if seat == @draft.seat { :nothing } else { :seat(seat) }
   }
 
   if @can_walk_on() { return :floor }
-  for mark in 0..@draft.marks.size {
-    if @is_near_leg(mark, place, reach) { return :leg(mark) }
-  }
+  if @leg_near(place, reach) is some(mark) { :leg(mark) } else { :nothing }
+}
 
-  :nothing
+// Whether a press has missed a seat's circle, and is nearer to the part of the walk that can be
+// dragged: the bearer, or the line once the walk has ended.
+fn Editor.is_for_the_walk(self, place: Vector, reach: F64, seat: Point) -> Bool {
+  if is_in_reach(seat, place, F64(seat_radius)) { return false }
+  within = min(reach, vector.distance(vector.of(seat), place))
+  if @can_walk_on() { return is_in_reach(@draft.tip(@hall), place, within) }
+  @leg_near(place, within) is not none
 }
 
 // The dot that a click here is meant for.
@@ -104,13 +110,19 @@ pub fn Editor.dot_near(self, place: Vector, reach: F64, dots: [Point]) -> Point?
   dots[index]
 }
 
-fn Editor.is_near_leg(self, mark: Size, place: Vector, reach: F64) -> Bool {
-  from = @draft.before(mark, @hall)
-  line = ([from] + detour.way(@hall.room.obstacles(), from, @draft.marks[mark])).map(vector.of)
-  (line.size - 1).any_below(i => vector.distance_to_line(line[i], line[i + 1], place) <= reach)
+fn Editor.leg_near(self, place: Vector, reach: F64) -> Size? {
+  for mark, to in @draft.marks {
+    from = @draft.before(mark, @hall)
+    line = ([from] + detour.way(@hall.room.obstacles(), from, to)).map(vector.of)
+    for i in 1..line.size {
+      if vector.distance_to_line(line[i - 1], line[i], place) <= reach { return mark }
+    }
+  }
+
+  none
 }
 
-// The draft that letting go would leave, while the press in hand is a click near a dot.
+// The draft that letting go would leave, while the press in hand is a click for a dot or a seat.
 pub spec fn Editor.clicked_draft(self) -> Draft? { @gesture?.if_clicked }
 
 // Whether a press here is free to add to the walk: no other is in hand, and it isn't on a seat.
@@ -132,7 +144,7 @@ pub fn Editor.press(edit self, place: Vector, reach: F64, dots: [Point] = []) {
   }
 
   if @is_held() { return }
-  if_clicked = @after_click_near_dot(place, reach, dots)
+  if_clicked = @after_click(place, reach, dots)
   match @target(place, reach, dots: dots) {
     :seat(seat) => @replace(Draft { ..@draft, seat })
     :mark(mark) => @hold(:moving(mark), place, if_clicked)
@@ -149,16 +161,15 @@ pub fn Editor.press(edit self, place: Vector, reach: F64, dots: [Point] = []) {
   }
 }
 
-// It's none if no dot is in reach, or if the walk can't be added to.
-fn Editor.after_click_near_dot(self, place: Vector, reach: F64, dots: [Point]) -> Draft? {
-  if not @can_walk_on() { return none }
-  dot = try @dot_near(place, reach, dots)
-
+// It's none unless the press is on a seat, or is in reach of a dot that the walk can go on to.
+fn Editor.after_click(self, place: Vector, reach: F64, dots: [Point]) -> Draft? {
   // A corner that's beside a seat can be dragged from inside its circle, but a click is the seat's.
   if nearest(@hall.room.seats, place, F64(seat_radius)) is some(seat) {
     return Draft { ..@draft, seat }
   }
 
+  if not @can_walk_on() { return none }
+  dot = try @dot_near(place, reach, dots)
   if dot == @draft.tip(@hall) { @draft } else { Draft { ..@draft, marks: @draft.marks + [dot] } }
 }
 
@@ -172,7 +183,7 @@ fn Editor.walk_to(edit self, place: Vector) {
   if is_a_step and @can_walk_on() { @show(Draft { ..@draft, marks: @draft.marks + [point] }) }
 }
 
-// A slip is a move so small, on the screen, that a press near a dot is still a click.
+// A slip is a move so small, on the screen, that a press for a dot or a seat is still a click.
 pub fn Editor.drag(edit self, place: Vector, is_slip: Bool = false) {
   claim @hall == old @hall
   claim if is_slip { @clicked_draft() == old @clicked_draft() }
