@@ -36,6 +36,22 @@ test "the keys can draw a walk and move a corner of it" {
   expect walked(tab) == "1.40 m"
 }
 
+// The walk is 1.40 m long, and its first corner is 80 cm ahead of the door.
+fn pick_up_a_corner_by_key() -> BrowserTab {
+  tab = open_game()
+  click_on(tab, [at(220, 520), at(220, 460)])
+  point_at(tab, at(220, 520))
+  tab.press("enter")
+  tab
+}
+
+test "Tab puts down a corner that Enter picked up, and doesn't walk back to it" {
+  set_time_limit(120s)
+  tab = pick_up_a_corner_by_key()
+  tab.press("tab")
+  expect walked(tab) == "1.40 m"
+}
+
 test "a second finger doesn't disturb the first, and an interrupted touch leaves no walk" {
   set_time_limit(120s)
   tab = open_game()
