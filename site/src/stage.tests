@@ -52,6 +52,28 @@ test "Tab puts down a corner that Enter picked up, and doesn't walk back to it" 
   expect walked(tab) == "1.40 m"
 }
 
+type WayOut = tab_key | button | floor | second_enter
+
+// 20 cm to the right, the corner makes the walk 1.64 m. The click on the floor adds 1 m.
+test "however a corner is put down, it stays where it is, and only Enter walks back to it" {
+  set_time_limit(300s)
+  (way_out, is_moved) = (each(WayOut.all), each(false, true))
+  tab = pick_up_a_corner_by_key()
+  if is_moved { tab.press("right") }
+  match way_out {
+    :tab_key => tab.press("shift+tab")
+    :button => tab.click("Mute")
+    :floor => click_on(tab, [at(220, 360)])
+    :second_enter => tab.press("enter")
+  }
+
+  expect walked(tab) == match way_out {
+    :floor => if is_moved { "2.64 m" } else { "2.40 m" }
+    :second_enter if not is_moved => "2.00 m"
+    else => if is_moved { "1.64 m" } else { "1.40 m" }
+  }
+}
+
 test "a second finger doesn't disturb the first, and an interrupted touch leaves no walk" {
   set_time_limit(120s)
   tab = open_game()
