@@ -31,6 +31,7 @@ Where the brief was silent, these were decided:
 - The bearer keeps 50 cm from the walls, and 18 cm from columns and seats. Only columns block light.
 - A complete walk earns one flame, one within 10% of the known walk earns two, and one within 2% earns three.
 - A click inside a seat's circle is always that seat's. A press may miss the circle by half its reach, unless a corner is in reach, or it's nearer to the candle, or to the line of a walk that has ended.
+- A corner that Enter has picked up is put down where it is, if the focus leaves the plan or the plan is clicked.
 - The best walk in each hall is saved in the browser. An unfinished walk isn't, and is dropped on leaving its hall.
 - A saved walk is walked again before it's believed. It's as long as it is to walk, whatever length was saved with it. If it doesn't complete the picture, the hall has no best, and any complete walk replaces it.
 - A saved walk that can't be read is left out, and the other halls keep theirs.

@@ -110,6 +110,11 @@ pub fn release() {
   note_record()
 }
 
+pub fn put_down() {
+  @editor.put_down()
+  note_record()
+}
+
 fn note_record() {
   if @editor.walk.ending != :complete { return }
   if not @records.value.is_beaten_by(@level, @editor.walk.burned) { return }

@@ -57,7 +57,7 @@ fn press(event: PointerEvent) {
   if event.button != 0 { return }
 
   // A mark that was picked up by the keys is put down first.
-  if @pointer_id is none { game.release() }
+  if @pointer_id is none { game.put_down() }
   if game.editor.is_held() { return }
   @pointer_id = event.id
   @pressed_pixel = pixel_of(event)
@@ -121,7 +121,7 @@ fn click_by_key() {
 
 fn lose_focus() {
   @cursor = none
-  if @pointer_id is none { game.release() }
+  if @pointer_id is none { game.put_down() }
 }
 
 fn animate(canvas: HTMLCanvasElement) {

@@ -221,6 +221,12 @@ pub fn Editor.release(edit self) {
   if @draft != gesture.before { @history.record(gesture.before) }
 }
 
+// Ends a gesture that the player has turned away from. What they drew or moved is kept, but a mark
+// that was only picked up hasn't been clicked.
+pub fn Editor.put_down(edit self) {
+  if @held_mark() is not none and @gesture?.has_moved == false { @cancel() } else { @release() }
+}
+
 // Removes a mark that has been dropped on the one before it or the one after it.
 fn Editor.merge(edit self, mark: Size) {
   neighbors =
