@@ -156,3 +156,14 @@ test "a walk that a change of seat completes is a record, even if that's undone 
   let_the_bearer_arrive()
   expect text_of(tab, "#lit") == "7 of 7" and text_of(tab, "#best") == "Your best: 20.65 m"
 }
+
+test "a walk that's complete is saved, even if Next hall is pressed before the lift" {
+  set_time_limit(120s)
+  tab = open_game()
+  click_on(tab, [at(541, 384), at(794, 260)])
+  point_at(tab, at(1334, 614))
+  tab.pointer_down()
+  tab.press_in("Next hall", "enter")
+  tab.pointer_up()
+  expect text_of(tab, "h2") == "The Baptistery" and flames_of_the_porch(tab) == 3
+}
