@@ -1,6 +1,7 @@
 import test_tabs { BrowserTab, css, wait }
 import ./halls/masonry { at }
 import ./player { click_on, drag_through, let_the_bearer_arrive, open_game, point_at, text_of }
+import ./rules/geometry { Point }
 
 with test_tabs
 
@@ -166,4 +167,31 @@ test "a walk that's complete is saved, even if Next hall is pressed before the l
   tab.press_in("Next hall", "enter")
   tab.pointer_up()
   expect text_of(tab, "h2") == "The Baptistery" and flames_of_the_porch(tab) == 3
+}
+
+type Grip = stroke | corner | line
+
+// Each drag makes the known walk out of one that's unfinished or longer.
+test "whatever is in hand as a hall is left, the walk that's shown is its best" {
+  set_time_limit(300s)
+  (grip, way_out) = (each(Grip.all), each("The Crypt", "Tonight's hall"))
+  drag: (List<Point>, Point, Point) = match grip {
+    :stroke => ([at(541, 384), at(794, 260)], at(794, 260), at(1334, 614))
+    :corner => ([at(541, 384), at(794, 520), at(1334, 614)], at(794, 520), at(794, 260))
+    :line => ([at(541, 384), at(1334, 614), at(900, 240)], at(937, 499), at(794, 260))
+  }
+
+  (marks, from, to) = drag
+  tab = open_game()
+  click_on(tab, marks)
+  point_at(tab, from)
+  tab.pointer_down()
+  point_at(tab, to)
+  let_the_bearer_arrive()
+  expect text_of(tab, "#lit, #walked") == "4 of 4 | 13.51 m"
+  tab.press_in(way_out, "enter")
+  tab.pointer_up()
+  expect text_of(tab, "#walked") == "0.00 m"
+  tab.click("The Porch")
+  expect text_of(tab, "#best") == "Your best: 13.51 m"
 }
