@@ -52,6 +52,9 @@ fn at_the_door(room: Room) -> Procession {
 
 pub fn enter(next: Level) {
   if next.title == @level.title { return }
+
+  // The picture may be complete before the pointer has lifted.
+  put_down()
   @level = next
   @editor = Editor(next.hall)
   @procession = at_the_door(next.hall.room)
