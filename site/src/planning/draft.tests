@@ -1,4 +1,6 @@
+import ../halls/levels { levels }
 import ../rules/fixtures { at, plain_hall }
+import ../rules/rating
 
 test "a wobbly stroke keeps only its real turns" {
   wobbly = Draft { marks: [at(450, 406), at(500, 395), at(600, 400), at(606, 450), at(600, 500)] }
@@ -19,4 +21,15 @@ test "a small dip into a wedge is kept, since its glint would be lost" {
   dip = Draft { marks: [at(730, 400), at(750, 398), at(730, 410)] }
   expect dip.walk(plain_hall()).glints[0] is not none
   expect dip.straightened(plain_hall(), 0).marks == [at(750, 398), at(730, 410)]
+}
+
+// One straight leg to the same end would meet the last wedge 36 cm later.
+test "a stroke that has earned three flames still has them once it's straightened" {
+  hall = levels[7].hall
+  stroke = [at(381, 237), at(263, 266), at(156, 326)]
+  drawn = Draft { seat: 1, marks: hall.known_route.corners[..8] + stroke }
+  for draft in [drawn, drawn.straightened(hall, 8)] {
+    walk = draft.walk(hall)
+    expect walk.ending == :complete and rating.flames(walk.burned, hall.par) == 3
+  }
 }
