@@ -54,6 +54,11 @@ pub fn Draft.straightened(self, hall: Hall, first: Size) -> Draft {
     every i, glint in before.glints { glint is none or after.glints[i] is not none }
   }
 
+  // Lifting the pointer never costs wax, and so never costs a flame.
+  claim if @walk(hall) returns before and result.walk(hall) returns after {
+    after.burned <= before.burned
+  }
+
   drawn = @walk(hall)
   for tolerance in tolerances {
     stroke = simplified(@before(first, hall), @marks[first..], tolerance)
