@@ -65,7 +65,7 @@ The four rules are in site/src/rules. They use whole centimeters, so the proofs 
 Two rules are checked on every call, and the proof is that the check can't be skipped:
 
 - A hall is only made once its known route has been walked, with that hall's wax, has completed the picture, and has nothing in the way of any leg. For the eight halls that happens at build time. That a good route is accepted is only tested.
-- A straightened stroke is only used if it keeps every glint of the stroke as drawn. That strokes do get straightened is only tested.
+- A straightened stroke is only used if it keeps every glint of the stroke as drawn, and burns no more wax. That strokes do get straightened is only tested.
 
 ## What's only tested
 

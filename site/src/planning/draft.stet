@@ -47,7 +47,7 @@ pub fn Draft.tip(self, hall: Hall) -> Point { @before(@marks.size, hall) }
 const tolerances = [24.0, 12.0, 6.0, 3.0]
 
 // A hand wobbles, and each wobble costs wax. This redraws the marks from `first` on with few
-// straight legs, unless that would lose a glint that the player has already seen.
+// straight legs, unless that would lose a glint that the player has already seen, or take more wax.
 pub fn Draft.straightened(self, hall: Hall, first: Size) -> Draft {
   require first <= @marks.size
   claim if @walk(hall) returns before and result.walk(hall) returns after {
@@ -63,7 +63,8 @@ pub fn Draft.straightened(self, hall: Hall, first: Size) -> Draft {
   for tolerance in tolerances {
     stroke = simplified(@before(first, hall), @marks[first..], tolerance)
     straighter = Draft { ..self, marks: @marks[..first] + stroke }
-    if keeps_every_glint(drawn, straighter.walk(hall)) { return straighter }
+    walk = straighter.walk(hall)
+    if walk.burned <= drawn.burned and keeps_every_glint(drawn, walk) { return straighter }
   }
 
   self
