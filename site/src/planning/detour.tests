@@ -30,6 +30,14 @@ test "in every hall, the bearer can get from any place to any other" (places: Li
     corners = corners_through(room, marks)
     expect open_legs(room, corners).size == corners.size
     expect marks.all(mark => corners.has(mark))
+
+    // No claim says that a route with a detour takes its marks in order.
+    var reached = 0
+    for corner in corners {
+      if marks.get(reached) == corner { reached += 1 }
+    }
+
+    expect reached == marks.size
   }
 }
 
