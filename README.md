@@ -9,6 +9,16 @@ It's written in Stet, whose pages are experimental. It has been tried only in Ch
     stet test --thorough --scripts   # the page tests need Chromium
     stet release                     # writes the site to site/dist
 
+## Open questions
+
+The brief doesn't settle these, so each stays as it's built until the owner decides.
+
+1. **Should a walk be kept when its hall is left?** Today only the best is. Choosing another hall or reloading drops an unfinished walk with no warning, and Undo can't bring it back. Each hall could keep its own.
+2. **Should every tap be allowed to slip?** Today only one for a dot or a seat may. On a phone, a tap that's within 22 pixels of an earlier corner and slips by 2 drags that corner to the finger, and adds no leg. Allowing 3 pixels everywhere would end that, but a corner could no longer be nudged by so little.
+3. **Should a corner be easier to remove on a phone?** It has to be dropped within 16 cm of its neighbor, which is 2 to 5 pixels there. Using a finger's reach would keep corners from being dragged to within about a meter of each other.
+4. **Is it all right to step over a sliver of wedge?** Random walks missed 4 of about 42,000 wedges that they touched, each for less than a centimeter. Trying the whole line would catch those, and would change the known lengths and the saved bests slightly.
+5. **Should a phone fit larger text?** With text half as large again, at 390 × 800, the wax left runs off the side and Watch again spills out of its button. The figures could wrap, and the plan would shrink.
+
 ## How to play
 
 - **Click** the floor to walk there, or **drag** to draw by hand. The bearer goes around columns, and a wobbly stroke is straightened.
@@ -30,11 +40,11 @@ Where the brief was silent, these were decided:
 - The candle is tried against the patches every 2 cm and at each corner, so a walk can step over a sliver of wedge that's thinner than that.
 - The bearer keeps 50 cm from the walls, and 18 cm from columns and seats. Only columns block light.
 - A complete walk earns one flame, one within 10% of the known walk earns two, and one within 2% earns three.
-- A click inside a seat's circle is always that seat's. A press may miss the circle by half its reach, unless a corner is in reach, or it's nearer to the candle, or to the line of a walk that has ended.
+- A click inside a seat's circle is always that seat's, and may slip by 3 pixels. A press may miss the circle by half its reach, unless a corner is in reach, or it's nearer to the candle, or to the line of a walk that has ended.
 - A corner that Enter has picked up is put down where it is, if the focus leaves the plan or the plan is clicked.
-- The best walk in each hall is saved in the browser. An unfinished walk isn't, and is dropped on leaving its hall.
+- The best walk in each hall is saved in the browser. An unfinished walk isn't, and is dropped on leaving its hall. Leaving in the middle of a drag puts it down first, so a complete walk is still saved.
 - A saved walk is walked again before it's believed. It's as long as it is to walk, whatever length was saved with it. If it doesn't complete the picture, the hall has no best, and any complete walk replaces it.
-- A saved walk that can't be read is left out, and the other halls keep theirs.
+- A saved walk that can't be read is left out, and the other halls keep theirs. If the saved text isn't JSON at all, no hall has a best.
 - Tonight's hall goes by the device's own date.
 - A phone, either way up, shows the whole plan, the line under it, the four buttons, the figures and the button that leads on, without scrolling, in a window as small as 320 × 450 upright or 568 × 260 on its side. The plan is at least 240 pixels long, and at 844 × 390, 667 × 375 and 390 × 700 at least 360. The flame limits and the best walk are below the window. The hall's lesson is left out of an upright window that's 512 pixels tall or less, and of any that's 304 or less.
 
@@ -56,11 +66,11 @@ The four rules are in site/src/rules. They use whole centimeters, so the proofs 
 - **Endings.** A walk that isn't complete is burnt out exactly when it has used all the wax. Otherwise it's blocked if some leg of its route isn't open, and unfinished if they all are.
 - **Obstacles.** A leg is open exactly when all of it is at least 50 cm inside every wall, and at least 18 cm from every column and seat. A walk takes its route's legs up to the first that isn't open. That's about the exact line, so a footfall may be nearer by its rounding.
 - **On the way.** At any distance along a walk, a patch is lit exactly when it has glinted at a footfall that has been reached. The count is the number of those, never falls, and is full only at the end of a complete walk. The bearer's place is the last footfall reached, so it's the very place of each glint as that happens. After each frame, the patches that are marked to shine are just the lit ones. How fast the bearer goes, and the painting, are only tested.
-- **Editing.** After any gesture, Undo or Redo, the editor's walk is the one that these rules give for its draft, with its hall's room and wax. The route turns at each of the player's marks and ends at the last, and is just those marks if nothing is in the way.
-- **Dots.** A press picks a dot exactly when one is in reach. However the walk has strayed, it's the earliest in reach that the walk doesn't turn at yet, or else the nearest. Measuring the distance to a dot is only tested.
+- **Editing.** After any gesture, Undo or Redo, the editor's walk is the one that these rules give for its draft, with its hall's room and wax. The route turns at each of the player's marks and ends at the last, and is just those marks if nothing is in the way. That it keeps their order when it goes around something is only tested.
+- **Dots.** A dot is found for a press exactly when one is in reach. However the walk has strayed, it's the earliest in reach that the walk doesn't turn at yet, or else the nearest. Measuring the distance to a dot is only tested, and so is when a seat or a corner gets the press instead.
 - **Following the dots.** In any hall, if the walk has followed the dots so far and can go on, a click in reach of the next dot adds exactly that dot, however it slips. That leaves out a press inside a seat's circle, and a dot that's at the same place as the one before. With the ringed seat and all the dots, the picture is complete, as short as the known walk.
 - **Flames.** They follow the limits above, to the centimeter, and a shorter walk never earns fewer.
-- **Records.** Whatever was saved, a hall has a best exactly when its saved walk completes the picture, and its length is what that walk burns. Once a complete walk is noted, the best is no longer than it. Noting a walk replaces a best only with a shorter one, and leaves the other halls' alone.
+- **Records.** Whatever was read from storage, a hall has a best exactly when its saved walk completes the picture, and its length is what that walk burns. Once a complete walk is noted, the best is no longer than it. Noting a walk replaces a best only with a shorter one, and leaves the other halls' alone. Reading the saved text, damaged or not, is only tested.
 
 Two rules are checked on every call, and the proof is that the check can't be skipped:
 
@@ -71,10 +81,10 @@ Two rules are checked on every call, and the proof is that the check can't be sk
 
 - That the wedges are drawn where the rule says, to within 4 cm, and that the rule agrees with plain trigonometry.
 - That the rooms are convex, so that walls hide nothing, and that a way around the columns is always found.
-- That a hall is found for each night, on a sample of dates. The search for its known route isn't sure to find the shortest. Making that hall uses floating point, so another browser might make a slightly different one.
+- That a hall is found for each night, on a sample of dates. The search for its known route isn't sure to find the shortest. Making that hall uses floating point, which Stet's docs say has the same bits on every machine. No browser but Chromium has been compared.
 - That a known walk doesn't end before its last dot, or have the same dot twice in a row, in the eight halls and on a sample of nights. Those tests click the dots, with presses that miss and slip.
-- That the page gives the rules the right things: the hall that's shown, its dots, the reach, whether a move is a slip, and each complete walk to note. The page tests check after every event that the editor's hall is the one that's shown.
-- The phone's layout: every hall at seven sizes, and the Porch, complete, at 62 from 320 × 450 to 440 × 950 and from 568 × 260 to 950 × 440. Smaller windows, larger text and real phones haven't been tried.
+- That the page gives the rules the right things: the hall that's shown, its dots, the reach, whether a move is a slip, which way the plan lies, and each complete walk to note. The page tests check after every event that the editor's hall is the one that's shown.
+- The phone's layout: every hall at seven sizes, and the Porch, complete, at 62 from 320 × 450 to 440 × 950 and from 568 × 260 to 950 × 440. No test has a smaller window or larger text, and no real phone has been tried.
 - What each other gesture does to a draft, and the pointer, touch, the keys, Undo, saving, two tabs, the figures and the drawing, by tests that read them back.
 
 The sounds are played in the tests, but nothing checks what they sound like.
