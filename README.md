@@ -9,16 +9,6 @@ It's written in Stet, whose pages are experimental. It has been tried only in Ch
     stet test --thorough --scripts   # the page tests need Chromium
     stet release                     # writes the site to site/dist
 
-## Open questions
-
-The brief doesn't settle these, so each stays as it's built until the owner decides.
-
-1. **Should a walk be kept when its hall is left?** Today only the best is. Choosing another hall or reloading drops an unfinished walk with no warning, and Undo can't bring it back. Each hall could keep its own.
-2. **Should every tap be allowed to slip?** Today only one for a dot or a seat may. On a phone, a tap that's within 22 pixels of an earlier corner and slips by 2 drags that corner to the finger, and adds no leg. Allowing 3 pixels everywhere would end that, but a corner could no longer be nudged by so little.
-3. **Should a corner be easier to remove on a phone?** It has to be dropped within 16 cm of its neighbor, which is 2 to 5 pixels there. Using a finger's reach would keep corners from being dragged to within about a meter of each other.
-4. **Is it all right to step over a sliver of wedge?** Random walks missed 4 of about 42,000 wedges that they touched, each for less than a centimeter. Trying the whole line would catch those, and would change the known lengths and the saved bests slightly.
-5. **Should a phone fit larger text?** With text half as large again, at 390 × 800, the wax left runs off the side and Watch again spills out of its button. The figures could wrap, and the plan would shrink.
-
 ## How to play
 
 - **Click** the floor to walk there, or **drag** to draw by hand. The bearer goes around columns, and a wobbly stroke is straightened.
@@ -42,10 +32,14 @@ Where the brief was silent, these were decided:
 - A complete walk earns one flame, one within 10% of the known walk earns two, and one within 2% earns three.
 - A click inside a seat's circle is always that seat's, and may slip by 3 pixels. A press may miss the circle by half its reach, unless a corner is in reach, or it's nearer to the candle, or to the line of a walk that has ended.
 - A corner that Enter has picked up is put down where it is, if the focus leaves the plan or the plan is clicked.
-- The best walk in each hall is saved in the browser. An unfinished walk isn't, and is dropped on leaving its hall. Leaving in the middle of a drag puts it down first, so a complete walk is still saved.
+- A dragged corner is removed if it's dropped within 16 cm of a neighbor, or by a finger within 10 pixels if that's more.
+- The best walk in each hall is saved in the browser. Leaving a hall in the middle of a drag puts it down first.
 - A saved walk is walked again before it's believed. It's as long as it is to walk, whatever length was saved with it. If it doesn't complete the picture, the hall has no best, and any complete walk replaces it.
 - A saved walk that can't be read is left out, and the other halls keep theirs. If the saved text isn't JSON at all, no hall has a best.
-- Tonight's hall goes by the device's own date.
+- Each hall also keeps the walk in hand, however it ends: its seat and corners after the last finished gesture, Undo, Redo, Start over or Bring it back. On return it's worked out again, and Undo and Redo start empty. Keeping it never loses or worsens a best.
+- A kept walk that can't be read, or names a seat that isn't there, gives a fresh start in that hall, and costs nothing else.
+- With two tabs, the later change to a hall is the one kept. The other tab goes on showing its own walk until it leaves that hall.
+- Tonight's hall goes by the device's own date, and a night's walk belongs to that date alone.
 - A phone, either way up, shows the whole plan, the line under it, the four buttons, the figures and the button that leads on, without scrolling, in a window as small as 320 × 450 upright or 568 × 260 on its side. The plan is at least 240 pixels long, and at 844 × 390, 667 × 375 and 390 × 700 at least 360. The flame limits and the best walk are below the window. The hall's lesson is left out of an upright window that's 512 pixels tall or less, and of any that's 304 or less.
 
 While Known walk is shown:
