@@ -9,8 +9,8 @@ import ./halls/levels { levels }
 import ./halls/masonry { at }
 import ./halls/nightly
 import ./player {
-  click_on, color_at, drag_through, let_the_bearer_arrive, open_game, pixel, point_at, tap_on,
-  text_of,
+  Hand, click_on, color_at, drag_through, let_the_bearer_arrive, open_game, pixel, point_at, tap_on,
+  text_of, trace_pixels,
 }
 import ./rules/geometry { Point }
 import ./vector { xy }
@@ -39,26 +39,12 @@ test "with the known walk hidden, those clicks go just where they fall" {
   expect text_of(tab, "#lit") == "3 of 6" and text_of(tab, "#walked") == "21.01 m"
 }
 
-type Hand = mouse | finger
-
 // The press is up to 3 pixels off, and slips up to 3 more before it lifts.
 fn press_roughly(tab: BrowserTab, hand: Hand, point: Point, edit rng: Rng) {
   (x, y) = pixel(tab, point)
   down = xy(x, y) + vector.polar(tau * rng.float(), 3.0 * rng.float())
   up = down + vector.polar(tau * rng.float(), F64(rng.below(4)))
-  match hand {
-    :mouse => {
-      tab.point_at(css("#plan"), down.x, down.y)
-      tab.pointer_down()
-      tab.point_at(css("#plan"), up.x, up.y)
-      tab.pointer_up()
-    }
-    :finger => {
-      tab.finger_down(css("#plan"), down.x, down.y)
-      tab.finger_move(css("#plan"), up.x, up.y)
-      tab.finger_up()
-    }
-  }
+  trace_pixels(tab, hand, [down, up])
 }
 
 // Whoever takes the ringed seat and follows the dots has to match the known walk.

@@ -1,10 +1,18 @@
 // What the page tests do with the floor plan. Places are in the plan's centimeters.
 import test_tabs { BrowserTab, TestColor, css, open_tab, wait }
 import ./rules/geometry { Point }
+import ./vector { Vector }
 
 pub fn open_game() -> BrowserTab {
   tab = open_tab("/")
   tab.set_frame_rate(5)
+  wait(400ms)
+  tab
+}
+
+pub fn open_on_a_phone() -> BrowserTab {
+  tab = open_game()
+  tab.resize(390, 800)
   wait(400ms)
   tab
 }
@@ -59,7 +67,31 @@ pub fn tap_on(tab: BrowserTab, points: [Point]) {
   let_the_bearer_arrive()
 }
 
+pub type Hand = mouse | finger
+
+// Presses at the first of these pixels of the plan, moves through the rest, and lifts.
+pub fn trace_pixels(tab: BrowserTab, hand: Hand, pixels: [Vector]) {
+  match hand {
+    :mouse => {
+      tab.point_at(css("#plan"), pixels[0].x, pixels[0].y)
+      tab.pointer_down()
+      for next in pixels[1..] { tab.point_at(css("#plan"), next.x, next.y) }
+      tab.pointer_up()
+    }
+    :finger => {
+      tab.finger_down(css("#plan"), pixels[0].x, pixels[0].y)
+      for next in pixels[1..] { tab.finger_move(css("#plan"), next.x, next.y) }
+      tab.finger_up()
+    }
+  }
+}
+
 pub fn let_the_bearer_arrive() { wait(1s) }
+
+pub fn walked(tab: BrowserTab) -> Text {
+  let_the_bearer_arrive()
+  text_of(tab, "#walked")
+}
 
 pub fn color_at(tab: BrowserTab, point: Point) -> TestColor {
   (x, y) = pixel(tab, point)

@@ -1,7 +1,7 @@
 import test_tabs { BrowserTab, css, wait }
 import ./halls/masonry { at }
 import ./player {
-  click_on, color_at, let_the_bearer_arrive, open_game, pixel, point_at, tap_on, text_of, touch,
+  click_on, color_at, let_the_bearer_arrive, open_game, pixel, point_at, tap_on, text_of, touch, walked,
 }
 import ./rules/geometry { Point }
 
@@ -9,11 +9,6 @@ with test_tabs
 
 fn press_times(tab: BrowserTab, key: Str, count: Int) {
   for _ in 0..count { tab.press(key) }
-}
-
-fn walked(tab: BrowserTab) -> Text {
-  let_the_bearer_arrive()
-  text_of(tab, "#walked")
 }
 
 test "the keys can draw a walk and move a corner of it" {
