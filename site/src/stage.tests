@@ -1,7 +1,8 @@
 import test_tabs { BrowserTab, css, wait }
 import ./halls/masonry { at }
 import ./player {
-  click_on, color_at, let_the_bearer_arrive, open_game, pixel, point_at, tap_on, text_of, touch, walked,
+  click_on, color_at, let_the_bearer_arrive, open_game, pixel, point_at, tap_on, text_of, touch,
+  walked,
 }
 import ./rules/geometry { Point }
 

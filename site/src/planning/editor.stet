@@ -125,6 +125,9 @@ fn Editor.leg_near(self, place: Vector, reach: F64) -> Size? {
 // The draft that letting go would leave, while the press in hand is a click for a dot or a seat.
 pub spec fn Editor.clicked_draft(self) -> Draft? { @gesture?.if_clicked }
 
+// Whether the press in hand has become a drag.
+pub spec fn Editor.is_dragging(self) -> Bool { @gesture?.has_moved == true }
+
 // Whether a press here is free to add to the walk: no other is in hand, and it isn't on a seat.
 pub spec fn Editor.is_free_at(self, place: Vector) -> Bool {
   not @is_held()
@@ -187,6 +190,10 @@ fn Editor.walk_to(edit self, place: Vector) {
 pub fn Editor.drag(edit self, place: Vector, is_slip: Bool = false) {
   claim @hall == old @hall
   claim if is_slip { @clicked_draft() == old @clicked_draft() }
+  claim if is_slip and not old @is_dragging() { identical(self, old self) }
+
+  // A press that has gone further is a drag, even if it comes back.
+  claim @is_dragging() == (old @is_dragging() or old @is_held() and not is_slip)
 
   gesture = copy @gesture else return
   if not gesture.has_moved and vector.distance(gesture.pressed_at, place) < stroke_gap / 2.0 {
