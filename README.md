@@ -30,7 +30,8 @@ Where the brief was silent, these were decided:
 - The candle is tried against the patches every 2 cm and at each corner, so a walk can step over a sliver of wedge that's thinner than that.
 - The bearer keeps 50 cm from the walls, and 18 cm from columns and seats. Only columns block light.
 - A complete walk earns one flame, one within 10% of the known walk earns two, and one within 2% earns three.
-- A click inside a seat's circle is always that seat's, and may slip by 3 pixels. A press may miss the circle by half its reach, unless a corner is in reach, or it's nearer to the candle, or to the line of a walk that has ended.
+- A press, by finger or mouse, that never strays more than 3 pixels leaves just what a still press there leaves. Once it has gone further it's a drag, even if it comes back, so a corner can be nudged.
+- A click inside a seat's circle is always that seat's. A press may miss the circle by half its reach, unless a corner is in reach, or it's nearer to the candle, or to the line of a walk that has ended.
 - A corner that Enter has picked up is put down where it is, if the focus leaves the plan or the plan is clicked.
 - A dragged corner is removed if it's dropped within 16 cm of a neighbor, or by a finger within 10 pixels if that's more.
 - The best walk in each hall is saved in the browser. Leaving a hall in the middle of a drag puts it down first.
@@ -44,7 +45,7 @@ Where the brief was silent, these were decided:
 
 While Known walk is shown:
 
-- A click, a tap or Enter that would add to the walk goes to exactly the dot that's in reach. Reach is 13 pixels for a mouse, 22 for a finger and 15 cm for the keys, as it is for a corner. A press may slip by 3 pixels, and one that moves further draws or drags as usual.
+- A click, a tap or Enter that would add to the walk goes to exactly the dot that's in reach. Reach is 13 pixels for a mouse, 22 for a finger and 15 cm for the keys, as it is for a corner. A drag draws or moves a corner as usual.
 - Of several dots in reach, it takes the earliest that the walk doesn't turn at yet, or else the nearest.
 - A dot in reach wins over a seat, unless the press is inside that seat's own circle.
 - Enter on an earlier corner picks it up as usual, even beside a dot. A second Enter, without moving, goes to the dot.
@@ -61,6 +62,7 @@ The four rules are in site/src/rules. They use whole centimeters, so the proofs 
 - **Obstacles.** A leg is open exactly when all of it is at least 50 cm inside every wall, and at least 18 cm from every column and seat. A walk takes its route's legs up to the first that isn't open. That's about the exact line, so a footfall may be nearer by its rounding.
 - **On the way.** At any distance along a walk, a patch is lit exactly when it has glinted at a footfall that has been reached. The count is the number of those, never falls, and is full only at the end of a complete walk. The bearer's place is the last footfall reached, so it's the very place of each glint as that happens. After each frame, the patches that are marked to shine are just the lit ones. How fast the bearer goes, and the painting, are only tested.
 - **Editing.** After any gesture, Undo or Redo, the editor's walk is the one that these rules give for its draft, with its hall's room and wax. The route turns at each of the player's marks and ends at the last, and is just those marks if nothing is in the way. That it keeps their order when it goes around something is only tested.
+- **Slips.** Wherever a press lands, if it only slips, it leaves the same walk and the same steps to undo as a still one. After any move that isn't a slip, it's a drag until it ends. Measuring the 3 pixels is only tested.
 - **Dots.** A dot is found for a press exactly when one is in reach. However the walk has strayed, it's the earliest in reach that the walk doesn't turn at yet, or else the nearest. Measuring the distance to a dot is only tested, and so is when a seat or a corner gets the press instead.
 - **Following the dots.** In any hall, if the walk has followed the dots so far and can go on, a click in reach of the next dot adds exactly that dot, however it slips. That leaves out a press inside a seat's circle, and a dot that's at the same place as the one before. With the ringed seat and all the dots, the picture is complete, as short as the known walk.
 - **Flames.** They follow the limits above, to the centimeter, and a shorter walk never earns fewer.

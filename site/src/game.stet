@@ -108,6 +108,8 @@ pub fn press(place: Vector, reach: F64) {
 
 pub fn drag(place: Vector, is_slip: Bool = false) { @editor.drag(place, is_slip: is_slip) }
 
+pub fn drag_by_key(place: Vector) { @editor.drag_by_key(place) }
+
 pub fn release() {
   @editor.release()
   note_record()

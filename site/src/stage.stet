@@ -109,7 +109,7 @@ fn key_place() -> Vector {
 fn nudge(step: Vector) {
   place = vector.of(vector.nearest_point(key_place() + painted_viewport().plan_direction(step)))
   @cursor = Cursor { place, reach: key_reach }
-  game.drag(place)
+  game.drag_by_key(place)
 }
 
 // This is a whole click, except on a mark, which stays in hand until the key is pressed again.

@@ -22,13 +22,14 @@ type Grip = drawing(first: Size) | moving(mark: Size)
 
 // A press near a dot draws or drags as any other does, and one on a seat may drag a corner. If it
 // turns out to be just a click, the draft in `if_clicked` takes the place of what it did.
-data Gesture {
+type Gesture {
   grip: Grip,
   before: Draft,
   pressed_at: Vector,
   if_clicked: Draft?,
   has_moved: Bool = false,
 }
+  claim if @has_moved { @if_clicked is none }
 
 pub type Editor {
   pub readonly hall: Hall,
@@ -186,7 +187,7 @@ fn Editor.walk_to(edit self, place: Vector) {
   if is_a_step and @can_walk_on() { @show(Draft { ..@draft, marks: @draft.marks + [point] }) }
 }
 
-// A slip is a move so small, on the screen, that a press for a dot or a seat is still a click.
+// A slip is a move that ends so near the press that it's still a click.
 pub fn Editor.drag(edit self, place: Vector, is_slip: Bool = false) {
   claim @hall == old @hall
   claim if is_slip { @clicked_draft() == old @clicked_draft() }
@@ -196,16 +197,18 @@ pub fn Editor.drag(edit self, place: Vector, is_slip: Bool = false) {
   claim @is_dragging() == (old @is_dragging() or old @is_held() and not is_slip)
 
   gesture = copy @gesture else return
-  if not gesture.has_moved and vector.distance(gesture.pressed_at, place) < stroke_gap / 2.0 {
-    return
-  }
-
-  if_clicked = if is_slip { gesture.if_clicked } else { none }
-  @gesture = Gesture { ..gesture, if_clicked, has_moved: true }
+  if is_slip and not gesture.has_moved { return }
+  @gesture = Gesture { ..gesture, if_clicked: none, has_moved: true }
   match gesture.grip {
     :drawing(_) => @walk_to(place)
     :moving(mark) => @show(@draft.with_mark_at(mark, detour.footing(@hall.room, place)))
   }
+}
+
+// The keys have no pixels to go by, so their slip is measured on the plan.
+pub fn Editor.drag_by_key(edit self, place: Vector) {
+  pressed_at = @gesture?.pressed_at else return
+  @drag(place, is_slip: vector.distance(pressed_at, place) < stroke_gap / 2.0)
 }
 
 pub fn Editor.release(edit self) {
