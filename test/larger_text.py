@@ -82,13 +82,19 @@ class Tab:
         return self.chromium.stdout.read(1) or sys.exit("Chromium has stopped")
 
     def evaluate(self, code):
-        reply = self.call("Runtime.evaluate", expression=code, returnByValue=True)
+        reply = self.call("Runtime.evaluate", expression=code, returnByValue=True,
+                          awaitPromise=True)
         assert "exceptionDetails" not in reply, reply
         return reply["result"].get("value")
 
     def wait_for(self, text):
         while not self.evaluate(f"document.body?.innerText.includes({json.dumps(text)})"):
             time.sleep(0.1)
+
+    def click(self, label):
+        self.evaluate(f"""[...document.querySelectorAll('button')]
+          .find(it => (it.ariaLabel ?? it.textContent) == {json.dumps(label)}).click()""")
+        self.evaluate("new Promise(done => requestAnimationFrame(() => setTimeout(done)))")
 
     def plan(self):
         return self.evaluate("document.querySelector('#plan').getBoundingClientRect().toJSON()")
@@ -116,7 +122,7 @@ class QuietHandler(http.server.SimpleHTTPRequestHandler):
 
 
 @contextlib.contextmanager
-def open_on_a_phone(address):
+def open_on_a_phone(address, way):
     program = (os.environ.get("CHROME") or os.environ.get("CHROME_PATH")
                or shutil.which("chromium") or shutil.which("google-chrome")
                or sys.exit("This needs Chromium"))
@@ -132,9 +138,15 @@ def open_on_a_phone(address):
             tab.call("Emulation.setDeviceMetricsOverride",
                      width=390, height=800, deviceScaleFactor=1, mobile=True)
             tab.call("Emulation.setTouchEmulationEnabled", enabled=True)
-            tab.call("Page.setFontSizes", fontSizes={"standard": 24})
             tab.call("Page.navigate", url=address)
             tab.wait_for("0 of 4")
+
+            # Media queries follow the browser's setting, but not a reader's own style.
+            if way == "setting":
+                tab.call("Page.setFontSizes", fontSizes={"standard": 24})
+            else:
+                tab.evaluate("document.documentElement.style.fontSize = '150%'")
+
             assert tab.evaluate("getComputedStyle(document.documentElement).fontSize") == "24px"
             yield tab
         finally:
@@ -142,14 +154,43 @@ def open_on_a_phone(address):
             chromium.wait()
 
 
-def faults_in_play(tab):
-    yield from tab.check("start")
+def screens(tab):
+    """Goes through every hall, button and long line, and yields a name for each screen."""
+    yield "start"
+    plan = tab.plan()
+    for place in [(1140, 520), (240, 380), (1140, 420)]:
+        tab.tap(*place)
+
+    tab.wait_for("The candle is out")
+    yield "burnt out"
+    tab.click("Start over")
     for place in [(541, 384), (794, 260), (1400, 660)]:
         tab.tap(*place)
 
+    tab.wait_for("Complete, and")
     tab.wait_for("8.48 m")
     tab.wait_for("Watch again")
-    yield from tab.check("complete")
+    yield "complete"
+    assert tab.plan() == plan, "the plan has moved under the finger"
+    tab.click("Start over")
+    tab.wait_for("Bring it back")
+    yield "best"
+    for hall in ["Tonight's hall", "The Baptistery", "The Crypt", "The Apse", "The Nave",
+                 "The Rotunda", "The Cistern", "The Throne Room"]:
+        tab.click(hall)
+        yield hall
+
+    tab.click("Known walk")
+    for place in [(520, 520), (1098, 723), (1359, 647), (1376, 519), (1354, 423), (1098, 317),
+                  (927, 221), (776, 221), (476, 218), (245, 258)]:
+        tab.tap(*place)
+
+    tab.wait_for("12 of 12")
+    tab.wait_for("Play tonight's")
+    yield "last"
+    tab.click("How to play")
+    tab.wait_for("Back to the hall")
+    yield "help"
 
 
 def main():
@@ -158,8 +199,11 @@ def main():
     handler = functools.partial(QuietHandler, directory=os.environ["SITE"])
     server = http.server.ThreadingHTTPServer(("127.0.0.1", 0), handler)
     threading.Thread(target=server.serve_forever, daemon=True).start()
-    with open_on_a_phone(f"http://127.0.0.1:{server.server_port}/") as tab:
-        faults = list(faults_in_play(tab))
+    faults = []
+    for way in ["setting", "style"]:
+        with open_on_a_phone(f"http://127.0.0.1:{server.server_port}/", way) as tab:
+            for screen in screens(tab):
+                faults += tab.check(f"{way}-{screen}")
 
     sys.exit("\n".join(faults) or 0)
 
