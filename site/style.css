@@ -14,6 +14,7 @@
 body { background: var(--night); }
 
 .page {
+  container-type: inline-size;
   display: grid;
   grid-template: auto minmax(0, 1fr) / minmax(0, 1fr);
   max-width: 110rem;
@@ -146,4 +147,26 @@ main > footer {
   main { row-gap: 0.15rem; }
   main > hgroup p { display: none; }
   main > aside > .medallion { max-width: 4.5rem; justify-self: center; }
+}
+
+/* With larger text on a phone, the figures and each set of buttons get a row of their own. This asks
+   the page, since a media query's rem doesn't follow every way of enlarging text. */
+@container (max-width: 17.5rem) {
+  h1 { flex: 1; line-height: 1.15; }
+
+  main {
+    grid-template:
+      "picture title" auto
+      "gauge gauge" auto
+      "stage stage" minmax(160px, 1fr)
+      "line line" auto
+      "toolbar toolbar" auto
+      "onward onward" 2.75rem
+      "score score" 0
+      / 3.5rem minmax(0, 1fr);
+    row-gap: 0.15rem;
+  }
+
+  .progress { min-height: 3.9em; }
+  .toolbar button { flex: 1; }
 }

@@ -28,3 +28,7 @@ button > :global(.flames) { font-size: 0.55rem; }
   nav { order: 0; width: auto; gap: 0.2rem; }
   button { flex: none; width: 2.1rem; height: 2.3rem; }
 }
+
+@container (max-width: 17.5rem) {
+  button > :global(.flames) { font-size: 2.3vw; }
+}
