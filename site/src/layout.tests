@@ -138,3 +138,23 @@ test "a laptop has the plan on the left, and a column of 307 pixels beside it" {
     .map(box => [box.x, box.y, box.width, box.height].map(it => it.to_fixed(0)).join(" "))
   expect places == ["24 105 897 628", "949 74 307 307", "949 746 307 40"]
 }
+
+const goals = [".score li", ".best"]
+
+// Words that are only there for screen readers are one pixel wide.
+fn has_its_words(tab: BrowserTab) -> Bool {
+  tab.bounding_boxes(css(".toolbar span")).count(box => box.width > 20.0) == 4
+}
+
+test "a tablet and a short laptop show the buttons' words, the flame limits and the best walk" {
+  set_time_limit(120s)
+  (width, height) = each((768, 1024), (1366, 600))
+  tab = open_game()
+  tab.resize(width, height)
+  click_on(tab, [at(541, 384), at(794, 260), at(1400, 660)])
+  expect text_of(tab, ".toolbar span") == "Undo | Redo | Start over | Known walk"
+  expect text_of(tab, ".score li, #best, .onward .primary")
+    == "Complete the picture | 14.87 m or less | 13.79 m or less | Your best: 13.52 m | Next hall"
+  expect out_of_sight(tab, needed[..] + goals + [".onward button"], width, height) == []
+  expect has_its_words(tab)
+}
