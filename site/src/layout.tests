@@ -81,7 +81,7 @@ fn open_on_a_touch_screen() -> BrowserTab {
   tab
 }
 
-fn check_every_hall(windows: [Phone]) {
+fn check_every_hall(windows: [Phone], selectors: [Str] = needed) {
   tab = open_on_a_touch_screen()
 
   // The test's clock starts on this date. No button leads on from tonight's hall.
@@ -89,14 +89,14 @@ fn check_every_hall(windows: [Phone]) {
   for level in levels + [tonight] {
     is_tonight = level.title == tonight.title
     tab.click(if is_tonight { "Tonight's hall" } else { level.title })
-    plans = windows.map(phone => check_the_fit(tab, needed, phone))
+    plans = windows.map(phone => check_the_fit(tab, selectors, phone))
 
     tab.click("Known walk")
     route = level.hall.known_route
     tap_on(tab, [level.hall.room.seats[route.seat]] + route.corners)
     expect tab.count(css(".onward .primary")) == if is_tonight { 0 } else { 1 }
     for i, phone in windows {
-      expect check_the_fit(tab, needed[..] + [".onward button"], phone) == plans[i]
+      expect check_the_fit(tab, selectors + [".onward button"], phone) == plans[i]
     }
   }
 }
@@ -139,7 +139,7 @@ test "a laptop has the plan on the left, and a column of 307 pixels beside it" {
   expect places == ["24 105 897 628", "949 74 307 307", "949 746 307 40"]
 }
 
-const goals = [".score li", ".best"]
+const extras = ["h2", "hgroup p", "#picture", ".score li", ".best"]
 
 // Words that are only there for screen readers are one pixel wide.
 fn has_its_words(tab: BrowserTab) -> Bool {
@@ -155,6 +155,34 @@ test "a tablet and a short laptop show the buttons' words, the flame limits and 
   expect text_of(tab, ".toolbar span") == "Undo | Redo | Start over | Known walk"
   expect text_of(tab, ".score li, #best, .onward .primary")
     == "Complete the picture | 14.87 m or less | 13.79 m or less | Your best: 13.52 m | Next hall"
-  expect out_of_sight(tab, needed[..] + goals + [".onward button"], width, height) == []
+  expect out_of_sight(tab, needed[..] + extras + [".onward button"], width, height) == []
   expect has_its_words(tab)
+}
+
+test "every hall shows all that it has in those two roomy windows, with a plan of 700 pixels" {
+  set_time_limit(300s)
+  check_every_hall(phones([(768, 1024), (1366, 600)], 700.0), selectors: needed[..] + extras)
+}
+
+// The sizes include the smallest, and both sides of each at which the styles change. This walk is
+// longer than the best, so it gets every button.
+test "every roomy window shows all that there is, and has words on its buttons" {
+  set_time_limit(300s)
+  (widths, heights) = each<(List<Int>, List<Int>)>(
+    ([737, 768, 820, 992, 993], [993, 1024, 1366]),
+    ([737], [737]),
+    ([993, 1024, 1200, 1201, 1366, 1920], [481, 600, 608, 609, 768]),
+  )
+
+  tab = if each(true, false) { open_on_a_touch_screen() } else { open_game() }
+  tap_on(tab, [at(541, 384), at(794, 260), at(1400, 660)])
+  tab.click("Start over")
+  windows = phones(widths.flat_map(width => heights.map(height => (width, height))), 560.0)
+  plans = windows.map(window => check_the_fit(tab, needed[..] + extras, window))
+  tap_on(tab, [at(760, 520), at(760, 220), at(760, 620), at(1400, 620)])
+  expect text_of(tab, "aside button") == "Bring it back | Watch again | Next hall"
+  for i, window in windows {
+    expect check_the_fit(tab, needed[..] + extras + [".onward button"], window) == plans[i]
+    expect has_its_words(tab)
+  }
 }
