@@ -42,6 +42,7 @@ Where the brief was silent, these were decided:
 - With two tabs, the later change to a hall is the one kept. The other tab goes on showing its own walk until it leaves that hall.
 - Tonight's hall goes by the device's own date, and a night's walk belongs to that date alone.
 - A phone, either way up, shows the whole plan, the line under it, the four buttons, the figures and the button that leads on, without scrolling, in a window as small as 320 × 450 upright or 568 × 260 on its side. The plan is at least 240 pixels long, and at 844 × 390, 667 × 375 and 390 × 700 at least 360. The flame limits and the best walk are below the window. The hall's lesson is left out of an upright window that's 512 pixels tall or less, and of any that's 304 or less.
+- A roomy window shows the buttons' words, the flame limits and the best walk too. That's an upright one from 737 pixels wide, or any from 993 × 481. At 768 × 1024 and 1366 × 600, the plan is at least 700 pixels long.
 - With text at 150%, at 390 × 800, nothing overlaps, spills or runs off the side. The figures and each set of buttons get a row of their own, and the plan is at least 240 pixels long.
 
 While Known walk is shown:
@@ -82,6 +83,7 @@ Two rules are checked on every call, and the proof is that the check can't be sk
 - That a known walk doesn't end before its last dot, or have the same dot twice in a row, in the eight halls and on a sample of nights. Those tests click the dots, with presses that miss and slip.
 - That the page gives the rules the right things: the hall that's shown, its dots, the reach, whether a move is a slip, which way the plan lies, and each complete walk to note. The page tests check after every event that the editor's hall is the one that's shown.
 - The phone's layout: every hall at seven sizes, and the Porch, complete, at 62 from 320 × 450 to 440 × 950 and from 568 × 260 to 950 × 440. No test has a smaller window, and no real phone has been tried.
+- The roomy layouts: every hall at 768 × 1024 and 1366 × 600, and the Porch at 46 sizes.
 - Text at 150%, in every hall, at 390 × 800 alone. A page test can't enlarge text, so test/larger_text.py does.
 - What each other gesture does to a draft, and the pointer, touch, the keys, Undo, saving, two tabs, the figures and the drawing, by tests that read them back.
 

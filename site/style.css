@@ -84,7 +84,13 @@ main > footer {
 .onward { display: flex; gap: 0.5rem; min-height: 2.5rem; margin-top: auto; }
 .onward button { flex: 1; }
 
-@media (max-width: 75rem), (max-height: 38rem) {
+/* The line has to fit in two rows beside the buttons, or the plan would move as it changes. */
+@media (max-width: 75rem) {
+  .progress { font-size: 0.85rem; }
+  .toolbar button { padding-inline: 0.4rem; }
+}
+
+@media (max-width: 46rem), (orientation: landscape) and (max-width: 62rem), (max-height: 30rem) {
   .toolbar span { position: absolute; width: 1px; height: 1px; overflow: hidden; clip-path: inset(50%); }
 }
 
@@ -140,6 +146,43 @@ main > footer {
 
   .progress { align-self: center; }
   .toolbar button { flex: 1; }
+}
+
+/* An upright tablet has room for the score beside the figures. */
+@media (46rem < width <= 62rem) and (orientation: portrait) {
+  main {
+    grid-template:
+      "picture title title" auto
+      "picture gauge score" auto
+      "stage stage stage" minmax(9rem, 1fr)
+      "line line line" auto
+      "toolbar toolbar onward" minmax(2.75rem, auto)
+      / clamp(5rem, 23vw, 13rem) minmax(0, 1fr) 15rem;
+    column-gap: 1rem;
+  }
+
+  main > aside > .score { align-self: end; border: 0; }
+}
+
+/* A wide window that's short has it under them, and its buttons in a row with the line. */
+@media (width > 62rem) and (30rem < height <= 38rem) {
+  main {
+    grid-template:
+      "stage stage title" auto
+      "stage stage picture" 1fr
+      "stage stage gauge" auto
+      "stage stage score" auto
+      "line toolbar onward" minmax(2.75rem, auto)
+      / minmax(0, 1fr) auto clamp(13.5rem, 28vw, 20rem);
+  }
+
+  #picture { width: calc(100dvh - 23rem); }
+}
+
+@media (46rem < width <= 62rem) and (orientation: portrait), (width > 62rem) and (30rem < height <= 38rem) {
+  main { padding-bottom: 0.3rem; }
+  .score { padding-bottom: 0; }
+  .toolbar button { flex: none; width: auto; padding-inline: 0.6rem; }
 }
 
 /* In the shortest windows, the lesson and the picture give up room to the plan. */

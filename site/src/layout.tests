@@ -53,7 +53,8 @@ fn phones(sizes: [(Int, Int)], plan_length: F64) -> List<Phone> {
   sizes.map(((width, height)) => Phone { width, height, plan_length })
 }
 
-const parts = "button, h1, h2, p, canvas, .candle, dt, dd, li"
+const parts =
+  "button, h1, h2, p:not(:has(button)), p:has(button) > span, canvas, .candle, dt, dd, li"
 
 // Returns where the plan is.
 fn check_the_fit(tab: BrowserTab, selectors: [Str], phone: Phone) -> BoundingBox {
