@@ -1,8 +1,8 @@
-import test_tabs { css, open_blank_tab, wait }
+import test_tabs { BrowserTab, css, open_blank_tab, wait }
 import time { Date }
 import ./halls/masonry { at }
 import ./halls/nightly
-import ./player { click_on, color_at, open_game, text_of }
+import ./player { click_on, color_at, open_game, open_on_a_phone, tap_on, text_of }
 
 with test_tabs
 
@@ -57,4 +57,29 @@ test "tonight's hall follows the player's own calendar, and can be completed" {
   tab.click("Tonight's hall")
   expect text_of(tab, "h2") == "The Hall of 2027-03-01"
   expect text_of(tab, "#best") == "No complete walk yet"
+}
+
+fn flames_of_the_moon(tab: BrowserTab) -> Int { tab.count(css("nav button:last-child .is-lit")) }
+
+// The test's clock starts on this date.
+fn complete_tonights_hall(tab: BrowserTab) {
+  tab.click("Tonight's hall")
+  tab.click("Known walk")
+  tap_on(tab, nightly.level(Date { year: 2027, month: 3, day: 1 }).hall.known_route.corners)
+}
+
+test "after a reload, the moon has tonight's flames, and on the next day it has none" {
+  set_time_limit(120s)
+  tab = open_on_a_phone()
+  complete_tonights_hall(tab)
+  tab.reload()
+  wait(400ms)
+  expect text_of(tab, "h2") == "The Porch" and flames_of_the_moon(tab) == 3
+
+  tab.hide()
+  wait(24h)
+  tab.show()
+  tab.reload()
+  wait(400ms)
+  expect flames_of_the_moon(tab) == 0
 }
