@@ -83,3 +83,17 @@ test "after a reload, the moon has tonight's flames, and on the next day it has 
   wait(400ms)
   expect flames_of_the_moon(tab) == 0
 }
+
+fn flames_of_each_hall(tab: BrowserTab) -> List<Int> {
+  List.filled_by(9, i => tab.count(css("nav button:nth-child({i + 1}) .is-lit")))
+}
+
+test "every tab shows the flames that have been earned, whichever halls it has opened" {
+  set_time_limit(240s)
+  (earlier, playing) = (open_game(), open_game())
+  tap_on(playing, [at(760, 520), at(760, 220), at(760, 620), at(1400, 620)])
+  complete_tonights_hall(playing)
+  for tab in [playing, earlier, open_game()] {
+    expect flames_of_each_hall(tab) == [1, 0, 0, 0, 0, 0, 0, 0, 3]
+  }
+}
