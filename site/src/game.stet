@@ -23,7 +23,7 @@ pub var procession = at_the_door(levels[0].hall.room)
 tested claim @editor.hall == @level.hall
 tested claim @procession.shone_for.size == @level.hall.room.patches.size
 
-// Tonight's hall takes a moment to make, so that waits until it's first asked for.
+// Tonight's hall takes a moment to make, so that waits until it's opened or has flames to show.
 pub var tonight: Level? = none
 
 pub var shows_hint = false
@@ -61,10 +61,23 @@ pub fn enter(next: Level) {
   @shows_hint = false
 }
 
+fn today() -> time.Date { time.date(Clock.now() + 1m * Window.utc_offset_minutes()) }
+
+fn make_tonight() {
+  date = today()
+  if @tonight?.title != nightly.title(date) { @tonight = nightly.level(date) }
+}
+
 pub fn enter_tonight() {
-  today = time.date(Clock.now() + 1m * Window.utc_offset_minutes())
-  if @tonight?.title != nightly.title(today) { @tonight = nightly.level(today) }
+  make_tonight()
   if @tonight is some(tonight) { enter(tonight) }
+}
+
+// A saved walk has no flames until there's a hall to walk it in.
+task show_tonights_flames {
+  restart on @records.value
+
+  if @records.value.has_entry(nightly.title(today())) { make_tonight() }
 }
 
 // A player who comes back starts in the first hall that they haven't finished.

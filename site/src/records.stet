@@ -45,6 +45,8 @@ fn measured(draft: Draft, hall: Hall) -> Best? {
   Best { length: walk.burned, draft }
 }
 
+pub fn Records.has_entry(self, title: Str) -> Bool { @bests.has(title) }
+
 pub fn Records.best_in(self, level: Level) -> Best? {
   spec saved = @bests.get(level.title)?.draft
   claim (result is not none) == (saved is some(draft) and completes(draft, level.hall))
