@@ -112,8 +112,8 @@ pub fn replay() {
 
 pub fn toggle_hint() { @shows_hint = not @shows_hint }
 
-pub fn press(place: Vector, reach: F64) {
-  @editor.press(place, reach, dots: @dots)
+pub fn press(place: Vector, reach: F64, drop_reach: F64 = 0.0) {
+  @editor.press(place, reach, dots: @dots, drop_reach: drop_reach)
 
   // A change of seat takes effect at the press, and may complete the picture.
   if not @editor.is_held() { note_record() }

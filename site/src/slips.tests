@@ -56,3 +56,25 @@ test "a corner can be nudged, by a drag that goes out and comes back" {
   drag_by(tab, each(Hand.all), [at(640, 420), at(640, 300), at(640, 412)])
   expect walked(tab) == "8.47 m"
 }
+
+// The neighbors are at (440, 520) and (940, 520), and 10 pixels are 30.7 cm.
+test "a finger removes a corner within 10 pixels of a neighbor, and a mouse within 16 cm" {
+  set_time_limit(240s)
+  tab = open_on_a_phone()
+  tap_on(tab, [at(440, 520), at(640, 420), at(940, 520)])
+  drops: List<(Hand, Point, Text)> = [
+    (:finger, at(416, 520), "8.00 m"),
+    (:finger, at(440, 480), "8.42 m"),
+    (:finger, at(970, 520), "8.00 m"),
+    (:finger, at(972, 520), "8.64 m"),
+    (:mouse, at(416, 520), "8.48 m"),
+    (:mouse, at(424, 520), "8.00 m"),
+  ]
+
+  for (hand, place, length) in drops {
+    drag_by(tab, hand, [at(640, 420), place])
+    expect walked(tab) == length
+    tab.click("Undo")
+    expect walked(tab) == "8.40 m"
+  }
+}

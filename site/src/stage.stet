@@ -10,6 +10,9 @@ import ./vector { Vector, xy }
 const mouse_reach = 13.0
 const finger_reach = 22.0
 
+// How many pixels a finger may miss by when it drops a corner on its neighbor.
+const finger_drop_reach = 10.0
+
 // A press may slip by 3 pixels before it lifts. The rest allows for the browser's rounding.
 const greatest_slip = 3.05
 
@@ -47,8 +50,12 @@ fn painted_viewport() -> Viewport {
   Viewport(canvas.width, canvas.height)
 }
 
+fn viewport_of(event: PointerEvent) -> Viewport {
+  painted_viewport().shown_at(event.width, event.height)
+}
+
 fn cursor_of(event: PointerEvent) -> Cursor {
-  viewport = painted_viewport().shown_at(event.width, event.height)
+  viewport = viewport_of(event)
   reach = if event.touch { finger_reach } else { mouse_reach }
   Cursor { place: viewport.plan_place(xy(event.x, event.y)), reach: reach / viewport.scale() }
 }
@@ -61,7 +68,8 @@ fn press(event: PointerEvent) {
   if game.editor.is_held() { return }
   @pointer_id = event.id
   @pressed_pixel = pixel_of(event)
-  game.press(cursor_of(event).place, cursor_of(event).reach)
+  drop_reach = if event.touch { finger_drop_reach / viewport_of(event).scale() } else { 0.0 }
+  game.press(cursor_of(event).place, cursor_of(event).reach, drop_reach: drop_reach)
 }
 
 fn move(event: PointerEvent) {

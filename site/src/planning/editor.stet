@@ -10,8 +10,8 @@ import ../rules/room { seat_radius }
 import ../rules/walk { Walk }
 import ../vector { Vector }
 
-// These are in centimeters: the gap between the marks of a stroke, and how near a mark has to be
-// dropped to its neighbor to be removed.
+// These are in centimeters: the gap between the marks of a stroke, and how near to its neighbor a
+// dropped mark is always removed.
 const stroke_gap = 8.0
 const merging_distance = 16.0
 
@@ -27,6 +27,7 @@ type Gesture {
   before: Draft,
   pressed_at: Vector,
   if_clicked: Draft?,
+  drop_reach: F64,
   has_moved: Bool = false,
 }
   claim if @has_moved { @if_clicked is none }
@@ -136,7 +137,14 @@ pub spec fn Editor.is_free_at(self, place: Vector) -> Bool {
     and every seat in @hall.room.seats { not is_in_reach(seat, place, 26.0) }
 }
 
-pub fn Editor.press(edit self, place: Vector, reach: F64, dots: [Point] = []) {
+// `drop_reach` is how far this hand may miss by when it drops a mark on its neighbor.
+pub fn Editor.press(
+  edit self,
+  place: Vector,
+  reach: F64,
+  dots: [Point] = [],
+  drop_reach: F64 = 0.0,
+) {
   spec before = old self
   claim @hall == before.hall
   claim if before.is_free_at(place)
@@ -151,14 +159,14 @@ pub fn Editor.press(edit self, place: Vector, reach: F64, dots: [Point] = []) {
   if_clicked = @after_click(place, reach, dots)
   match @target(place, reach, dots: dots) {
     :seat(seat) => @replace(Draft { ..@draft, seat })
-    :mark(mark) => @hold(:moving(mark), place, if_clicked)
+    :mark(mark) => @hold(:moving(mark), place, if_clicked, drop_reach)
     :leg(mark) => {
-      @hold(:moving(mark), place, if_clicked)
+      @hold(:moving(mark), place, if_clicked, drop_reach)
       point = detour.footing(@hall.room, place)
       @show(Draft { ..@draft, marks: @draft.marks[..mark] + [point] + @draft.marks[mark..] })
     }
     :floor => {
-      @hold(:drawing(@draft.marks.size), place, if_clicked)
+      @hold(:drawing(@draft.marks.size), place, if_clicked, drop_reach)
       @walk_to(place)
     }
     :nothing => {}
@@ -177,8 +185,8 @@ fn Editor.after_click(self, place: Vector, reach: F64, dots: [Point]) -> Draft? 
   if dot == @draft.tip(@hall) { @draft } else { Draft { ..@draft, marks: @draft.marks + [dot] } }
 }
 
-fn Editor.hold(edit self, grip: Grip, place: Vector, if_clicked: Draft?) {
-  @gesture = Gesture { grip, before: @draft, pressed_at: place, if_clicked }
+fn Editor.hold(edit self, grip: Grip, place: Vector, if_clicked: Draft?, drop_reach: F64) {
+  @gesture = Gesture { grip, before: @draft, pressed_at: place, if_clicked, drop_reach }
 }
 
 fn Editor.walk_to(edit self, place: Vector) {
@@ -219,7 +227,7 @@ pub fn Editor.release(edit self) {
   match gesture.grip {
     _ if gesture.if_clicked is some(clicked) => @show(clicked)
     :drawing(first) => @show(@draft.straightened(@hall, first))
-    :moving(mark) if gesture.has_moved => @merge(mark)
+    :moving(mark) if gesture.has_moved => @merge(mark, max(gesture.drop_reach, merging_distance))
 
     // This was a click on an earlier part of the walk, which is as good a place to go as any.
     :moving(_) => {
@@ -238,10 +246,10 @@ pub fn Editor.put_down(edit self) {
 }
 
 // Removes a mark that has been dropped on the one before it or the one after it.
-fn Editor.merge(edit self, mark: Size) {
+fn Editor.merge(edit self, mark: Size, within: F64) {
   neighbors =
     [@draft.before(mark, @hall)] + @draft.marks[mark + 1..min(mark + 2, @draft.marks.size)]
-  if nearest(neighbors, vector.of(@draft.marks[mark]), merging_distance) is none { return }
+  if nearest(neighbors, vector.of(@draft.marks[mark]), within) is none { return }
   @show(@draft.without(mark))
 }
 

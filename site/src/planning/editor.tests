@@ -60,6 +60,20 @@ test "a mark that's dropped on its neighbor is removed" {
   expect editor.draft.marks == [at(600, 600)]
 }
 
+type Gap = Int where 0 <= it <= 70
+
+test "a dropped mark is removed within the hand's reach, or within 16 cm if that's more" (
+  gap: Gap,
+  drop_reach: Gap,
+  is_put_down: Bool,
+) {
+  var editor = clicked([at(500, 300), at(600, 400), at(600, 600)])
+  editor.press(vector.of(at(600, 400)), reach, drop_reach: F64(drop_reach))
+  editor.drag(vector.of(at(500 - gap, 300)))
+  if is_put_down { editor.put_down() } else { editor.release() }
+  expect (editor.draft.marks.size == 2) == (gap <= 16 or gap <= drop_reach)
+}
+
 test "once the picture is complete, the walk can be reshaped but not made longer" {
   var editor = clicked([at(1000, 400), at(1000, 800), at(700, 400)])
   expect editor.draft.marks == [at(1000, 400)]
