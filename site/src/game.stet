@@ -6,6 +6,7 @@ import ./halls/levels { Level, levels }
 import ./halls/masonry
 import ./halls/nightly
 import ./halls/wedge
+import ./kept
 import ./planning/draft { Draft }
 import ./planning/editor { Editor }
 import ./procession { Pace, Procession }
@@ -16,8 +17,8 @@ import ./rules/room { Room }
 import ./vector { Vector }
 
 pub var level = levels[0]
-pub var editor = Editor(levels[0].hall)
-pub var procession = at_the_door(levels[0].hall.room)
+pub var editor = as_it_was_left(levels[0])
+pub var procession = at_the_end(@editor)
 
 // These three are only ever replaced together.
 tested claim @editor.hall == @level.hall
@@ -31,6 +32,15 @@ pub live dots: List<Point> = if @shows_hint { @level.hall.known_route.corners } 
 
 // The draft that's being replayed. Any change to the draft ends the replay.
 var replayed: Draft? = none
+
+// The draft as the last finished change left it. Only a change is kept, or a tab that's merely
+// showing a hall would save over what another tab has drawn there.
+var settled = @editor.draft
+
+tested claim @editor.is_held() or @editor.draft == @settled
+
+// The ending that last had its sound. A walk that's given back has had it already.
+var sounded = @editor.walk.ending
 
 live records = storage.slot("records", Records(), from_text: Records.from_text)
 pub live best = @records.value.best_in(@level)
@@ -50,14 +60,24 @@ fn at_the_door(room: Room) -> Procession {
   Procession(room.patches.size, vector.angle(inward))
 }
 
+fn as_it_was_left(opened: Level) -> Editor { Editor(opened.hall, kept: kept.walk_in(opened)) }
+
+fn at_the_end(shown: Editor) -> Procession {
+  var arrived = at_the_door(shown.hall.room)
+  _ = arrived.advance(shown.walk, 1.0, :instant)
+  arrived
+}
+
 pub fn enter(next: Level) {
   if next.title == @level.title { return }
 
   // The picture may be complete before the pointer has lifted.
   put_down()
   @level = next
-  @editor = Editor(next.hall)
-  @procession = at_the_door(next.hall.room)
+  @editor = as_it_was_left(next)
+  @procession = at_the_end(@editor)
+  @settled = @editor.draft
+  @sounded = @editor.walk.ending
   @shows_hint = false
 }
 
@@ -94,6 +114,9 @@ pub fn advance(seconds: F64) {
 task sound_the_ending {
   restart on @ending
 
+  if @ending == @sounded { return }
+  @sounded = @ending
+
   // While a mark is being moved, the ending can come and go many times a second.
   if @editor.held_mark() is not none { return }
   if @ending == :complete { chimes.ring_complete() }
@@ -116,7 +139,7 @@ pub fn press(place: Vector, reach: F64, drop_reach: F64 = 0.0) {
   @editor.press(place, reach, dots: @dots, drop_reach: drop_reach)
 
   // A change of seat takes effect at the press, and may complete the picture.
-  if not @editor.is_held() { note_record() }
+  if not @editor.is_held() { settle() }
 }
 
 pub fn drag(place: Vector, is_slip: Bool = false) { @editor.drag(place, is_slip: is_slip) }
@@ -125,12 +148,20 @@ pub fn drag_by_key(place: Vector) { @editor.drag_by_key(place) }
 
 pub fn release() {
   @editor.release()
-  note_record()
+  settle()
 }
 
 pub fn put_down() {
   @editor.put_down()
+  settle()
+}
+
+// This follows everything that can finish a change to the draft.
+fn settle() {
   note_record()
+  if @editor.draft == @settled { return }
+  @settled = @editor.draft
+  kept.keep(@level, @settled)
 }
 
 fn note_record() {
@@ -147,6 +178,7 @@ pub fn flames_in(other: Level) -> Flames {
 
 pub fn restore_best() {
   if @best is some(best) { @editor.replace(best.draft) }
+  settle()
 }
 
 // The hall after this one, if there is one.
@@ -156,8 +188,17 @@ pub fn next_level() -> Level? {
 
 pub fn cancel() { @editor.cancel() }
 
-pub fn undo() { @editor.undo() }
+pub fn undo() {
+  @editor.undo()
+  settle()
+}
 
-pub fn redo() { @editor.redo() }
+pub fn redo() {
+  @editor.redo()
+  settle()
+}
 
-pub fn start_over() { @editor.replace(Draft { seat: @editor.draft.seat }) }
+pub fn start_over() {
+  @editor.replace(Draft { seat: @editor.draft.seat })
+  settle()
+}

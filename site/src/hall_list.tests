@@ -68,13 +68,15 @@ fn complete_tonights_hall(tab: BrowserTab) {
   tap_on(tab, nightly.level(Date { year: 2027, month: 3, day: 1 }).hall.known_route.corners)
 }
 
-test "after a reload, the moon has tonight's flames, and on the next day it has none" {
+test "after a reload, the moon has tonight's flames and walk, and on the next day neither" {
   set_time_limit(120s)
   tab = open_on_a_phone()
   complete_tonights_hall(tab)
   tab.reload()
   wait(400ms)
   expect text_of(tab, "h2") == "The Porch" and flames_of_the_moon(tab) == 3
+  tab.click("Tonight's hall")
+  expect text_of(tab, ".progress") == "Complete, and as short as the known walk."
 
   tab.hide()
   wait(24h)
@@ -82,6 +84,8 @@ test "after a reload, the moon has tonight's flames, and on the next day it has 
   tab.reload()
   wait(400ms)
   expect flames_of_the_moon(tab) == 0
+  tab.click("Tonight's hall")
+  expect text_of(tab, "h2, #walked") == "The Hall of 2027-03-02 | 0.00 m"
 }
 
 fn flames_of_each_hall(tab: BrowserTab) -> List<Int> {

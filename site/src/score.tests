@@ -135,6 +135,7 @@ test "two tabs keep each other's records" {
   click_on(first, [at(541, 384), at(794, 260), at(1334, 614)])
   click_on(second, [at(570, 863), at(906, 939), at(1017, 132)])
   second.click("The Porch")
+  second.click("Start over")
   walk_the_long_way(second)
   expect text_of(first, "#best") == "Your best: 13.51 m"
   expect text_of(second, "#best") == "Your best: 13.51 m"
@@ -193,5 +194,5 @@ test "whatever is in hand as a hall is left, the walk that's shown is its best" 
   tab.pointer_up()
   expect text_of(tab, "#walked") == "0.00 m"
   tab.click("The Porch")
-  expect text_of(tab, "#best") == "Your best: 13.51 m"
+  expect text_of(tab, "#walked, #best") == "13.51 m | Your best: 13.51 m"
 }

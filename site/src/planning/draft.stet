@@ -10,7 +10,7 @@ import ../vector
 // The marks are the places that the player chose. The route has those, and any corners that it
 // takes to get around columns between them.
 pub data Draft { seat: Size = 0, marks: List<Point> = [] }
-pub Draft is Json
+pub Draft is Json { is_saved = true }
 
 pub fn Draft.route(self, room: Room) -> Route {
   claim result.seat == @seat and result.corners.last() == @marks.last()

@@ -44,10 +44,13 @@ pub type Editor {
     and @draft.walk(@hall) returns _
     and @walk == @draft.walk(@hall)
 
-pub fn Editor.new(hall: Hall) -> Editor {
-  claim result.hall == hall and result.draft == Draft {}
+// A kept draft for a seat that isn't here gives a fresh start.
+pub fn Editor.new(hall: Hall, kept: Draft = Draft {}) -> Editor {
+  claim result.hall == hall and not result.can_undo() and not result.can_redo()
+  claim result.draft == if kept.seat < hall.room.seats.size { kept } else { Draft {} }
 
-  Editor { hall, draft: Draft {}, walk: Draft {}.walk(hall) }
+  draft = if kept.seat < hall.room.seats.size { kept } else { Draft {} }
+  Editor { hall, draft, walk: draft.walk(hall) }
 }
 
 fn Editor.show(edit self, take draft: Draft) {

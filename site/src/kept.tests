@@ -1,0 +1,134 @@
+import test_tabs { BrowserTab, wait }
+import ./halls/masonry { at }
+import ./player { click_on, open_game, open_on_a_phone, point_at, tap_on, text_of, touch, walked }
+
+with test_tabs
+
+const complete_walk = [at(541, 384), at(794, 260), at(1400, 660)]
+
+fn reload(tab: BrowserTab) {
+  tab.reload()
+  wait(400ms)
+}
+
+fn walk_shown_in(tab: BrowserTab, hall: Str) -> Text {
+  tab.click(hall)
+  text_of(tab, "#walked")
+}
+
+fn draw_in_the_apse(tab: BrowserTab) {
+  expect walk_shown_in(tab, "The Apse") == "0.00 m"
+  tap_on(tab, [at(1250, 520), at(430, 520)])
+}
+
+// From the other seat, the line would say that patches are hidden.
+fn check_the_apse(tab: BrowserTab) {
+  expect walk_shown_in(tab, "The Apse") == "3.00 m"
+  expect text_of(tab, ".progress").ends_with("still dark. Walk into a gold wedge.")
+}
+
+test "each hall gives back its own walk and seat, after a look at another or a reload" {
+  set_time_limit(120s)
+  tab = open_on_a_phone()
+  tap_on(tab, [at(640, 520)])
+  draw_in_the_apse(tab)
+  tab.click("The Porch")
+  expect text_of(tab, "#lit, #walked") == "2 of 4 | 5.00 m" and tab.is_disabled("Undo")
+  reload(tab)
+  expect text_of(tab, "#lit, #walked") == "2 of 4 | 5.00 m" and tab.is_disabled("Undo")
+  check_the_apse(tab)
+  tab.click("The Porch")
+  tab.click("Start over")
+  reload(tab)
+  expect text_of(tab, "h2, #walked") == "The Porch | 0.00 m"
+  check_the_apse(tab)
+}
+
+// What the Porch gives to a tab that's opened now.
+fn kept_in_the_porch() -> Text {
+  tab = open_game()
+  length = walk_shown_in(tab, "The Porch")
+  expect tab.is_disabled("Undo") and tab.is_disabled("Redo")
+  tab.close()
+  length
+}
+
+test "a walk is kept however it ends, and after Undo, Redo and Bring it back" {
+  set_time_limit(240s)
+  tab = open_game()
+  click_on(tab, complete_walk)
+  expect kept_in_the_porch() == "13.52 m"
+  tab.click("Start over")
+  click_on(tab, [at(1140, 520), at(240, 500), at(1140, 460)])
+  expect kept_in_the_porch() == "22.00 m"
+  for (button, length) in [("Undo", "19.01 m"), ("Redo", "22.00 m"), ("Bring it back", "13.52 m")] {
+    tab.click(button)
+    expect kept_in_the_porch() == length
+  }
+}
+
+type Interruption = escape | call | reload | other_hall
+
+test "a gesture that isn't finished isn't kept, but leaving the hall finishes it" {
+  set_time_limit(240s)
+  interruption = each(Interruption.all)
+  tab = open_game()
+  click_on(tab, [at(640, 520)])
+  touch(tab, at(940, 520))
+  match interruption {
+    :escape => tab.press("escape")
+    :call => tab.cancel_touch()
+    :reload => {}
+    :other_hall => tab.press_in("The Apse", "enter")
+  }
+
+  reload(tab)
+  expect walked(tab) == if interruption == :other_hall { "8.00 m" } else { "5.00 m" }
+  expect walk_shown_in(tab, "The Apse") == "0.00 m"
+}
+
+test "a damaged walk gives a fresh start in its hall, and costs nothing else" {
+  set_time_limit(240s)
+  tab = open_on_a_phone()
+  tap_on(tab, complete_walk)
+  tab.click("Start over")
+  tap_on(tab, [at(640, 520)])
+  draw_in_the_apse(tab)
+  text = `{"seat":0,"marks":[{"x":640,"y":520}]}`
+  expect tab.stored(:local, "walk/The Porch") == text
+  for (part, damage) in [("640", "-1"), (":0", ":9"), ("]}", ""), (text, "null")] {
+    tab.store(:local, "walk/The Porch", text.replace(part, damage))
+    reload(tab)
+    expect text_of(tab, "h2") == "The Baptistery"
+    expect walk_shown_in(tab, "The Porch") == "0.00 m"
+    expect text_of(tab, "#best") == "Your best: 13.52 m"
+    check_the_apse(tab)
+  }
+}
+
+test "a kept walk is worked out again, so one that goes into a column is blocked" {
+  set_time_limit(120s)
+  tab = open_game()
+  tab.store(:local, "walk/The Porch", `{"marks":[{"x":520,"y":330}]}`)
+  reload(tab)
+  point_at(tab, at(400, 400))
+  expect text_of(tab, ".progress").starts_with("Something is in the bearer's way.")
+}
+
+test "with two tabs, the later change to a hall is kept, and each goes on showing its own" {
+  set_time_limit(240s)
+  (first, second) = (open_game(), open_game())
+  click_on(first, [at(640, 520)])
+  expect walked(second) == "0.00 m"
+  click_on(second, [at(340, 520)])
+  expect walked(first) == "5.00 m"
+
+  // Neither a click that does nothing nor leaving the hall is a change.
+  click_on(first, [at(640, 520)])
+  draw_in_the_apse(first)
+  expect walk_shown_in(first, "The Porch") == "2.00 m"
+  click_on(first, [at(540, 520)])
+  click_on(second, [at(840, 520)])
+  expect walked(first) == "4.00 m" and kept_in_the_porch() == "7.00 m"
+  check_the_apse(second)
+}
