@@ -39,6 +39,7 @@ Where the brief was silent, these were decided:
 - A saved walk that can't be read is left out, and the other halls keep theirs. If the saved text isn't JSON at all, no hall has a best.
 - Each hall also keeps the walk in hand, however it ends: its seat and corners after the last finished gesture, Undo, Redo, Start over or Bring it back. On return it's worked out again, and Undo and Redo start empty. Keeping it never loses or worsens a best.
 - A kept walk that can't be read, or names a seat that isn't there, gives a fresh start in that hall, and costs nothing else.
+- If storage is full, kept walks give up their room to a best. A walk that the browser won't save is kept until a reload, with no warning.
 - With two tabs, the later change to a hall is the one kept. The other tab goes on showing its own walk until it leaves that hall.
 - Tonight's hall goes by the device's own date, and a night's walk belongs to that date alone. The moon button shows tonight's flames without being opened. A page that's left open past midnight keeps last night's until it's reloaded or the moon is pressed.
 - A phone, either way up, shows the whole plan, the line under it, the four buttons, the figures and the button that leads on, without scrolling, in a window as small as 320 × 450 upright or 568 × 260 on its side. The plan is at least 240 pixels long, and at 844 × 390, 667 × 375 and 390 × 700 at least 360. The flame limits and the best walk are below the window. The hall's lesson is left out of an upright window that's 512 pixels tall or less, and of any that's 304 or less.

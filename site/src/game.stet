@@ -169,6 +169,9 @@ fn note_record() {
   if not @records.value.is_beaten_by(@level, @editor.walk.burned) { return }
   (played, drawn) = (@level, @editor.draft)
   @records.change(it => it.note(played, drawn))
+
+  // The kept walks may have taken the room that a best needs.
+  if @records.has_failed { kept.make_room_for(() => @records.change(it => it.note(played, drawn))) }
 }
 
 pub fn flames_in(other: Level) -> Flames {

@@ -132,3 +132,38 @@ test "with two tabs, the later change to a hall is kept, and each goes on showin
   expect walked(first) == "4.00 m" and kept_in_the_porch() == "7.00 m"
   check_the_apse(second)
 }
+
+test "if the browser won't save, a walk is kept until a reload or another tab's change" {
+  set_time_limit(240s)
+  tab = open_game()
+  draw_in_the_apse(tab)
+  tab.click("The Porch")
+  tab.set_storage_full(true)
+  click_on(tab, complete_walk)
+  check_the_apse(tab)
+  expect walk_shown_in(tab, "The Porch") == "13.52 m"
+
+  tab.set_storage_full(false)
+  click_on(open_game(), [at(340, 520)])
+  check_the_apse(tab)
+  expect walk_shown_in(tab, "The Porch") == "2.00 m"
+  reload(tab)
+  check_the_apse(tab)
+}
+
+// Chromium holds 5,242,880 characters, and the walks take nearly all of the 1,000 that are left.
+test "kept walks give up as much room as a best needs" {
+  set_time_limit(240s)
+  tab = open_game()
+  tab.store(:local, "filler", "x".repeat(5_242_880 - 1000))
+  long_walk = Draft { marks: List.filled_by(46, i => at(200 + i, 520)) }
+  tab.store(:local, "walk/The Rotunda", json.encode(long_walk))
+  draw_in_the_apse(tab)
+  tab.click("The Porch")
+  click_on(tab, complete_walk)
+  expect tab.stored_keys(:local) == ["filler", "records", "walk/The Apse", "walk/The Porch"]
+  reload(tab)
+  tab.click("The Porch")
+  expect text_of(tab, "#walked, #best") == "13.52 m | Your best: 13.52 m"
+  check_the_apse(tab)
+}
