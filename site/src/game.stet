@@ -171,7 +171,9 @@ fn note_record() {
   @records.change(it => it.note(played, drawn))
 
   // The kept walks may have taken the room that a best needs.
-  if @records.has_failed { kept.make_room_for(() => @records.change(it => it.note(played, drawn))) }
+  if @records.has_failed {
+    kept.make_room_for(() => @records.change(it => it.note(played, drawn)))
+  }
 }
 
 pub fn flames_in(other: Level) -> Flames {
