@@ -70,6 +70,7 @@ The four rules are in site/src/rules. They use whole centimeters, so the proofs 
 - **Following the dots.** In any hall, if the walk has followed the dots so far and can go on, a click in reach of the next dot adds exactly that dot, however it slips. That leaves out a press inside a seat's circle, and a dot that's at the same place as the one before. With the ringed seat and all the dots, the picture is complete, as short as the known walk.
 - **Flames.** They follow the limits above, to the centimeter, and a shorter walk never earns fewer.
 - **Records.** Whatever was read from storage, a hall has a best exactly when its saved walk completes the picture, and its length is what that walk burns. Once a complete walk is noted, the best is no longer than it. Noting a walk replaces a best only with a shorter one, and leaves the other halls' alone. Reading the saved text, damaged or not, is only tested.
+- **Kept walks.** Halls with different titles have different keys in storage, and none has the bests' key. A hall that's given a kept walk starts with exactly its seat and corners, or afresh if that seat isn't there, and with nothing to undo or redo. Saving the walks and reading them back are only tested.
 
 Two rules are checked on every call, and the proof is that the check can't be skipped:
 
@@ -82,7 +83,8 @@ Two rules are checked on every call, and the proof is that the check can't be sk
 - That the rooms are convex, so that walls hide nothing, and that a way around the columns is always found.
 - That a hall is found for each night, on a sample of dates. The search for its known route isn't sure to find the shortest. Making that hall uses floating point, which Stet's docs say has the same bits on every machine. No browser but Chromium has been compared.
 - That a known walk doesn't end before its last dot, or have the same dot twice in a row, in the eight halls and on a sample of nights. Those tests click the dots, with presses that miss and slip.
-- That the page gives the rules the right things: the hall that's shown, its dots, the reach, whether a move is a slip, which way the plan lies, and each complete walk to note. The page tests check after every event that the editor's hall is the one that's shown.
+- That the page gives the rules the right things: the hall that's shown, its dots, the reach, whether a move is a slip, which way the plan lies, and each complete walk to note. The page tests check after every event that the editor's hall is the one that's shown, and that every finished change has been passed on to be kept.
+- That a hall gives back the walk that was left in it, and that this costs no best, with damage, two tabs and full storage.
 - The phone's layout: every hall at seven sizes, and the Porch, complete, at 62 from 320 × 450 to 440 × 950 and from 568 × 260 to 950 × 440. No test has a smaller window, and no real phone has been tried.
 - The roomy layouts: every hall at 768 × 1024 and 1366 × 600, and the Porch at 46 sizes.
 - Text at 150%, in every hall, at 390 × 800 alone. A page test can't enlarge text, so test/larger_text.py does.
@@ -100,6 +102,7 @@ The sounds are played in the tests, but nothing checks what they sound like.
 | mosaic/ | The pictures, and how they're laid in tiles |
 | paint/ | Canvas drawing, which knows nothing of the page's state |
 | records.stet | The saved best walks |
+| kept.stet | The walk that was left in each hall |
 | game.stet | The state of play. The files beside it are mostly views |
 
-The page uses Stet's look, icons, dialog, tooltips, shortcuts and extra/undo. It leaves widgets/tabs for the row of halls, since there an arrow key selects as it passes, which would drop the walk in hand. It leaves extra/zoomable, since a drag on the plan has to draw and not pan.
+The page uses Stet's look, icons, dialog, tooltips, shortcuts and extra/undo. It leaves widgets/tabs for the row of halls, since there an arrow key selects as it passes, which would empty Undo and Redo. It leaves extra/zoomable, since a drag on the plan has to draw and not pan.
