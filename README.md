@@ -15,6 +15,8 @@ It's written in Stet, whose pages are experimental. It has been tried only in Ch
 - **Drag a corner** to move it, or drop it on its neighbor to remove it. Once the walk has ended, drag its line to add a corner.
 - **Click an empty seat** to move the visitor, which swings every wedge. From some seats, a column hides a patch.
 - **Known walk** shows a route. Taking its ringed seat, if there is one, and **clicking its dots in order** is sure to work, but tracing it by hand may just miss a wedge. It isn't always the shortest, so it can be beaten.
+- **Nights** opens a calendar of every night since 2026-01-01.
+- **Challenge a friend** copies a link to your best walk. For whoever opens it, that walk is the hall's rival, to beat or to watch.
 - With the focus on the plan, the arrow keys aim and Enter walks. The **?** button lists the other keys.
 
 ## The rules
@@ -41,7 +43,7 @@ Where the brief was silent, these were decided:
 - A kept walk that can't be read, or names a seat that isn't there, gives a fresh start in that hall, and costs nothing else.
 - If storage is full, kept walks give up their room to a best. A walk that the browser won't save is kept until a reload, with no warning.
 - With two tabs, the later change to a hall is the one kept. The other tab goes on showing its own walk until it leaves that hall.
-- Tonight's hall goes by the device's own date, and a night's walk belongs to that date alone. The moon button shows tonight's flames without being opened. A page that's left open past midnight keeps last night's until it's reloaded or the moon is pressed.
+- Tonight's hall goes by the device's own date, and a night's walk belongs to that date alone. The moon button shows tonight's flames without being opened. At midnight the moon moves on, and a hall that's open stays open but is no longer called tonight's.
 - A phone, either way up, shows the whole plan, the line under it, the four buttons, the figures and the button that leads on, without scrolling, in a window as small as 320 × 450 upright or 568 × 260 on its side. The plan is at least 240 pixels long, and at 844 × 390, 667 × 375 and 390 × 700 at least 360. The flame limits and the best walk are below the window. The hall's lesson is left out of an upright window that's 512 pixels tall or less, and of any that's 304 or less.
 - A roomy window shows the buttons' words, the flame limits and the best walk too. That's an upright one from 737 pixels wide, or any from 993 × 481. At 768 × 1024 and 1366 × 600, the plan is at least 700 pixels long.
 - With text at 150%, at 390 × 800, nothing overlaps, spills or runs off the side. The figures and each set of buttons get a row of their own, and the plan is at least 240 pixels long.
@@ -53,6 +55,27 @@ While Known walk is shown:
 - A dot in reach wins over a seat, unless the press is inside that seat's own circle.
 - Enter on an earlier corner picks it up as usual, even beside a dot. A second Enter, without moving, goes to the dot.
 - Until something is drawn, the line under the plan says to click the ringed seat if the visitor isn't on it, and then the dots.
+
+Addresses and nights:
+
+- Choosing a hall puts it in the address, as `?hall=1` to `?hall=8` or `?night=2027-02-14`. A reload stays there, and Back and Forward change halls as the buttons do. Other parameters are ignored.
+- A bare address opens the first hall that has no best. Once a hall is chosen, the address that's left behind names just the hall that it showed, so Back returns there, and doesn't bring back a rival that has been dismissed.
+- The calendar offers each night from 2026-01-01 to tonight, with the flames of its best, and opens at the night that's being played, or else at tonight. An address may also name tomorrow.
+- In the calendar, the arrow keys move by a day or a week, Page Up and Page Down by a month, and Home and End to the month's ends. Weeks start on Monday.
+- Even a fully played month opens, and answers a press, within half a second. Its flames may follow.
+
+Challenges:
+
+- A link to a best gives a friend the same hall and the same length. It ends like `?hall=1&walk=0-541-384-794-260-1400-660`: the seat, from 0, and then each corner that the player placed. If copying is refused, the link is shown. A best with over 500 corners can't be sent.
+- The sent walk is worked out by the rules. If it completes the picture it's the hall's rival, so a rival always completes its hall, at the length shown. Its route and seat show only while it's watched.
+- Opening, watching or dismissing a rival never changes the player's walks, bests or flames.
+- With a rival, the line under a complete walk compares the two, by their lengths as shown. Flames still go by the known walk.
+- Each hall keeps its latest rival until Dismiss, which also takes it out of the address. A kept rival is walked again before it's believed, and a damaged one costs nothing else.
+- If storage is full, rivals give up their room to a best, before any kept walk does. A rival that the browser won't save lasts until a reload.
+- A tab goes on showing its own rival until it leaves that hall. Dismiss there doesn't forget a later one that another tab has received.
+- Watch theirs puts down any gesture, and plays the rival from the door. Until Back to mine, Escape, Dismiss or leaving the hall, nothing edits a walk, and the known walk and its button are hidden.
+- A link that names no hall on offer, or both a hall and a night, opens as a bare address does. A walk that can't be read, has over 500 corners, names a missing seat or doesn't complete the picture leaves any earlier rival. The line under the plan says what was wrong, until the player goes on.
+- All that's promised above to fit a window also fits with a rival, and so do the calendar, To beat and Back to mine. On a phone, Challenge a friend is below the window.
 
 ## What's proved
 
