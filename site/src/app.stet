@@ -2,6 +2,7 @@
 import icons { Icon }
 import widgets/shortcuts
 import widgets/tooltips
+import ./address_bar
 import ./chimes
 import ./controls { Toolbar }
 import ./game
@@ -61,9 +62,10 @@ view Progress() {
   live dark_count = game.room.patches.size - game.lit_count
   live is_guiding = game.shows_hint and game.editor.draft.marks.is_empty()
   live is_on_ringed_seat = game.editor.draft.seat == game.level.hall.known_route.seat
-  live is_trouble =
-    not @is_guiding and (game.hidden_count > 0 or game.ending is :burnt_out | :blocked)
+  live is_trouble = game.fault is not none
+    or not @is_guiding and (game.hidden_count > 0 or game.ending is :burnt_out | :blocked)
   live sentence: Text = match game.ending {
+    _ if game.fault is some(fault) => words.bad_link(fault)
     _ if @is_guiding and @is_on_ringed_seat => words.follow_the_dots
     _ if @is_guiding => words.take_the_seat
     _ if game.hidden_count > 0 => words.hidden(game.hidden_count)
@@ -81,10 +83,10 @@ view Onward() {
   <div class="onward">
     if game.editor.walk.ending == :complete {
       <button on.click={game.replay()}>"Watch again"</button>
-      if game.next_level() is some(next) {
-        <button class="primary" on.click={game.enter(next)}>"Next hall"</button>
-      } else if game.level.title != game.tonight?.title {
-        <button class="primary" on.click={game.enter_tonight()}>"Play tonight's"</button>
+      if game.next_hall() is some(next) {
+        <button class="primary" on.click={address_bar.choose(next)}>"Next hall"</button>
+      } else if not game.is_tonight {
+        <button class="primary" on.click={address_bar.choose_tonight()}>"Play tonight's"</button>
       }
     }
   </div>

@@ -1,12 +1,13 @@
 // The state of play, and the things that a player can do to it.
 import storage
-import time
 import ./chimes
 import ./halls/levels { Level, levels }
 import ./halls/masonry
 import ./halls/nightly
 import ./halls/wedge
 import ./kept
+import ./links { Address, Fault, HallNumber }
+import ./nights
 import ./planning/draft { Draft }
 import ./planning/editor { Editor }
 import ./procession { Pace, Procession }
@@ -16,16 +17,24 @@ import ./rules/rating { Flames }
 import ./rules/room { Room }
 import ./vector { Vector }
 
+pub var address = Address.hall(1)
 pub var level = levels[0]
 pub var editor = as_it_was_left(levels[0])
 pub var procession = at_the_end(@editor)
 
-// These three are only ever replaced together.
+// These four are only ever replaced together.
+tested claim @level.title == match @address {
+  :hall(number) => levels[number - 1].title
+  :night(date) => nightly.title(date)
+}
+
 tested claim @editor.hall == @level.hall
 tested claim @procession.shone_for.size == @level.hall.room.patches.size
 
-// Tonight's hall takes a moment to make, so that waits until it's opened or has flames to show.
-pub var tonight: Level? = none
+pub live is_tonight = @address == :night(nights.today)
+
+// What was wrong with the link that opened the page, until the player goes on.
+pub var fault: Fault? = none
 
 pub var shows_hint = false
 pub live dots: List<Point> = if @shows_hint { @level.hall.known_route.corners } else { [] }
@@ -68,41 +77,37 @@ fn at_the_end(shown: Editor) -> Procession {
   arrived
 }
 
-pub fn enter(next: Level) {
-  if next.title == @level.title { return }
+pub fn enter(next: Address) {
+  if next == @address { return }
 
   // The picture may be complete before the pointer has lifted.
   put_down()
-  @level = next
-  @editor = as_it_was_left(next)
+  @address = next
+  @level = match next {
+    :hall(number) => levels[number - 1]
+    :night(date) => nights.level(date)
+  }
+
+  @editor = as_it_was_left(@level)
   @procession = at_the_end(@editor)
   @settled = @editor.draft
   @sounded = @editor.walk.ending
   @shows_hint = false
+  @fault = none
 }
 
-fn today() -> time.Date { time.date(Clock.now() + 1m * Window.utc_offset_minutes()) }
-
-fn make_tonight() {
-  date = today()
-  if @tonight?.title != nightly.title(date) { @tonight = nightly.level(date) }
-}
-
-pub fn enter_tonight() {
-  make_tonight()
-  if @tonight is some(tonight) { enter(tonight) }
-}
+pub fn report(fault: Fault) { @fault = fault }
 
 // A saved walk has no flames until there's a hall to walk it in.
 task show_tonights_flames {
-  restart on @records.value
+  restart on @records.value, nights.today
 
-  if @records.value.has_entry(nightly.title(today())) { make_tonight() }
+  if @records.value.has_entry(nightly.title(nights.today)) { _ = nights.level(nights.today) }
 }
 
 // A player who comes back starts in the first hall that they haven't finished.
-task resume {
-  if levels.first_where(it => flames_in(it) == 0) is some(unfinished) { enter(unfinished) }
+pub fn first_unfinished() -> Address {
+  :hall((levels.find_where(it => flames_in(it) == 0) else 0) + 1)
 }
 
 pub fn advance(seconds: F64) {
@@ -133,7 +138,10 @@ pub fn replay() {
   @replayed = @editor.draft
 }
 
-pub fn toggle_hint() { @shows_hint = not @shows_hint }
+pub fn toggle_hint() {
+  @shows_hint = not @shows_hint
+  @fault = none
+}
 
 pub fn press(place: Vector, reach: F64, drop_reach: F64 = 0.0) {
   @editor.press(place, reach, dots: @dots, drop_reach: drop_reach)
@@ -161,6 +169,7 @@ fn settle() {
   note_record()
   if @editor.draft == @settled { return }
   @settled = @editor.draft
+  @fault = none
   kept.keep(@level, @settled)
 }
 
@@ -187,8 +196,9 @@ pub fn restore_best() {
 }
 
 // The hall after this one, if there is one.
-pub fn next_level() -> Level? {
-  levels.get((try levels.find_where(it => it.title == @level.title)) + 1)
+pub fn next_hall() -> Address? {
+  :hall(number) = @address else return none
+  :hall(try HallNumber.of(number + 1))
 }
 
 pub fn cancel() { @editor.cancel() }

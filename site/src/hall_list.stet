@@ -1,15 +1,23 @@
 // The row of buttons for choosing a hall.
 import icons { Icon }
+import ./address_bar
 import ./game
 import ./halls/levels { Level, levels }
+import ./nights
 import ./score { FlameRow }
 
 pub view HallList() {
   <nav aria-label="Halls">
     for i, level in levels key i {
-      <Niche title={level.title} level={level} on.click={game.enter(level)}>"{i + 1}"</Niche>
+      <Niche title={level.title} level={level} on.click={address_bar.choose(:hall(i + 1))}>
+        "{i + 1}"
+      </Niche>
     }
-    <Niche title="Tonight's hall" level={game.tonight} on.click={game.enter_tonight()}>
+    <Niche
+      title="Tonight's hall"
+      level={nights.made.get(nights.today)}
+      on.click={address_bar.choose_tonight()}
+    >
       <Icon name={icons.moon}/>
     </Niche>
   </nav>

@@ -2,7 +2,7 @@ import test_tabs { BrowserTab, css, open_blank_tab, wait }
 import time { Date }
 import ./halls/masonry { at }
 import ./halls/nightly
-import ./player { click_on, color_at, open_game, open_on_a_phone, tap_on, text_of }
+import ./player { click_on, color_at, open_game, open_on_a_phone, tap_on, text_of, visit }
 
 with test_tabs
 
@@ -68,12 +68,11 @@ fn complete_tonights_hall(tab: BrowserTab) {
   tap_on(tab, nightly.level(Date { year: 2027, month: 3, day: 1 }).hall.known_route.corners)
 }
 
-test "after a reload, the moon has tonight's flames and walk, and on the next day neither" {
+test "after a new load, the moon has tonight's flames and walk, and on the next day neither" {
   set_time_limit(120s)
   tab = open_on_a_phone()
   complete_tonights_hall(tab)
-  tab.reload()
-  wait(400ms)
+  visit(tab, "/")
   expect text_of(tab, "h2") == "The Porch" and flames_of_the_moon(tab) == 3
   tab.click("Tonight's hall")
   expect text_of(tab, ".progress") == "Complete, and as short as the known walk."

@@ -1,15 +1,12 @@
-import test_tabs { BrowserTab, wait }
+import test_tabs { BrowserTab }
 import ./halls/masonry { at }
-import ./player { click_on, open_game, open_on_a_phone, point_at, tap_on, text_of, touch, walked }
+import ./player {
+  click_on, open_game, open_on_a_phone, point_at, reload, tap_on, text_of, touch, visit, walked,
+}
 
 with test_tabs
 
 const complete_walk = [at(541, 384), at(794, 260), at(1400, 660)]
-
-fn reload(tab: BrowserTab) {
-  tab.reload()
-  wait(400ms)
-}
 
 fn walk_shown_in(tab: BrowserTab, hall: Str) -> Text {
   tab.click(hall)
@@ -82,7 +79,7 @@ test "a gesture that isn't finished isn't kept, but leaving the hall finishes it
     :other_hall => tab.press_in("The Apse", "enter")
   }
 
-  reload(tab)
+  visit(tab, "/")
   expect walked(tab) == if interruption == :other_hall { "8.00 m" } else { "5.00 m" }
   expect walk_shown_in(tab, "The Apse") == "0.00 m"
 }
@@ -98,7 +95,7 @@ test "a damaged walk gives a fresh start in its hall, and costs nothing else" {
   expect tab.stored(:local, "walk/The Porch") == text
   for (part, damage) in [("640", "-1"), (":0", ":9"), ("]}", ""), (text, "null")] {
     tab.store(:local, "walk/The Porch", text.replace(part, damage))
-    reload(tab)
+    visit(tab, "/")
     expect text_of(tab, "h2") == "The Baptistery"
     expect walk_shown_in(tab, "The Porch") == "0.00 m"
     expect text_of(tab, "#best") == "Your best: 13.52 m"

@@ -68,7 +68,13 @@ pub view Medallion() {
       on.mount={await animate(element)}
     ></canvas>
     <figcaption>
-      if @is_complete { {game.level.picture.title()} } else { "What the visitor sees" }
+      if not @is_complete {
+        "What the visitor sees"
+      } else if game.is_tonight {
+        "Tonight's Rose"
+      } else {
+        {game.level.picture.title()}
+      }
     </figcaption>
   </figure>
 }

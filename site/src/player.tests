@@ -3,11 +3,21 @@ import test_tabs { BrowserTab, TestColor, css, open_tab, wait }
 import ./rules/geometry { Point }
 import ./vector { Vector }
 
-pub fn open_game() -> BrowserTab {
-  tab = open_tab("/")
+pub fn open_game(address: Str = "/", browser: Str = "tab") -> BrowserTab {
+  tab = open_tab(address, browser: browser)
   tab.set_frame_rate(5)
   wait(400ms)
   tab
+}
+
+pub fn visit(tab: BrowserTab, address: Str) {
+  tab.visit(address)
+  wait(400ms)
+}
+
+pub fn reload(tab: BrowserTab) {
+  tab.reload()
+  wait(400ms)
 }
 
 pub fn open_on_a_phone() -> BrowserTab {

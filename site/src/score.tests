@@ -1,6 +1,8 @@
 import test_tabs { BrowserTab, css, wait }
 import ./halls/masonry { at }
-import ./player { click_on, drag_through, let_the_bearer_arrive, open_game, point_at, text_of }
+import ./player {
+  click_on, drag_through, let_the_bearer_arrive, open_game, point_at, text_of, visit,
+}
 import ./rules/geometry { Point }
 
 with test_tabs
@@ -121,8 +123,7 @@ test "one damaged entry doesn't take the other halls' records with it" {
 
   tab.click("The Baptistery")
   click_on(tab, [at(570, 863), at(906, 939), at(1017, 132)])
-  tab.reload()
-  wait(400ms)
+  visit(tab, "/")
   expect text_of(tab, "h2") == "The Crypt" and flames_of_the_porch(tab) == 3
   expect tab.stored(:local, "records.replaced")?.contains(nave) == true
 }

@@ -1,4 +1,5 @@
 // The sentences and figures that the page shows.
+import ./links { Fault }
 
 // Lengths are shown to the centimeter, rounded up, as the wax is burned.
 fn centimeters(millimeters: Int) -> Int { millimeters.ceil_div(10) }
@@ -35,6 +36,14 @@ pub fn verdict(length: Int, par: Int) -> Text {
     "Complete, and as short as the known walk."
   } else {
     "Complete, and {meters(-excess)} shorter than the known walk!"
+  }
+}
+
+pub fn bad_link(fault: Fault) -> Text {
+  match fault {
+    :no_such_hall => "That link names no hall. They go from 1 to 8."
+    :no_such_night => "That link names no night on offer. They go from {links.first_night} to tonight."
+    :hall_and_night => "That link names both a hall and a night, so it opens neither."
   }
 }
 

@@ -13,7 +13,7 @@ pub table Picture.title(self) -> Str {
   :sun          => "The Unconquered Sun"
   :dove         => "The Dove"
   :peacock      => "The Peacock"
-  :rose(_)      => "Tonight's Rose"
+  :rose(_)      => "The Night's Rose"
 }
 
 pub fn Picture.shapes(self) -> List<Shape> {

@@ -1,0 +1,28 @@
+const march_1 = Date { year: 2027, month: 3, day: 1 }
+
+test "each hall and each night up to tomorrow has an address" {
+  expect Query {}.address(march_1) is none
+  for number in 1..=8 {
+    expect Query { hall: "{number}" }.address(march_1) == :hall(number)
+  }
+
+  for date in first_night.through(Date { ..march_1, day: 2 }) {
+    expect query_for(:night(date)).address(march_1) == :night(date)
+  }
+}
+
+test "no other hall or night is on offer" {
+  for hall in ["0", "9", "-1", "", "1.0", "one", "99999999999999999999"] {
+    expect Query { hall }.address(march_1) fails Fault.no_such_hall
+  }
+
+  for night in ["2025-12-31", "2027-02-30", "2027-03-03", "9999-12-31", "", "2027-2-14"] {
+    expect Query { night }.address(march_1) fails Fault.no_such_night
+  }
+
+  expect Query { hall: "2", night: "2027-02-14" }.address(march_1) fails Fault.hall_and_night
+}
+
+test "tonight is on offer whatever the device's date" (today: Date) {
+  expect query_for(:night(today)).address(today) == :night(today)
+}
