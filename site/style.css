@@ -81,6 +81,8 @@ main > footer {
 
 .toolbar, .settings { display: flex; flex: none; }
 
+.nights { padding-inline: 0.6rem; }
+
 .onward { display: flex; gap: 0.5rem; min-height: 2.5rem; margin-top: auto; }
 .onward button { flex: 1; }
 
@@ -92,6 +94,13 @@ main > footer {
 
 @media (max-width: 46rem), (orientation: landscape) and (max-width: 62rem), (max-height: 30rem) {
   .toolbar span { position: absolute; width: 1px; height: 1px; overflow: hidden; clip-path: inset(50%); }
+}
+
+/* Where the header is full, its buttons are narrower, and the title may take two lines. */
+@media (max-width: 62rem) {
+  h1 { flex: 1; line-height: 1.1; }
+  .settings button { width: 2.1rem; min-width: 0; padding-inline: 0; }
+  .nights span { position: absolute; width: 1px; height: 1px; overflow: hidden; clip-path: inset(50%); }
 }
 
 /* On a small screen, all that's needed to play shares the window, and the plan takes what's left.
@@ -195,7 +204,7 @@ main > footer {
 /* With larger text on a phone, the figures and each set of buttons get a row of their own. This asks
    the page, since a media query's rem doesn't follow every way of enlarging text. */
 @container (max-width: 17.5rem) {
-  h1 { flex: 1; line-height: 1.15; }
+  h1 { line-height: 1.15; }
 
   main {
     grid-template:

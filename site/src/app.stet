@@ -3,6 +3,7 @@ import icons { Icon }
 import widgets/shortcuts
 import widgets/tooltips
 import ./address_bar
+import ./calendar { Calendar }
 import ./chimes
 import ./controls { Toolbar }
 import ./game
@@ -17,6 +18,7 @@ import ./words
 view Page() {
   var listener = shortcuts.Listener()
   var shows_help = false
+  var shows_calendar = false
 
   <div
     class="page dark"
@@ -28,6 +30,9 @@ view Page() {
       <h1>"Carry the Candle Through"</h1>
       <HallList/>
       <div class="settings">
+        <button class="ghost nights" data-tip="Play any night" on.click={@shows_calendar = true}>
+          <Icon name={icons.calendar_days}/><span>"Nights"</span>
+        </button>
         <button
           class="ghost icon"
           aria-label="Mute"
@@ -54,6 +59,7 @@ view Page() {
       <aside><Medallion key={game.level.title}/><Gauge/><Score/><Onward/></aside>
     </main>
     <tooltips.Tooltips/>
+    if @shows_calendar { <Calendar on.close={@shows_calendar = false}/> }
     if @shows_help { <Help on.close={@shows_help = false}/> }
   </div>
 }

@@ -1,5 +1,6 @@
 // The state of play, and the things that a player can do to it.
 import storage
+import time { Date }
 import ./chimes
 import ./halls/levels { Level, levels }
 import ./halls/masonry
@@ -98,11 +99,13 @@ pub fn enter(next: Address) {
 
 pub fn report(fault: Fault) { @fault = fault }
 
+pub fn has_played(night: Date) -> Bool { @records.value.has_entry(nightly.title(night)) }
+
 // A saved walk has no flames until there's a hall to walk it in.
 task show_tonights_flames {
   restart on @records.value, nights.today
 
-  if @records.value.has_entry(nightly.title(nights.today)) { _ = nights.level(nights.today) }
+  if has_played(nights.today) { _ = nights.level(nights.today) }
 }
 
 // A player who comes back starts in the first hall that they haven't finished.

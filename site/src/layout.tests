@@ -4,7 +4,7 @@ import time { Date }
 import ./halls/levels { levels }
 import ./halls/masonry { at }
 import ./halls/nightly
-import ./player { click_on, open_game, tap_on, text_of }
+import ./player { click_on, open_game, tap_on, text_of, visit }
 
 with test_tabs
 
@@ -138,6 +138,30 @@ test "a laptop has the plan on the left, and a column of 307 pixels beside it" {
   places = tab.bounding_boxes(css("#plan, #picture, .onward"))
     .map(box => [box.x, box.y, box.width, box.height].map(it => it.to_fixed(0)).join(" "))
   expect places == ["24 105 897 628", "949 74 307 307", "949 746 307 40"]
+}
+
+fn check_the_calendar(tab: BrowserTab, width: Int, height: Int) {
+  tab.resize(width, height)
+  expect out_of_sight(tab, ["dialog", "dialog *"], width, height) == []
+  boxes = tab.bounding_boxes(css("dialog button, dialog h2, .month > span"))
+  for i, box in boxes { expect boxes[..i].filter(other => other.overlaps(box)) == [] }
+  expect tab.bounding_boxes(css("dialog button")).all(box => min(box.width, box.height) >= 24.0)
+  (frame, last) = (tab.bounding_box(css("dialog")), tab.bounding_box("August 31, 2026"))
+  expect last.y + last.height <= frame.y + frame.height
+}
+
+test "the calendar shows all six weeks of August 2026 in every window" {
+  set_time_limit(240s)
+  tab = if each(true, false) { open_on_a_touch_screen() } else { open_game() }
+  visit(tab, "/?night=2026-08-31")
+  tab.click("Nights")
+  expect text_of(tab, "dialog h2") == "August 2026" and tab.count(css(".month button")) == 31
+  for (width, height) in [
+    (320, 450), (568, 260), (390, 700), (568, 352), (568, 353), (844, 390), (440, 950), (737, 737),
+    (768, 1024), (993, 481), (1366, 600), (1280, 800),
+  ] {
+    check_the_calendar(tab, width, height)
+  }
 }
 
 const extras = ["h2", "hgroup p", "#picture", ".score li", ".best"]

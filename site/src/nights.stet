@@ -1,6 +1,7 @@
 // Which night it is, and the nights' halls. Each takes a moment to make, so that waits until it's
 // opened or has flames to show.
 import time { Date }
+import worker
 import ./halls/levels { Level }
 import ./halls/nightly
 
@@ -20,4 +21,15 @@ task follow_the_date {
 pub fn level(date: Date) -> Level {
   if not @made.has(date) { @made[date] = nightly.level(date) }
   @made[date]
+}
+
+// A month of halls takes seconds, so they're made where they won't hold up a press.
+pub fn make_in_background(date: Date) {
+  if @made.has(date) { return }
+  if await worker.run(() => nightly.level(date)) is some(level) {
+    @made[date] = level
+  } else {
+    _ = await Window.next_frame()
+    _ = level(date)
+  }
 }
