@@ -81,6 +81,9 @@ main > footer {
 
 .toolbar, .settings { display: flex; flex: none; }
 
+/* A toast at the bottom would cover the buttons that lead on. */
+.toasts { --toasts-inset: 0.5rem auto auto 0.5rem; }
+
 .nights { padding-inline: 0.6rem; }
 
 .onward { display: flex; gap: 0.5rem; min-height: 2.5rem; margin-top: auto; }
@@ -185,7 +188,7 @@ main > footer {
       / minmax(0, 1fr) auto clamp(13.5rem, 28vw, 20rem);
   }
 
-  #picture { width: calc(100dvh - 23rem); }
+  #picture { width: calc(100dvh - 24.5rem); }
 }
 
 @media (46rem < width <= 62rem) and (orientation: portrait), (width > 62rem) and (30rem < height <= 38rem) {

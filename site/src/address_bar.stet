@@ -1,4 +1,5 @@
 // Keeps the hall that's open and the page's address in step.
+import browser
 import router
 import ./game
 import ./links { Address, Query }
@@ -11,6 +12,11 @@ fn href(address: Address) -> Href {
     :hall(number) => "?hall={number}"
     :night(date) => "?night={date}"
   }
+}
+
+// A whole link to a walk in the hall that's open.
+pub fn link_to(walk: Str) -> Text {
+  "{window.origin}{window.location.pathname}{href(game.address)}&walk={walk}"
 }
 
 task follow_the_address {

@@ -1,6 +1,7 @@
 // Carry the Candle Through: draw the shortest walk that makes every patch of mosaic glint.
 import icons { Icon }
 import widgets/shortcuts
+import widgets/toasts
 import widgets/tooltips
 import ./address_bar
 import ./calendar { Calendar }
@@ -59,6 +60,7 @@ view Page() {
       <aside><Medallion key={game.level.title}/><Gauge/><Score/><Onward/></aside>
     </main>
     <tooltips.Tooltips/>
+    <toasts.ToastList dismiss_label="Close"/>
     if @shows_calendar { <Calendar on.close={@shows_calendar = false}/> }
     if @shows_help { <Help on.close={@shows_help = false}/> }
   </div>

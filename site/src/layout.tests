@@ -164,7 +164,7 @@ test "the calendar shows all six weeks of August 2026 in every window" {
   }
 }
 
-const extras = ["h2", "hgroup p", "#picture", ".score li", ".best"]
+const extras = ["h2", "hgroup p", "#picture", ".score li", ".best", ".challenge"]
 
 // Words that are only there for screen readers are one pixel wide.
 fn has_its_words(tab: BrowserTab) -> Bool {
@@ -205,7 +205,8 @@ test "every roomy window shows all that there is, and has words on its buttons" 
   windows = phones(widths.flat_map(width => heights.map(height => (width, height))), 560.0)
   plans = windows.map(window => check_the_fit(tab, needed[..] + extras, window))
   tap_on(tab, [at(760, 520), at(760, 220), at(760, 620), at(1400, 620)])
-  expect text_of(tab, "aside button") == "Bring it back | Watch again | Next hall"
+  expect text_of(tab, "aside button")
+    == "Bring it back | Challenge a friend | Watch again | Next hall"
   for i, window in windows {
     expect check_the_fit(tab, needed[..] + extras + [".onward button"], window) == plans[i]
     expect has_its_words(tab)

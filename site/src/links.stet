@@ -1,14 +1,17 @@
-// How a link names a hall.
+// How a link names a hall, and holds a walk.
 import time { Date }
 import ./halls/levels { levels }
+import ./planning/draft { Draft }
+import ./rules/geometry { Point }
 
 pub const first_night = Date { year: 2026, month: 1, day: 1 }
+pub const most_corners = 500
 
 pub type HallNumber = Int where 1 <= it <= levels.size
 pub type Address = hall(HallNumber) | night(Date)
 
 // What can be wrong with a link.
-pub type Fault = no_such_hall | no_such_night | hall_and_night
+pub type Fault = no_such_hall | no_such_night | hall_and_night | unreadable_walk | too_many_corners
 
 // The parameters of a link that the page reads.
 pub data Query { hall: Text? = none, night: Text? = none }
@@ -36,4 +39,35 @@ pub fn Query.address(self, today: Date) -> Address? fails Fault {
   date = Date.parse(try @night) else fail Fault.no_such_night
   if not is_on_offer(date, today) { fail Fault.no_such_night }
   :night(date)
+}
+
+// The seat, and then each corner that the player placed. It's none if there are too many to send.
+pub fn walk_text(draft: Draft) -> Text? {
+  if draft.marks.size > most_corners { return none }
+  var text = "{draft.seat}"
+  for mark in draft.marks { text.add("-{mark.x}-{mark.y}") }
+  text
+}
+
+pub fn read_walk(text: Str) -> Draft fails Fault {
+  parts = text.split('-').list()
+  if parts.size % 2 == 0 { fail Fault.unreadable_walk }
+  if parts.size / 2 > most_corners { fail Fault.too_many_corners }
+  var draft = Draft { seat: read_seat(parts[0]) else fail Fault.unreadable_walk }
+  for i in 0..parts.size / 2 {
+    draft.marks.push(read_point(parts[2 * i + 1], parts[2 * i + 2]) else fail Fault.unreadable_walk)
+  }
+
+  draft
+}
+
+fn read_seat(text: Str) -> Size? { Size.of(try text.to_int()) }
+
+fn read_point(x_text: Str, y_text: Str) -> Point? {
+  (x, y) = (try x_text.to_int(), try y_text.to_int())
+  if 0 <= x <= geometry.plan_width and 0 <= y <= geometry.plan_height {
+    Point { x, y }
+  } else {
+    none
+  }
 }

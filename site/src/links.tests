@@ -26,3 +26,24 @@ test "no other hall or night is on offer" {
 test "tonight is on offer whatever the device's date" (today: Date) {
   expect query_for(:night(today)).address(today) == :night(today)
 }
+
+test "a walk that's sent is read back" (draft: Draft) {
+  if walk_text(draft) is some(text) { expect read_walk(text) == draft }
+}
+
+test "a walk may have 500 corners, and no more" {
+  longest = Draft { seat: 2, marks: List.filled(500, Point { x: 1600, y: 1040 }) }
+  text = walk_text(longest) else panic("it can be sent")
+  expect read_walk(text) == longest
+  expect read_walk("{text}-0-0") fails Fault.too_many_corners
+  expect walk_text(Draft { marks: List.filled(501, Point { x: 0, y: 0 }) }) is none
+}
+
+test "a walk can't be read unless it's a seat and whole corners on the plan" {
+  for text in [
+    "", "gold", "0-541-384-794", "0-1601-660", "0-5-1041", "0-5-", "0--5", "-1-5-5", "0-5.5-5",
+    "0- 5-5", "0-99999999999999999999-5", "99999999999999999999-5-5",
+  ] {
+    expect read_walk(text) fails Fault.unreadable_walk
+  }
+}

@@ -1,5 +1,6 @@
 // The lengths that earn flames in this hall, and the player's best walk.
 import icons { Icon }
+import ./challenge { Challenge }
 import ./game
 import ./rules/rating { Flames }
 import ./words
@@ -36,6 +37,7 @@ pub view Score() {
         <span id="best">"No complete walk yet"</span>
       }
     </p>
+    <Challenge/>
   </section>
 }
 

@@ -39,11 +39,16 @@ pub fn verdict(length: Int, par: Int) -> Text {
   }
 }
 
+pub const copied = "Link copied. Send it to a friend."
+pub const too_long_to_send = "Your best has over {links.most_corners} corners, so it can't be sent."
+
 pub fn bad_link(fault: Fault) -> Text {
   match fault {
     :no_such_hall => "That link names no hall. They go from 1 to 8."
     :no_such_night => "That link names no night on offer. They go from {links.first_night} to tonight."
     :hall_and_night => "That link names both a hall and a night, so it opens neither."
+    :unreadable_walk => "The walk in that link can't be read."
+    :too_many_corners => "The walk in that link has over {links.most_corners} corners."
   }
 }
 
