@@ -1,0 +1,107 @@
+"""Serves the built site, and drives Chromium on it, for what a page test can't do."""
+import contextlib
+import functools
+import http.server
+import json
+import os
+import shutil
+import signal
+import subprocess
+import sys
+import tempfile
+import threading
+import time
+
+
+class Tab:
+    """Speaks Chromium's DevTools protocol, whose messages are JSON and end in a zero byte."""
+
+    def __init__(self, chromium):
+        self.chromium, self.session = chromium, {}
+        target = self.call("Target.createTarget", url="about:blank")
+        self.session = self.call("Target.attachToTarget", **target, flatten=True)
+
+    def call(self, method, **params):
+        request = {"id": 1, "method": method, "params": params, **self.session}
+        self.chromium.stdin.write(json.dumps(request).encode() + b"\0")
+        self.chromium.stdin.flush()
+        while True:
+            reply = json.loads(b"".join(iter(self.next_byte, b"\0")))
+            if "id" in reply:
+                assert "error" not in reply, reply
+                return reply["result"]
+
+    def next_byte(self):
+        return self.chromium.stdout.read(1) or sys.exit("Chromium has stopped")
+
+    def evaluate(self, code):
+        reply = self.call("Runtime.evaluate", expression=code, returnByValue=True,
+                          awaitPromise=True)
+        assert "exceptionDetails" not in reply, reply
+        return reply["result"].get("value")
+
+    def wait_for(self, text):
+        while not self.evaluate(f"document.body?.innerText.includes({json.dumps(text)})"):
+            time.sleep(0.1)
+
+    def visit(self, address, text):
+        self.evaluate("document.body?.replaceChildren()")
+        self.call("Page.navigate", url=address)
+        self.wait_for(text)
+
+    def click(self, label):
+        self.evaluate(f"""[...document.querySelectorAll('button')]
+          .find(it => (it.ariaLabel ?? it.textContent) == {json.dumps(label)}).click()""")
+        self.evaluate("new Promise(done => requestAnimationFrame(() => setTimeout(done)))")
+
+    def plan(self):
+        return self.evaluate("document.querySelector('#plan').getBoundingClientRect().toJSON()")
+
+    def tap(self, x, y):
+        """Taps a place in the plan's centimeters. The plan is turned if its canvas is tall."""
+        box = self.plan()
+        width, height = box["width"], box["height"]
+        right, down = (y - 520, 800 - x) if height > width else (x - 800, y - 520)
+        scale = min(max(width, height) / 1600, min(width, height) / 1040)
+        at = {"x": box["x"] + width / 2 + right * scale, "y": box["y"] + height / 2 + down * scale}
+        self.call("Input.dispatchTouchEvent", type="touchStart", touchPoints=[at])
+        self.call("Input.dispatchTouchEvent", type="touchEnd", touchPoints=[])
+
+
+class QuietHandler(http.server.SimpleHTTPRequestHandler):
+    def log_message(self, *_):
+        pass
+
+
+def serve():
+    """Returns the site's address. The script is ended if it's still running after five minutes."""
+    signal.signal(signal.SIGALRM, lambda *_: sys.exit("The page never showed what was waited for"))
+    signal.alarm(300)
+    handler = functools.partial(QuietHandler, directory=os.environ["SITE"])
+    server = http.server.ThreadingHTTPServer(("127.0.0.1", 0), handler)
+    threading.Thread(target=server.serve_forever, daemon=True).start()
+    return f"http://127.0.0.1:{server.server_port}/"
+
+
+@contextlib.contextmanager
+def open_on_a_phone(address):
+    program = (os.environ.get("CHROME") or os.environ.get("CHROME_PATH")
+               or shutil.which("chromium") or shutil.which("google-chrome")
+               or sys.exit("This needs Chromium"))
+    with tempfile.TemporaryDirectory(ignore_cleanup_errors=True) as profile:
+        # Chromium reads its requests from descriptor 3, and replies on 4.
+        chromium = subprocess.Popen(
+            ["sh", "-c", 'exec "$@" 3<&0 4>&1 >/dev/null 2>&1', "sh", program, "--headless",
+             "--no-sandbox", "--disable-gpu", "--disable-background-networking",
+             "--remote-debugging-pipe", f"--user-data-dir={profile}"],
+            stdin=subprocess.PIPE, stdout=subprocess.PIPE)
+        try:
+            tab = Tab(chromium)
+            tab.call("Emulation.setDeviceMetricsOverride",
+                     width=390, height=800, deviceScaleFactor=1, mobile=True)
+            tab.call("Emulation.setTouchEmulationEnabled", enabled=True)
+            tab.visit(address, "Glints")
+            yield tab
+        finally:
+            chromium.terminate()
+            chromium.wait()
