@@ -6,6 +6,7 @@
   --font-heading: "Iowan Old Style", "Palatino Linotype", Palatino, "Book Antiqua", Georgia, serif;
   --night: #0b0910;
   --gold: #f2c46d;
+  --rival: #ff8ad8;
   --dim: #a79fb3;
   --rule: #2a2436;
   background: var(--night);

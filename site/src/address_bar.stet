@@ -2,10 +2,14 @@
 import browser
 import router
 import ./game
-import ./links { Address, Query }
+import ./links { Address, Fault, Query }
 import ./nights
 
-live query = Query { hall: router.query("hall"), night: router.query("night") }
+live query = Query {
+  hall: router.query("hall"),
+  night: router.query("night"),
+  walk: router.query("walk"),
+}
 
 fn href(address: Address) -> Href {
   match address {
@@ -22,20 +26,35 @@ pub fn link_to(walk: Str) -> Text {
 task follow_the_address {
   restart on @query
 
+  game.report(none)
+  open_the_link() catch fault { game.report(fault) }
+}
+
+fn open_the_link() fails Fault {
   named = @query.address(nights.date_now()) catch fault {
-    game.enter(game.first_unfinished())
-    game.report(fault)
-    return
+    arrive_at(game.first_unfinished())
+    fail fault
   }
 
-  game.enter(named else game.first_unfinished())
+  arrive_at(named else game.first_unfinished())
+  if @query.walk is some(text) { game.receive_rival(links.read_walk(text)) }
+}
+
+fn arrive_at(address: Address) {
+  if router.arrival == :loaded { game.start_in(address) } else { game.enter(address) }
 }
 
 pub fn choose(address: Address) {
-  // Back has to return to this hall, and a bare address may mean another by then.
+  // Back has to return to just this hall. By then, a bare address may mean another, and a link's
+  // rival may have been dismissed.
   if @query != links.query_for(game.address) { router.replace(href(game.address)) }
   if address != game.address { router.step(href(address)) }
   game.enter(address)
 }
 
 pub fn choose_tonight() { choose(:night(nights.date_now())) }
+
+pub fn dismiss_rival() {
+  game.dismiss_rival()
+  if @query.walk is not none { router.replace(href(game.address)) }
+}

@@ -12,6 +12,7 @@ import ./gauge { Gauge }
 import ./hall_list { HallList }
 import ./help { Help }
 import ./medallion { Medallion }
+import ./rival_bar { RivalBar }
 import ./score { Score }
 import ./stage { Stage }
 import ./words
@@ -54,7 +55,7 @@ view Page() {
       </div>
     </header>
     <main>
-      <hgroup><h2>{game.level.title}</h2><p>{game.level.lesson}</p></hgroup>
+      <hgroup><h2>{game.level.title}</h2><p>{game.level.lesson}</p><RivalBar/></hgroup>
       <div class="stage"><Stage key={game.level.title}/></div>
       <footer><Progress/><Toolbar/></footer>
       <aside><Medallion key={game.level.title}/><Gauge/><Score/><Onward/></aside>
@@ -79,6 +80,7 @@ view Progress() {
     _ if game.hidden_count > 0 => words.hidden(game.hidden_count)
     :unfinished if game.editor.draft.marks.is_empty() => words.invitation
     :unfinished => words.still_dark(@dark_count)
+    :complete if game.rival is some(rival) => words.against_the_rival(game.walked, rival.walk.burned)
     :complete => words.verdict(game.walked, game.level.hall.par)
     :burnt_out => words.burnt_out(@dark_count)
     :blocked => words.blocked

@@ -13,6 +13,7 @@ import ./planning/draft { Draft }
 import ./planning/editor { Editor }
 import ./procession { Pace, Procession }
 import ./records { Records }
+import ./rival { Rival }
 import ./rules/geometry { Point }
 import ./rules/rating { Flames }
 import ./rules/room { Room }
@@ -22,14 +23,16 @@ pub var address = Address.hall(1)
 pub var level = levels[0]
 pub var editor = as_it_was_left(levels[0])
 pub var procession = at_the_end(@editor)
+pub var rival = kept.rival_in(levels[0])
 
-// These four are only ever replaced together.
+// These five are only ever replaced together.
 tested claim @level.title == match @address {
   :hall(number) => levels[number - 1].title
   :night(date) => nightly.title(date)
 }
 
 tested claim @editor.hall == @level.hall
+tested claim if @rival is some(rival) { rival.hall == @level.hall }
 tested claim @procession.shone_for.size == @level.hall.room.patches.size
 
 pub live is_tonight = @address == :night(nights.today)
@@ -83,6 +86,11 @@ pub fn enter(next: Address) {
 
   // The picture may be complete before the pointer has lifted.
   put_down()
+  start_in(next)
+}
+
+// At a load, there's no hall to leave.
+pub fn start_in(next: Address) {
   @address = next
   @level = match next {
     :hall(number) => levels[number - 1]
@@ -91,13 +99,24 @@ pub fn enter(next: Address) {
 
   @editor = as_it_was_left(@level)
   @procession = at_the_end(@editor)
+  @rival = kept.rival_in(@level)
   @settled = @editor.draft
   @sounded = @editor.walk.ending
   @shows_hint = false
   @fault = none
 }
 
-pub fn report(fault: Fault) { @fault = fault }
+pub fn report(fault: Fault?) { @fault = fault }
+
+pub fn receive_rival(draft: Draft) fails Fault {
+  received = Rival.of(@level.hall, draft)
+  kept.keep_rival(@level, received)
+  @rival = received
+}
+
+pub fn dismiss_rival() {
+  if @rival.take() is some(dismissed) { kept.forget_rival(@level, dismissed) }
+}
 
 pub fn has_played(night: Date) -> Bool { @records.value.has_entry(nightly.title(night)) }
 
@@ -182,7 +201,7 @@ fn note_record() {
   (played, drawn) = (@level, @editor.draft)
   @records.change(it => it.note(played, drawn))
 
-  // The kept walks may have taken the room that a best needs.
+  // The kept walks and rivals may have taken the room that a best needs.
   if @records.has_failed {
     kept.make_room_for(() => @records.change(it => it.note(played, drawn)))
   }

@@ -1,38 +1,57 @@
-// The walk that was left in each hall. Each is saved under a key of its own, so neither damage nor
-// another tab's save can reach any other hall's.
+// The walk that was left in each hall, and its rival. Each is saved under a key of its own, so
+// neither damage nor another tab's save can reach any other.
 import json
 import ./halls/levels { Level }
 import ./planning/draft { Draft }
+import ./rival { Rival }
 
-const prefix = "walk/"
+const walk_prefix = "walk/"
+const rival_prefix = "rival/"
 
-// A walk that the browser wouldn't save lasts until a reload, or until another tab saves there.
-data Unsaved { text: Text, in_place_of: Text? }
+// A change that the browser wouldn't save lasts until a reload, or until another tab saves there.
+data Unsaved { text: Text?, in_place_of: Text? }
 
 var unsaved = Map<Text, Unsaved>()
 
-fn key_of(level: Level) -> Text { prefix + level.title }
+fn key_of(level: Level) -> Text { walk_prefix + level.title }
 
-// No hall's walk is saved in the place of another's, or of the bests.
+fn rival_key_of(level: Level) -> Text { rival_prefix + level.title }
+
+// No hall's walk or rival is saved in the place of another's, of each other, or of the bests.
 pub proof fn keys_differ(one: Level, other: Level) {
   claim if one.title != other.title { key_of(one) != key_of(other) }
+  claim if one.title != other.title { rival_key_of(one) != rival_key_of(other) }
+  claim rival_key_of(one) != key_of(other)
   claim key_of(one) != "records"
+  claim rival_key_of(one) != "records"
 }
 
 // It's empty if there's none, or if it can't be read.
-pub fn walk_in(level: Level) -> Draft {
-  text = latest(key_of(level)) else return Draft {}
-  json.try_decode<Draft>(text) else Draft {}
-}
+pub fn walk_in(level: Level) -> Draft { draft_at(key_of(level)) else Draft {} }
 
 pub fn keep(level: Level, draft: Draft) { save(key_of(level), json.encode(draft)) }
+
+pub fn rival_in(level: Level) -> Rival? {
+  Rival.of(level.hall, try draft_at(rival_key_of(level))) catch _ { return none }
+}
+
+pub fn keep_rival(level: Level, rival: Rival) {
+  save(rival_key_of(level), json.encode(rival.draft))
+}
+
+// Another tab may have received a later rival, which the player hasn't dismissed.
+pub fn forget_rival(level: Level, rival: Rival) {
+  if draft_at(rival_key_of(level)) == rival.draft { save(rival_key_of(level), none) }
+}
+
+fn draft_at(key: Str) -> Draft? { json.try_decode<Draft>(try latest(key)) }
 
 fn latest(key: Str) -> Text? {
   stored = Storage.get(:local, key)
   if @unsaved.get(key) is some(walk) and walk.in_place_of == stored { walk.text } else { stored }
 }
 
-fn save(key: Str, text: Str) {
+fn save(key: Str, text: Str?) {
   if Storage.set(:local, key, text) {
     _ = @unsaved.swap_remove(key)
   } else {
@@ -40,10 +59,13 @@ fn save(key: Str, text: Str) {
   }
 }
 
-// Takes the walks out of storage while something else is saved, and puts back those that still fit.
+// Takes the walks and rivals out of storage while something else is saved, and puts back those that
+// still fit. The player's own walks go back first.
 pub fn make_room_for(save_it: fn()) {
   var taken = Map<Text, Text>()
-  for key in Storage.keys(:local).filter(it => it.starts_with(prefix)) {
+  keys = Storage.keys(:local)
+  for key in keys.filter(it => it.starts_with(walk_prefix))
+      + keys.filter(it => it.starts_with(rival_prefix)) {
     text = latest(key) else continue
 
     // A browser that refuses even this has no room to give, and wouldn't take the walk back.

@@ -11,10 +11,17 @@ pub type HallNumber = Int where 1 <= it <= levels.size
 pub type Address = hall(HallNumber) | night(Date)
 
 // What can be wrong with a link.
-pub type Fault = no_such_hall | no_such_night | hall_and_night | unreadable_walk | too_many_corners
+pub type Fault =
+  | no_such_hall
+  | no_such_night
+  | hall_and_night
+  | unreadable_walk
+  | too_many_corners
+  | no_such_seat
+  | incomplete(lit: Int, patches: Int)
 
 // The parameters of a link that the page reads.
-pub data Query { hall: Text? = none, night: Text? = none }
+pub data Query { hall: Text? = none, night: Text? = none, walk: Text? = none }
 
 pub fn query_for(address: Address) -> Query {
   match address {
@@ -36,6 +43,7 @@ pub fn Query.address(self, today: Date) -> Address? fails Fault {
     return :hall(HallNumber.of(number) else fail Fault.no_such_hall)
   }
 
+  if @night is none and @walk is not none { fail Fault.no_such_hall }
   date = Date.parse(try @night) else fail Fault.no_such_night
   if not is_on_offer(date, today) { fail Fault.no_such_night }
   :night(date)

@@ -21,6 +21,7 @@ test "no other hall or night is on offer" {
   }
 
   expect Query { hall: "2", night: "2027-02-14" }.address(march_1) fails Fault.hall_and_night
+  expect Query { walk: "0-640-520" }.address(march_1) fails Fault.no_such_hall
 }
 
 test "tonight is on offer whatever the device's date" (today: Date) {

@@ -39,16 +39,31 @@ pub fn verdict(length: Int, par: Int) -> Text {
   }
 }
 
+pub fn against_the_rival(length: Int, to_beat: Int) -> Text {
+  excess = 10 * (centimeters(length) - centimeters(to_beat))
+  if excess > 0 {
+    "Complete, and {meters(excess)} longer than the rival's walk."
+  } else if excess == 0 {
+    "Complete, and a tie with the rival's walk."
+  } else {
+    "Complete, and {meters(-excess)} shorter than the rival's walk!"
+  }
+}
+
 pub const copied = "Link copied. Send it to a friend."
 pub const too_long_to_send = "Your best has over {links.most_corners} corners, so it can't be sent."
 
 pub fn bad_link(fault: Fault) -> Text {
   match fault {
     :no_such_hall => "That link names no hall. They go from 1 to 8."
-    :no_such_night => "That link names no night on offer. They go from {links.first_night} to tonight."
+    :no_such_night =>
+      "That link names no night on offer. They go from {links.first_night} to tonight."
     :hall_and_night => "That link names both a hall and a night, so it opens neither."
     :unreadable_walk => "The walk in that link can't be read."
     :too_many_corners => "The walk in that link has over {links.most_corners} corners."
+    :no_such_seat => "The walk in that link names a seat that this hall doesn't have."
+    :incomplete(lit, all) =>
+      "The walk in that link doesn't complete the picture. It lights {lit} of {all}."
   }
 }
 
@@ -56,3 +71,5 @@ expect [0, 1, 1050, 12_341].map(meters) == ["0.00 m", "0.01 m", "1.05 m", "12.35
 expect wax_left(15_000, 12_341) == "2.65 m"
 expect verdict(13_501, 13_510) == "Complete, and as short as the known walk."
 expect verdict(13_500, 13_510) == "Complete, and 0.01 m shorter than the known walk!"
+expect against_the_rival(13_511, 13_520) == "Complete, and a tie with the rival's walk."
+expect against_the_rival(13_521, 13_520) == "Complete, and 0.01 m longer than the rival's walk."
