@@ -79,8 +79,10 @@ main > footer {
 
 .progress { margin: 0; color: var(--gold); }
 .progress.is-trouble { color: #ff9a86; }
+.progress.is-watching { color: var(--rival); }
 
 .toolbar, .settings { display: flex; flex: none; }
+.toolbar .is-hidden { visibility: hidden; }
 
 /* A toast at the bottom would cover the buttons that lead on. */
 .toasts { --toasts-inset: 0.5rem auto auto 0.5rem; }

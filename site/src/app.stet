@@ -74,24 +74,35 @@ view Progress() {
   live is_trouble = game.fault is not none
     or not @is_guiding and (game.hidden_count > 0 or game.ending is :burnt_out | :blocked)
   live sentence: Text = match game.ending {
+    _ if game.is_watching => words.watching
     _ if game.fault is some(fault) => words.bad_link(fault)
     _ if @is_guiding and @is_on_ringed_seat => words.follow_the_dots
     _ if @is_guiding => words.take_the_seat
     _ if game.hidden_count > 0 => words.hidden(game.hidden_count)
     :unfinished if game.editor.draft.marks.is_empty() => words.invitation
     :unfinished => words.still_dark(@dark_count)
-    :complete if game.rival is some(rival) => words.against_the_rival(game.walked, rival.walk.burned)
+    :complete if game.rival is some(rival) =>
+      words.against_the_rival(game.walked, rival.walk.burned)
     :complete => words.verdict(game.walked, game.level.hall.par)
     :burnt_out => words.burnt_out(@dark_count)
     :blocked => words.blocked
   }
 
-  <p role="status" class="progress" class.is-trouble={@is_trouble}>{@sentence}</p>
+  <p
+    role="status"
+    class="progress"
+    class.is-trouble={@is_trouble}
+    class.is-watching={game.is_watching}
+  >
+    {@sentence}
+  </p>
 }
 
 view Onward() {
   <div class="onward">
-    if game.editor.walk.ending == :complete {
+    if game.is_watching {
+      <button class="primary" on.click={game.stop_watching()}>"Back to mine"</button>
+    } else if game.editor.walk.ending == :complete {
       <button on.click={game.replay()}>"Watch again"</button>
       if game.next_hall() is some(next) {
         <button class="primary" on.click={address_bar.choose(next)}>"Next hall"</button>

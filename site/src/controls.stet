@@ -12,7 +12,7 @@ pub const commands: List<Command<Action>> = [
   Command { id: :start_over, label: "Start over", keys: "r" },
   Command { id: :hint, label: "Show or hide the known walk", keys: "k" },
   Command { id: :mute, label: "Turn the sound off or on", keys: "m" },
-  Command { id: :cancel, label: "Cancel a drag", keys: "escape" },
+  Command { id: :cancel, label: "Cancel a drag, or stop watching", keys: "escape" },
 ]
 
 pub fn run(action: Action) {
@@ -20,7 +20,7 @@ pub fn run(action: Action) {
     :undo => game.undo()
     :redo => game.redo()
     :start_over => game.start_over()
-    :cancel => game.cancel()
+    :cancel => if game.is_watching { game.stop_watching() } else { game.cancel() }
     :hint => game.toggle_hint()
     :mute => chimes.toggle()
   }
@@ -28,16 +28,16 @@ pub fn run(action: Action) {
 
 pub view Toolbar() {
   <div class="toolbar">
-    <button class="ghost" disabled={not game.editor.can_undo()} on.click={run(:undo)}>
+    <button class="ghost" disabled={game.is_watching or not game.editor.can_undo()} on.click={run(:undo)}>
       <Icon name={icons.undo_2}/><span>"Undo"</span>
     </button>
-    <button class="ghost" disabled={not game.editor.can_redo()} on.click={run(:redo)}>
+    <button class="ghost" disabled={game.is_watching or not game.editor.can_redo()} on.click={run(:redo)}>
       <Icon name={icons.redo_2}/><span>"Redo"</span>
     </button>
-    <button class="ghost" disabled={game.editor.draft.marks.is_empty()} on.click={run(:start_over)}>
+    <button class="ghost" disabled={game.is_watching or game.editor.draft.marks.is_empty()} on.click={run(:start_over)}>
       <Icon name={icons.rotate_ccw}/><span>"Start over"</span>
     </button>
-    <button class="ghost" aria-pressed={game.shows_hint} on.click={run(:hint)}>
+    <button class="ghost" class.is-hidden={game.is_watching} aria-pressed={game.shows_hint} on.click={run(:hint)}>
       <Icon name={icons.footprints}/><span>"Known walk"</span>
     </button>
   </div>

@@ -40,7 +40,14 @@ pub live is_tonight = @address == :night(nights.today)
 // What was wrong with the link that opened the page, until the player goes on.
 pub var fault: Fault? = none
 
-pub var shows_hint = false
+// While the rival is watched, the editor stays as it was left.
+pub var is_watching = false
+live watched = if @is_watching { @rival } else { none }
+
+tested claim if @is_watching { @rival is not none and not @editor.is_held() }
+
+var wants_hint = false
+pub live shows_hint = @wants_hint and not @is_watching
 pub live dots: List<Point> = if @shows_hint { @level.hall.known_route.corners } else { [] }
 
 // The draft that's being replayed. Any change to the draft ends the replay.
@@ -59,14 +66,15 @@ live records = storage.slot("records", Records(), from_text: Records.from_text)
 pub live best = @records.value.best_in(@level)
 
 pub live room = @level.hall.room
-pub live visitor = @room.seats[@editor.draft.seat]
+pub live shown_walk = @watched?.walk else @editor.walk
+pub live visitor = @room.seats[@watched?.draft.seat else @editor.draft.seat]
 pub live wedges = @room.patches.map(patch => wedge.outline(@room, patch, @visitor))
 pub live hidden_count = @wedges.count(outline => outline.is_empty())
 
 // These follow the bearer, who may still be on the way to the end of the walk.
-pub live walked = @procession.walked(@editor.walk)
-pub live lit_count = @editor.walk.lit_count(@walked)
-pub live ending = if @walked == @editor.walk.burned { @editor.walk.ending } else { :unfinished }
+pub live walked = @procession.walked(@shown_walk)
+pub live lit_count = @shown_walk.lit_count(@walked)
+pub live ending = if @walked == @shown_walk.burned { @shown_walk.ending } else { :unfinished }
 
 fn at_the_door(room: Room) -> Procession {
   inward = masonry.inward(masonry.nearest_wall(room.outline, room.door))
@@ -98,23 +106,42 @@ pub fn start_in(next: Address) {
   }
 
   @editor = as_it_was_left(@level)
-  @procession = at_the_end(@editor)
   @rival = kept.rival_in(@level)
   @settled = @editor.draft
-  @sounded = @editor.walk.ending
-  @shows_hint = false
+  @wants_hint = false
   @fault = none
+  show_own_walk()
+}
+
+fn show_own_walk() {
+  @is_watching = false
+  @procession = at_the_end(@editor)
+  @sounded = @editor.walk.ending
 }
 
 pub fn report(fault: Fault?) { @fault = fault }
 
 pub fn receive_rival(draft: Draft) fails Fault {
   received = Rival.of(@level.hall, draft)
+  stop_watching()
   kept.keep_rival(@level, received)
   @rival = received
 }
 
+pub fn watch_rival() {
+  if @rival is none { return }
+  if @editor.is_held() { put_down() }
+  @is_watching = true
+  @procession = at_the_door(@room)
+  @fault = none
+}
+
+pub fn stop_watching() {
+  if @is_watching { show_own_walk() }
+}
+
 pub fn dismiss_rival() {
+  stop_watching()
   if @rival.take() is some(dismissed) { kept.forget_rival(@level, dismissed) }
 }
 
@@ -134,7 +161,7 @@ pub fn first_unfinished() -> Address {
 
 pub fn advance(seconds: F64) {
   if @replayed != @editor.draft or @ending == :complete { @replayed = none }
-  new_glints = @procession.advance(@editor.walk, seconds, pace())
+  new_glints = @procession.advance(@shown_walk, seconds, pace())
   chimes.ring_glints(@lit_count, new_glints)
 }
 
@@ -152,7 +179,7 @@ task sound_the_ending {
 
 fn pace() -> Pace {
   if @editor.held_mark() is not none { return :instant }
-  if @replayed is none { :brisk } else { :stately }
+  if @is_watching or @replayed is not none { :stately } else { :brisk }
 }
 
 pub fn replay() {
@@ -161,32 +188,32 @@ pub fn replay() {
 }
 
 pub fn toggle_hint() {
-  @shows_hint = not @shows_hint
+  if @is_watching { return }
+  @wants_hint = not @wants_hint
   @fault = none
 }
 
-pub fn press(place: Vector, reach: F64, drop_reach: F64 = 0.0) {
-  @editor.press(place, reach, dots: @dots, drop_reach: drop_reach)
+// Everything that can begin or finish a change to the draft goes through here.
+fn play(step: fn(edit Editor)) {
+  if @is_watching { return }
+  step(edit @editor)
 
-  // A change of seat takes effect at the press, and may complete the picture.
+  // Even a press may leave nothing held, since a change of seat takes effect at once.
   if not @editor.is_held() { settle() }
+}
+
+pub fn press(place: Vector, reach: F64, drop_reach: F64 = 0.0) {
+  play(editor => editor.press(place, reach, dots: @dots, drop_reach: drop_reach))
 }
 
 pub fn drag(place: Vector, is_slip: Bool = false) { @editor.drag(place, is_slip: is_slip) }
 
 pub fn drag_by_key(place: Vector) { @editor.drag_by_key(place) }
 
-pub fn release() {
-  @editor.release()
-  settle()
-}
+pub fn release() { play(editor => editor.release()) }
 
-pub fn put_down() {
-  @editor.put_down()
-  settle()
-}
+pub fn put_down() { play(editor => editor.put_down()) }
 
-// This follows everything that can finish a change to the draft.
 fn settle() {
   note_record()
   if @editor.draft == @settled { return }
@@ -213,8 +240,7 @@ pub fn flames_in(other: Level) -> Flames {
 }
 
 pub fn restore_best() {
-  if @best is some(best) { @editor.replace(best.draft) }
-  settle()
+  if @best is some(best) { play(editor => editor.replace(best.draft)) }
 }
 
 // The hall after this one, if there is one.
@@ -225,17 +251,8 @@ pub fn next_hall() -> Address? {
 
 pub fn cancel() { @editor.cancel() }
 
-pub fn undo() {
-  @editor.undo()
-  settle()
-}
+pub fn undo() { play(editor => editor.undo()) }
 
-pub fn redo() {
-  @editor.redo()
-  settle()
-}
+pub fn redo() { play(editor => editor.redo()) }
 
-pub fn start_over() {
-  @editor.replace(Draft { seat: @editor.draft.seat })
-  settle()
-}
+pub fn start_over() { play(editor => editor.replace(Draft { seat: editor.draft.seat })) }

@@ -1,5 +1,4 @@
 import ./halls/levels { levels }
-import ./halls/masonry { at }
 
 test "a walk that's sent goes around a column, as the player's does" {
   rival = Rival.of(levels[0].hall, links.read_walk("0-794-260-1400-660"))

@@ -1,14 +1,24 @@
 // The length to beat, and what can be done with the rival.
+import browser
 import icons { Icon }
 import ./address_bar
 import ./game
 import ./words
+
+// On a phone, the page may have been scrolled so that the plan is partly out of sight.
+fn watch() {
+  game.watch_rival()
+  window.scroll_to(0, 0)
+}
 
 pub view RivalBar() {
   rival = game.rival else return
 
   <p class="rival">
     <span id="to-beat">"To beat: {words.meters(rival.walk.burned)}"</span>
+    <button class="ghost" on.click={watch()}>
+      <Icon name={icons.eye}/><span>"Watch theirs"</span>
+    </button>
     <button class="ghost" on.click={address_bar.dismiss_rival()}>
       <Icon name={icons.x}/><span>"Dismiss"</span>
     </button>

@@ -1,7 +1,7 @@
 // Paints the state of play on the floor plan, from the floor upward.
 import browser
 import ./game
-import ./paint/brush { Pen, gold, layer, moonlight }
+import ./paint/brush { Pen, flame, gold, layer, moonlight, rival_pink }
 import ./paint/floor
 import ./paint/furniture
 import ./paint/light
@@ -37,7 +37,7 @@ fn look_at_plan(pen: Pen) {
   pen.translate(-plan_center.x, -plan_center.y)
 }
 
-fn candle() -> Vector { vector.of(game.editor.walk.place(game.walked)) }
+fn candle() -> Vector { vector.of(game.shown_walk.place(game.walked)) }
 
 // The flame sinks as the wax runs low, and is 0 once it's out.
 fn flame_size() -> F64 {
@@ -61,9 +61,14 @@ pub fn paint(pen: Pen, edit layers: Layers, aim: Aim?, time: F64) {
   look_at_plan(pen)
   paint_wedges(pen, aim)
   if game.shows_hint { trail.paint_known_route(pen, game.level.hall) }
-  trail.paint_walk(pen, game.editor.walk, game.walked)
+  trail.paint_walk(
+    pen,
+    game.shown_walk,
+    game.walked,
+    if game.is_watching { rival_pink } else { flame },
+  )
   paint_furniture(pen, time)
-  paint_marks(pen, aim)
+  if not game.is_watching { paint_marks(pen, aim) }
   furniture.paint_bearer(pen, candle(), game.procession.heading)
   paint_glints(pen)
   furniture.paint_flame(pen, candle(), flame_size() * flicker(time))
@@ -141,10 +146,10 @@ fn paint_marks(pen: Pen, aim: Aim?) {
 // A patch flashes when it's first caught, and goes on gleaming while the candle stays in its wedge.
 fn paint_glints(pen: Pen) {
   visitor = vector.of(game.visitor)
-  here = game.editor.walk.place(game.walked)
+  here = game.shown_walk.place(game.walked)
   for i, patch in game.room.patches {
     age = game.procession.shone_for[i] else continue
-    glint = game.editor.walk.glints[i] else continue
+    glint = game.shown_walk.glints[i] else continue
     flash = 1.0 - age / flash_seconds
     if game.ending != :burnt_out and patch.glints(here, game.visitor, game.room.columns) {
       patches.paint_glint(pen, candle(), vector.of(patch.at), visitor, max(flash, 0.4))

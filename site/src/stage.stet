@@ -32,7 +32,11 @@ var pointer_id: Int? = none
 // This is measured on the window, since the plan can move under a pointer that's held still.
 var pressed_pixel = xy(0.0, 0.0)
 
-live aim = if @cursor is some(cursor) and not game.editor.is_held() { aim_of(cursor) } else { none }
+live aim = if @cursor is some(cursor) and not game.editor.is_held() and not game.is_watching {
+  aim_of(cursor)
+} else {
+  none
+}
 
 fn aim_of(cursor: Cursor) -> Aim {
   target = game.editor.target(cursor.place, cursor.reach, dots: game.dots)
@@ -129,7 +133,7 @@ fn click_by_key() {
 
 fn lose_focus() {
   @cursor = none
-  if @pointer_id is none { game.put_down() }
+  if @pointer_id is none and game.editor.is_held() { game.put_down() }
 }
 
 fn animate(canvas: HTMLCanvasElement) {

@@ -10,6 +10,7 @@ pub data Color { red: Int, green: Int, blue: Int }
 pub const gold = Color { red: 255, green: 196, blue: 84 }
 pub const flame = Color { red: 255, green: 240, blue: 200 }
 pub const moonlight = Color { red: 150, green: 185, blue: 255 }
+pub const rival_pink = Color { red: 255, green: 138, blue: 216 }
 pub const warning = Color { red: 255, green: 110, blue: 90 }
 
 pub fn Color.css(self, opacity: F64 = 1.0) -> Text {

@@ -1,6 +1,6 @@
 // The walk on the floor, and the marks that can be dragged.
 import browser
-import ./brush { Pen, disc, flame, stroke, trace_circle, trace_line, warning }
+import ./brush { Color, Pen, disc, flame, stroke, trace_circle, trace_line, warning }
 import ../rules/geometry { Point }
 import ../rules/hall { Hall }
 import ../rules/walk { Walk }
@@ -14,20 +14,20 @@ fn stretch(walk: Walk, from: Int, to: Int) -> List<Vector> {
   ([walk.place(from)] + corners + [walk.place(to)]).map(vector.of)
 }
 
-pub fn paint_walk(pen: Pen, walk: Walk, walked: Int) {
+pub fn paint_walk(pen: Pen, walk: Walk, walked: Int, color: Color) {
   // What was drawn past the end of the walk stays faintly in view, since its marks can be moved.
   beyond = walk.legs.filter(leg => leg.end() > walked).map(leg => vector.of(leg.to))
   trace_line(pen, [vector.of(walk.place(walked))] + beyond)
   stroke(
     pen,
-    if walk.ending == :burnt_out { warning.css(0.8) } else { flame.css(0.4) },
+    if walk.ending == :burnt_out { warning.css(0.8) } else { color.css(0.4) },
     3.0,
     dash: 7.0,
   )
 
   trace_line(pen, stretch(walk, 0, walked))
   stroke(pen, "#140b0a99", 11.0)
-  stroke(pen, flame.css(), 5.0)
+  stroke(pen, color.css(), 5.0)
   for glint in walk.glints {
     if glint is some(footfall) and footfall.walked <= walked {
       disc(pen, vector.of(footfall.at), 7.0, "#ffc454")
