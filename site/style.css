@@ -50,7 +50,7 @@ main {
 }
 
 main > hgroup { grid-area: title; display: flex; flex-wrap: wrap; align-items: baseline; gap: 0 1rem; }
-main > hgroup p { margin: 0; color: var(--dim); }
+.lesson { margin: 0; color: var(--dim); }
 main > aside { grid-area: side; display: flex; flex-direction: column; gap: 1rem; min-height: 0; }
 
 main > footer {
@@ -90,7 +90,7 @@ main > footer {
 .nights { padding-inline: 0.6rem; }
 
 .onward { display: flex; gap: 0.5rem; min-height: 2.5rem; margin-top: auto; }
-.onward button { flex: 1; }
+.onward button { flex: 1; padding-inline: 0.5rem; }
 
 /* The line has to fit in two rows beside the buttons, or the plan would move as it changes. */
 @media (max-width: 75rem) {
@@ -132,7 +132,7 @@ main > footer {
   }
 
   main > aside, main > footer { display: contents; }
-  main > hgroup p { font-size: 0.8rem; line-height: 1.25; }
+  .lesson { font-size: 0.8rem; line-height: 1.25; }
   .progress { grid-area: line; min-height: 2.6em; font-size: 0.85rem; line-height: 1.3; }
   .medallion { grid-area: picture; align-self: center; }
   .gauge { grid-area: gauge; }
@@ -159,6 +159,7 @@ main > footer {
       / minmax(0, 1fr) clamp(13.5rem, 28vw, 20rem);
   }
 
+  main:has(.rival) { --rival-row: 1.75rem; }
   .progress { align-self: center; }
   .toolbar button { flex: 1; }
 }
@@ -177,6 +178,8 @@ main > footer {
   }
 
   main > aside > .score { align-self: end; border: 0; }
+  main > hgroup > p.rival { width: auto; }
+  .lesson { order: 1; }
 }
 
 /* A wide window that's short has it under them, and its buttons in a row with the line. */
@@ -191,7 +194,7 @@ main > footer {
       / minmax(0, 1fr) auto clamp(13.5rem, 28vw, 20rem);
   }
 
-  #picture { width: calc(100dvh - 24.5rem); }
+  #picture { width: calc(100dvh - 24.5rem - var(--rival-row, 0rem)); }
 }
 
 @media (46rem < width <= 62rem) and (orientation: portrait), (width > 62rem) and (30rem < height <= 38rem) {
@@ -203,8 +206,15 @@ main > footer {
 /* In the shortest windows, the lesson and the picture give up room to the plan. */
 @media (max-height: 32rem) and (orientation: portrait), (max-height: 19rem) {
   main { row-gap: 0.15rem; }
-  main > hgroup p { display: none; }
+  .lesson { display: none; }
   main > aside > .medallion { max-width: 4.5rem; justify-self: center; }
+}
+
+/* There, a rival takes the picture's row, and the picture goes beside it. */
+@media (max-height: 22rem) and (orientation: landscape) {
+  main:has(.rival) .medallion { grid-area: title; place-self: end; }
+  main:has(.rival) #picture { width: 1.75rem; }
+  main > hgroup > p.rival { width: calc(100% - 2rem); margin: 0; }
 }
 
 /* With larger text on a phone, the figures and each set of buttons get a row of their own. This asks

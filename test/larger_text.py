@@ -46,6 +46,10 @@ FAULTS = """(() => {
   if ([page, top].some(it => it.scrollWidth > it.clientWidth)) faults.push('it scrolls sideways')
   const { width, height } = document.querySelector('#plan').getBoundingClientRect()
   const length = Math.min(Math.max(width, height), Math.min(width, height) * 1600 / 1040)
+  for (const node of document.querySelectorAll('#to-beat, .onward button, dialog.calendar')) {
+    if (node.getBoundingClientRect().bottom > innerHeight) faults.push(`${node.textContent} is below`)
+  }
+
   if (length < 240) faults.push(`the plan is ${length} pixels long`)
   return faults
 })()"""
@@ -68,7 +72,7 @@ def enlarge(tab, way):
     assert tab.evaluate("getComputedStyle(document.documentElement).fontSize") == "24px"
 
 
-def screens(tab):
+def screens(tab, site, way):
     """Goes through every hall, button and long line, and yields a name for each screen."""
     yield "start"
     plan = tab.plan()
@@ -105,6 +109,23 @@ def screens(tab):
     tab.click("How to play")
     tab.wait_for("Back to the hall")
     yield "help"
+    tab.visit(f"{site}?night=2026-08-31", "The Hall of")
+    enlarge(tab, way)
+    tab.click("Nights")
+    tab.wait_for("August 2026")
+    yield "calendar"
+    tab.visit(f"{site}?night=2026-01-12&walk=0-1193-473-1405-438", "To beat")
+    enlarge(tab, way)
+    yield "night's rival"
+    tab.visit(f"{site}?hall=1&walk=0-541-384-794-260-1400-660", "To beat")
+    enlarge(tab, way)
+    yield "rival"
+    tab.click("Watch theirs")
+    tab.wait_for("Back to mine")
+    yield "watching"
+    tab.visit(f"{site}?hall=1&walk=0-640-520", "It lights 2 of 4.")
+    enlarge(tab, way)
+    yield "bad link"
 
 
 def main():
@@ -112,7 +133,7 @@ def main():
     for way in ["setting", "style"]:
         with chromium.open_on_a_phone(site) as tab:
             enlarge(tab, way)
-            for screen in screens(tab):
+            for screen in screens(tab, site, way):
                 faults += check(tab, f"{way}-{screen}")
 
     sys.exit("\n".join(faults) or 0)

@@ -55,7 +55,9 @@ view Page() {
       </div>
     </header>
     <main>
-      <hgroup><h2>{game.level.title}</h2><p>{game.level.lesson}</p><RivalBar/></hgroup>
+      <hgroup>
+        <h2>{game.level.title}</h2><p class="lesson">{game.level.lesson}</p><RivalBar/>
+      </hgroup>
       <div class="stage"><Stage key={game.level.title}/></div>
       <footer><Progress/><Toolbar/></footer>
       <aside><Medallion key={game.level.title}/><Gauge/><Score/><Onward/></aside>

@@ -28,16 +28,33 @@ pub fn run(action: Action) {
 
 pub view Toolbar() {
   <div class="toolbar">
-    <button class="ghost" disabled={game.is_watching or not game.editor.can_undo()} on.click={run(:undo)}>
+    <button
+      class="ghost"
+      disabled={game.is_watching or not game.editor.can_undo()}
+      on.click={run(:undo)}
+    >
       <Icon name={icons.undo_2}/><span>"Undo"</span>
     </button>
-    <button class="ghost" disabled={game.is_watching or not game.editor.can_redo()} on.click={run(:redo)}>
+    <button
+      class="ghost"
+      disabled={game.is_watching or not game.editor.can_redo()}
+      on.click={run(:redo)}
+    >
       <Icon name={icons.redo_2}/><span>"Redo"</span>
     </button>
-    <button class="ghost" disabled={game.is_watching or game.editor.draft.marks.is_empty()} on.click={run(:start_over)}>
+    <button
+      class="ghost"
+      disabled={game.is_watching or game.editor.draft.marks.is_empty()}
+      on.click={run(:start_over)}
+    >
       <Icon name={icons.rotate_ccw}/><span>"Start over"</span>
     </button>
-    <button class="ghost" class.is-hidden={game.is_watching} aria-pressed={game.shows_hint} on.click={run(:hint)}>
+    <button
+      class="ghost"
+      class.is-hidden={game.is_watching}
+      aria-pressed={game.shows_hint}
+      on.click={run(:hint)}
+    >
       <Icon name={icons.footprints}/><span>"Known walk"</span>
     </button>
   </div>

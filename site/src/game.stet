@@ -255,4 +255,6 @@ pub fn undo() { play(editor => editor.undo()) }
 
 pub fn redo() { play(editor => editor.redo()) }
 
-pub fn start_over() { play(editor => editor.replace(Draft { seat: editor.draft.seat })) }
+pub fn start_over() {
+  play(editor => editor.replace(Draft { seat: editor.draft.seat }))
+}

@@ -2,6 +2,7 @@
 import widgets/dialog
 import widgets/shortcuts
 import ./controls
+import ./links
 
 pub view Help(on.close) {
   <dialog.Dialog class="help" aria-label="How to play" on.close={on.close()}>
@@ -24,6 +25,28 @@ pub view Help(on.close) {
       <li>
         "On the plan, the "<b>"arrow keys"</b>" aim, and Shift makes their steps finer. "
         <b>"Enter"</b>" walks there, or picks up a corner and puts it down."
+      </li>
+      <li>
+        "The "
+        <b>"moon"</b>
+        " opens tonight's hall, and "
+        <b>"Nights"</b>
+        " any since January 2026. In "
+        "its calendar, the arrow keys choose a night, and Page Up and Page Down a month."
+      </li>
+      <li>
+        "Each hall has its own "<b>"address"</b>", so a reload stays there, and Back and Forward "
+        "change halls."
+      </li>
+      <li>
+        <b>"Challenge a friend"</b>" copies a link to your best walk, if it has no more than "
+        "{links.most_corners} corners. For whoever opens it, that's the hall's rival, and "
+        <b>"To beat"</b>" gives its length. Flames still go by the known walk."
+      </li>
+      <li>
+        <b>"Watch theirs"</b>" (the eye) plays the rival's walk, until "<b>"Back to mine"</b>
+        " or Escape returns to yours as you left it. A hall keeps its latest rival until "
+        <b>"Dismiss"</b>" (the cross) forgets it."
       </li>
     </ul>
     <shortcuts.Sheet commands={controls.commands}/>

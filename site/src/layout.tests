@@ -4,7 +4,10 @@ import time { Date }
 import ./halls/levels { levels }
 import ./halls/masonry { at }
 import ./halls/nightly
-import ./player { click_on, open_game, tap_on, text_of, visit }
+import ./links
+import ./planning/draft { Draft }
+import ./rules/hall { Hall }
+import ./player { click_on, open_game, porch_link, tap_on, text_of, visit }
 
 with test_tabs
 
@@ -51,6 +54,10 @@ data Phone { width: Int, height: Int, plan_length: F64 }
 
 fn phones(sizes: [(Int, Int)], plan_length: F64) -> List<Phone> {
   sizes.map(((width, height)) => Phone { width, height, plan_length })
+}
+
+fn grid(widths: [Int], heights: [Int], plan_length: F64) -> List<Phone> {
+  phones(widths.flat_map(width => heights.map(height => (width, height))), plan_length)
 }
 
 const parts =
@@ -126,7 +133,7 @@ test "a complete walk fits the windows in between" {
   tap_on(tab, [at(541, 384), at(794, 260), at(1400, 660)])
   expect text_of(tab, ".progress").ends_with("Drag the corners to shorten it.")
   expect text_of(tab, ".onward button") == "Watch again | Next hall"
-  for phone in phones(widths.flat_map(width => heights.map(height => (width, height))), 240.0) {
+  for phone in grid(widths, heights, 240.0) {
     _ = check_the_fit(tab, needed[..] + [".onward button"], phone)
   }
 }
@@ -202,7 +209,7 @@ test "every roomy window shows all that there is, and has words on its buttons" 
   tab = if each(true, false) { open_on_a_touch_screen() } else { open_game() }
   tap_on(tab, [at(541, 384), at(794, 260), at(1400, 660)])
   tab.click("Start over")
-  windows = phones(widths.flat_map(width => heights.map(height => (width, height))), 560.0)
+  windows = grid(widths, heights, 560.0)
   plans = windows.map(window => check_the_fit(tab, needed[..] + extras, window))
   tap_on(tab, [at(760, 520), at(760, 220), at(760, 620), at(1400, 620)])
   expect text_of(tab, "aside button")
@@ -210,5 +217,91 @@ test "every roomy window shows all that there is, and has words on its buttons" 
   for i, window in windows {
     expect check_the_fit(tab, needed[..] + extras + [".onward button"], window) == plans[i]
     expect has_its_words(tab)
+  }
+}
+
+const with_a_rival = needed[..] + ["#to-beat", ".rival button", ".onward, .onward button"]
+
+test "a rival fits a phone with a complete walk, and watching it shows the plan and the way back" {
+  set_time_limit(120s)
+  (width, height) = each((320, 450), (568, 260), (390, 700))
+  tab = open_game(porch_link)
+  tab.resize(width, height)
+  click_on(tab, [at(541, 384), at(794, 260), at(1400, 660)])
+  expect text_of(tab, "#to-beat, .onward .primary") == "To beat: 13.52 m | Next hall"
+  expect out_of_sight(tab, with_a_rival, width, height) == []
+
+  // This button is below the window, so pressing it scrolls the page.
+  tab.click("Challenge a friend")
+  tab.click("Watch theirs")
+  expect text_of(tab, ".onward button") == "Back to mine"
+  expect out_of_sight(tab, with_a_rival, width, height) == []
+}
+
+// The player's walk is the rival's too. The plan has to stay put as it's drawn, and while watching.
+fn check_with_a_rival(tab: BrowserTab, query: Str, hall: Hall, windows: [Phone], selectors: [Str]) {
+  route = hall.known_route
+  walk = links.walk_text(Draft { seat: route.seat, marks: route.corners }) else panic("it's short")
+  visit(tab, "/?{query}&walk={walk}")
+  plans = windows.map(window => check_the_fit(tab, selectors, window))
+  tab.click("Known walk")
+  tap_on(tab, [hall.room.seats[route.seat]] + route.corners)
+  expect text_of(tab, ".progress") == "Complete, and a tie with the rival's walk."
+  expect windows.map(window => check_the_fit(tab, selectors, window)) == plans
+  tab.click("Watch theirs")
+  expect windows.map(window => check_the_fit(tab, selectors, window)) == plans
+}
+
+const past_night = Date { year: 2027, month: 2, day: 14 }
+
+test "every hall fits its windows with a rival too" {
+  set_time_limit(600s)
+  (windows, selectors) = each<(List<Phone>, List<Str>)>(
+    (
+      phones([(844, 390), (667, 375), (390, 700)], 360.0)
+        + phones([(360, 560)], 320.0)
+        + phones([(320, 450), (568, 260)], 240.0),
+      with_a_rival,
+    ),
+    (phones([(768, 1024), (1366, 600)], 700.0), with_a_rival + extras),
+  )
+
+  tab = open_on_a_touch_screen()
+  for i, level in levels {
+    check_with_a_rival(tab, "hall={i + 1}", level.hall, windows, selectors)
+  }
+
+  check_with_a_rival(tab, "night={past_night}", nightly.level(past_night).hall, windows, selectors)
+}
+
+// The Porch has the longest lesson, and a night the longest title.
+test "a rival fits the windows in between" {
+  set_time_limit(600s)
+  (windows, selectors) = each<(List<Phone>, List<Str>)>(
+    (grid([320, 368, 369, 440], [450, 512, 513, 608, 609, 950], 240.0), with_a_rival),
+    (grid([568, 737, 896, 897, 950], [260, 304, 305, 352, 353, 440], 240.0), with_a_rival),
+    (
+      grid([737, 992], [993], 560.0)
+        + grid([737], [737], 560.0)
+        + grid([993, 1201, 1920], [481, 608, 609, 768], 560.0),
+      with_a_rival + extras,
+    ),
+  )
+
+  tab = open_on_a_touch_screen()
+  check_with_a_rival(tab, "hall=1", levels[0].hall, windows, selectors)
+  check_with_a_rival(tab, "night={past_night}", nightly.level(past_night).hall, windows, selectors)
+}
+
+test "what's wrong with a link fits in the line, and doesn't move the plan" {
+  set_time_limit(240s)
+  windows = phones([(320, 450), (568, 260), (993, 481), (993, 609), (1201, 609)], 240.0)
+  tab = open_on_a_touch_screen()
+  visit(tab, porch_link)
+  plans = windows.map(window => check_the_fit(tab, with_a_rival, window))
+  for query in ["night=2025-12-31", "hall=1&night=1", "hall=1&walk=0-640-520", "hall=1&walk=1"] {
+    visit(tab, "/?{query}")
+    expect tab.count(css(".is-trouble")) == 1
+    expect windows.map(window => check_the_fit(tab, with_a_rival, window)) == plans
   }
 }

@@ -20,5 +20,5 @@ figcaption { margin-top: 0.5rem; color: var(--dim); font: italic 1.1rem var(--fo
 }
 
 @media (max-height: 38rem) and (orientation: landscape) {
-  canvas { width: clamp(2rem, 100dvh - 18rem, 100%); }
+  canvas { width: clamp(2rem, 100dvh - 18rem - var(--rival-row, 0rem), 100%); }
 }

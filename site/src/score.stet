@@ -31,7 +31,9 @@ pub view Score() {
       if game.best is some(best) {
         <span id="best">"Your best: {words.meters(best.length)}"</span>
         if best.draft != game.editor.draft {
-          <button class="link" disabled={game.is_watching} on.click={game.restore_best()}>"Bring it back"</button>
+          <button class="link" disabled={game.is_watching} on.click={game.restore_best()}>
+            "Bring it back"
+          </button>
         }
       } else {
         <span id="best">"No complete walk yet"</span>
