@@ -122,6 +122,8 @@ fn show_own_walk() {
 pub fn report(fault: Fault?) { @fault = fault }
 
 pub fn receive_rival(draft: Draft) fails Fault {
+  claim never uses Storage.set except [kept.keep_rival]
+
   received = Rival.of(@level.hall, draft)
   stop_watching()
   kept.keep_rival(@level, received)
@@ -137,10 +139,14 @@ pub fn watch_rival() {
 }
 
 pub fn stop_watching() {
+  claim never uses Storage.set
+
   if @is_watching { show_own_walk() }
 }
 
 pub fn dismiss_rival() {
+  claim never uses Storage.set except [kept.forget_rival]
+
   stop_watching()
   if @rival.take() is some(dismissed) { kept.forget_rival(@level, dismissed) }
 }

@@ -36,11 +36,15 @@ pub fn rival_in(level: Level) -> Rival? {
 }
 
 pub fn keep_rival(level: Level, rival: Rival) {
+  claim before Storage.set(_, key, _) { key == rival_key_of(level) }
+
   save(rival_key_of(level), json.encode(rival.draft))
 }
 
 // Another tab may have received a later rival, which the player hasn't dismissed.
 pub fn forget_rival(level: Level, rival: Rival) {
+  claim before Storage.set(_, key, _) { key == rival_key_of(level) }
+
   if draft_at(rival_key_of(level)) == rival.draft { save(rival_key_of(level), none) }
 }
 

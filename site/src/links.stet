@@ -37,6 +37,14 @@ fn is_on_offer(night: Date, today: Date) -> Bool {
 
 // It's none for a bare address.
 pub fn Query.address(self, today: Date) -> Address? fails Fault {
+  claim (succeeds and result is none) == (self == Query {})
+  claim if @hall is not none and @night is not none { fails }
+  claim if succeeds and result is some(:night(date)) {
+    date == today
+      or date >= Date { year: 2026, month: 1, day: 1 }
+        and date.day_number() - today.day_number() <= 1
+  }
+
   if @hall is some(text) {
     if @night is not none { fail Fault.hall_and_night }
     number = text.to_int() else fail Fault.no_such_hall
@@ -49,15 +57,40 @@ pub fn Query.address(self, today: Date) -> Address? fails Fault {
   :night(date)
 }
 
+// Whether the parts of a text are the draft's seat, and then the two numbers of each corner.
+pub spec fn spell(parts: [[u8]], draft: Draft) -> Bool {
+  parts.size == 2 * draft.marks.size + 1
+    and parsed_int(parts[0]) == draft.seat
+    and every i, mark in draft.marks {
+      parsed_int(parts[2 * i + 1]) == mark.x and parsed_int(parts[2 * i + 2]) == mark.y
+    }
+}
+
 // The seat, and then each corner that the player placed. It's none if there are too many to send.
 pub fn walk_text(draft: Draft) -> Text? {
+  claim (result is none) == (draft.marks.size > 500)
+  claim if result is some(sent) { spell(sent.parts('-'), draft) }
+
   if draft.marks.size > most_corners { return none }
   var text = "{draft.seat}"
-  for mark in draft.marks { text.add("-{mark.x}-{mark.y}") }
+  for i, mark in draft.marks {
+    invariant spell(text.parts('-'), Draft { seat: draft.seat, marks: draft.marks[..i] })
+
+    proof parts_join(signed_decimal(mark.x), '-', signed_decimal(mark.y))
+    proof parts_join(text, '-', signed_decimal(mark.x) + ['-'] + signed_decimal(mark.y))
+    text.add("-{mark.x}-{mark.y}")
+  }
+
   text
 }
 
 pub fn read_walk(text: Str) -> Draft fails Fault {
+  claim never panics
+  claim if succeeds { spell(text.parts('-'), result) and result.marks.size <= 500 }
+  claim every sent: Draft {
+    if spell(text.parts('-'), sent) and sent.marks.size <= 500 { succeeds and result == sent }
+  }
+
   parts = text.split('-').list()
   if parts.size % 2 == 0 { fail Fault.unreadable_walk }
   if parts.size / 2 > most_corners { fail Fault.too_many_corners }
