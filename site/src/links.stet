@@ -76,8 +76,6 @@ pub fn walk_text(draft: Draft) -> Text? {
   for i, mark in draft.marks {
     invariant spell(text.parts('-'), Draft { seat: draft.seat, marks: draft.marks[..i] })
 
-    proof parts_join(signed_decimal(mark.x), '-', signed_decimal(mark.y))
-    proof parts_join(text, '-', signed_decimal(mark.x) + ['-'] + signed_decimal(mark.y))
     text.add("-{mark.x}-{mark.y}")
   }
 
