@@ -73,6 +73,7 @@ Challenges:
 - Each hall keeps its latest rival until Dismiss, which also takes it out of the address. A kept rival is walked again before it's believed, and a damaged one costs nothing else.
 - If storage is full, rivals give up their room to a best, before any kept walk does. A rival that the browser won't save lasts until a reload.
 - A tab goes on showing its own rival until it leaves that hall. Dismiss there doesn't forget a later one that another tab has received.
+- On a small phone, Watch theirs and Dismiss are an eye and a cross beside To beat.
 - Watch theirs puts down any gesture, and plays the rival from the door. Until Back to mine, Escape, Dismiss or leaving the hall, nothing edits a walk, and the known walk and its button are hidden.
 - A link that names no hall on offer, or both a hall and a night, opens as a bare address does. A walk that can't be read, has over 500 corners, names a missing seat or doesn't complete the picture leaves any earlier rival. The line under the plan says what was wrong, until the player goes on.
 - All that's promised above to fit a window also fits with a rival, and so do the calendar, To beat and Back to mine. On a phone, Challenge a friend is below the window.
@@ -94,6 +95,8 @@ The four rules are in site/src/rules. They use whole centimeters, so the proofs 
 - **Flames.** They follow the limits above, to the centimeter, and a shorter walk never earns fewer.
 - **Records.** Whatever was read from storage, a hall has a best exactly when its saved walk completes the picture, and its length is what that walk burns. Once a complete walk is noted, the best is no longer than it. Noting a walk replaces a best only with a shorter one, and leaves the other halls' alone. Reading the saved text, damaged or not, is only tested.
 - **Kept walks.** Halls with different titles have different keys in storage, and none has the bests' key. A hall that's given a kept walk starts with exactly its seat and corners, or afresh if that seat isn't there, and with nothing to undo or redo. Saving the walks and reading them back are only tested.
+- **Links.** A hall's number, or a night from 2026-01-01 to the reader's tomorrow, is read back as that same hall or night. No other night is accepted, unless it's the device's own tonight, and nor is a hall with a night. A walk can be sent exactly when it has at most 500 corners, and is read back with the same seat and corners. A best's walk is always accepted as a rival in its hall, at the same length. Putting those parts in the address and taking them out are only tested.
+- **Rivals.** A walk is accepted exactly when its seat is there and it completes the picture, and every rival has the walk that the rules give for its corners. Receiving or dismissing one writes only to that hall's rival's key, which is no walk's key and not the bests'. That the page shows that length, and that opening the hall and watching change nothing, are only tested.
 
 Two rules are checked on every call, and the proof is that the check can't be skipped:
 
@@ -108,9 +111,13 @@ Two rules are checked on every call, and the proof is that the check can't be sk
 - That a known walk doesn't end before its last dot, or have the same dot twice in a row, in the eight halls and on a sample of nights. Those tests click the dots, with presses that miss and slip.
 - That the page gives the rules the right things: the hall that's shown, its dots, the reach, whether a move is a slip, which way the plan lies, and each complete walk to note. The page tests check after every event that the editor's hall is the one that's shown, and that every finished change has been passed on to be kept.
 - That a hall gives back the walk that was left in it, and that this costs no best, with damage, two tabs and full storage.
+- That the address, Back and Forward, the calendar and its keys open the right hall, and that only tonight's is called tonight's.
+- That a rival is kept, compared, watched and dismissed as above, with damage, two tabs and full storage. The page tests check after every event that it belongs to the hall that's shown, and that nothing is held while it's watched.
+- That a fully played month answers in half a second. test/full_month.py times the page's own thread, with 31 bests of 500 corners, and test/refused_copy.py tries a browser that won't copy.
 - The phone's layout: every hall at seven sizes, and the Porch, complete, at 62 from 320 × 450 to 440 × 950 and from 568 × 260 to 950 × 440. No test has a smaller window, and no real phone has been tried.
 - The roomy layouts: every hall at 768 × 1024 and 1366 × 600, and the Porch at 46 sizes.
-- Text at 150%, in every hall, at 390 × 800 alone. A page test can't enlarge text, so test/larger_text.py does.
+- With a rival: the eight halls and one night at eight sizes, and the Porch and that night at 69 more. The calendar, at 12 sizes.
+- Text at 150%, in every hall, with a rival and in the calendar, at 390 × 800 alone. A page test can't enlarge text, so test/larger_text.py does.
 - What each other gesture does to a draft, and the pointer, touch, the keys, Undo, saving, two tabs, the figures and the drawing, by tests that read them back.
 
 The sounds are played in the tests, but nothing checks what they sound like.
@@ -125,7 +132,10 @@ The sounds are played in the tests, but nothing checks what they sound like.
 | mosaic/ | The pictures, and how they're laid in tiles |
 | paint/ | Canvas drawing, which knows nothing of the page's state |
 | records.stet | The saved best walks |
-| kept.stet | The walk that was left in each hall |
+| kept.stet | The walk that was left in each hall, and its rival |
+| links.stet, rival.stet | How a link names a hall and holds a walk, and what makes that a rival. challenge_proofs.stet joins them up |
+| nights.stet | Today's date, and the nights' halls, which the calendar makes in a worker |
+| address_bar.stet | Keeps the hall that's open and the address in step |
 | game.stet | The state of play. The files beside it are mostly views |
 
-The page uses Stet's look, icons, dialog, tooltips, shortcuts and extra/undo. It leaves widgets/tabs for the row of halls, since there an arrow key selects as it passes, which would empty Undo and Redo. It leaves extra/zoomable, since a drag on the plan has to draw and not pan.
+The page uses Stet's look, icons, dialog, toasts, tooltips, shortcuts and extra/undo. It leaves widgets/tabs for the row of halls, since there an arrow key selects as it passes, which would empty Undo and Redo. It leaves extra/zoomable, since a drag on the plan has to draw and not pan. The calendar is its own, since extra/date_picker isn't in this copy of Stet, and widgets/list_keys moves within one list, while these keys cross from month to month.
