@@ -96,7 +96,7 @@ The four rules are in site/src/rules. They use whole centimeters, so the proofs 
 - **Records.** Whatever was read from storage, a hall has a best exactly when its saved walk completes the picture, and its length is what that walk burns. Once a complete walk is noted, the best is no longer than it. Noting a walk replaces a best only with a shorter one, and leaves the other halls' alone. Reading the saved text, damaged or not, is only tested.
 - **Kept walks.** Halls with different titles have different keys in storage, and none has the bests' key. A hall that's given a kept walk starts with exactly its seat and corners, or afresh if that seat isn't there, and with nothing to undo or redo. Saving the walks and reading them back are only tested.
 - **Links.** A hall's number, or a night from 2026-01-01 to the reader's tomorrow, is read back as that same hall or night. No other night is accepted, unless it's the device's own tonight, and nor is a hall with a night. A walk can be sent exactly when it has at most 500 corners, and is read back with the same seat and corners. A best's walk is always accepted as a rival in its hall, at the same length. Putting those parts in the address and taking them out are only tested.
-- **Rivals.** A walk is accepted exactly when its seat is there and it completes the picture, and every rival has the walk that the rules give for its corners. Receiving or dismissing one writes only to that hall's rival's key, which is no walk's key and not the bests'. That the page shows that length, and that opening the hall and watching change nothing, are only tested.
+- **Rivals.** A walk is accepted exactly when its seat is there and it completes the picture, and every rival has the walk that the rules give for its corners. Receiving or dismissing one writes only to a rival's key, which is no walk's key and not the bests'. That the page shows that length, and that opening the hall and watching change nothing, are only tested.
 
 Two rules are checked on every call, and the proof is that the check can't be skipped:
 
