@@ -15,6 +15,7 @@ It's written in Stet, whose pages are experimental. It has been tried only in Ch
 - **Drag a corner** to move it, or drop it on its neighbor to remove it. Once the walk has ended, drag its line to add a corner.
 - **Click an empty seat** to move the visitor, which swings every wedge. From some seats, a column hides a patch.
 - **Known walk** shows a route. Taking its ringed seat, if there is one, and **clicking its dots in order** is sure to work, but tracing it by hand may just miss a wedge. It isn't always the shortest, so it can be beaten.
+- **Short candle**, or the S key, takes a fifth off the wax, but always leaves enough for the known walk.
 - **Nights** opens a calendar of every night since 2026-01-01.
 - **Challenge a friend** copies a link to your best walk. For whoever opens it, that walk is the hall's rival, to beat or to watch.
 - With the focus on the plan, the arrow keys aim and Enter walks. The **?** button lists the other keys.
@@ -24,7 +25,7 @@ It's written in Stet, whose pages are experimental. It has been tried only in Ch
 1. A patch glints just when the reflection angle fits, and no column blocks either the candle or the visitor's view.
 2. Each patch counts once, and the picture is complete when all of them have glinted.
 3. The candle burns by the distance walked, and nothing glints after it has burned down.
-4. Every hall allows enough wax for a known route.
+4. Every hall allows enough wax for a known route, with either candle.
 
 Where the brief was silent, these were decided:
 
@@ -77,6 +78,18 @@ Challenges:
 - Watch theirs puts down any gesture, and plays the rival from the door. Until Back to mine, Escape, Dismiss or leaving the hall, nothing edits a walk, and the known walk and its button are hidden.
 - A link that names no hall on offer, or both a hall and a night, opens as a bare address does. A walk that can't be read, has over 500 corners, names a missing seat or doesn't complete the picture leaves any earlier rival. The line under the plan says what was wrong, until the player goes on.
 - All that's promised above to fit a window also fits with a rival, and so do the calendar, To beat and Back to mine. On a phone, Challenge a friend is below the window.
+
+The short candle:
+
+- **For the owner to decide:** it has a fifth less wax, except where that would break rule 4. In the Rotunda, the Cistern and the Throne Room, a fifth less (14.40, 22.80 and 18.80 m) is too little for the known walk. There it's as long as that walk is shown to be: 14.91, 23.79 and 20.10 m.
+- A walk with it is the full candle's walk, cut off where the short one ends. The patches are tried at the same places, with no extra try at the cut. So it's complete just when its length is within the short candle, and that's the length of its best and its link too.
+- Wax left counts down from it, and the line under the plan says when it's the short candle that's out.
+- It's off at first, and stays as it's set from hall to hall and through reloads. A saved setting that can't be read means off, and one that the browser won't save lasts until a reload. Another tab goes on with its own candle until it leaves its hall.
+- Switching puts down any gesture, and works the walk out again. It isn't a step to undo, never moves a corner that has been put down, and never loses or worsens a best, a flame or a rival.
+- Each hall has one best and the same flame limits, and a complete walk counts with either candle. A best that's too long for the short candle can still be sent, and burns out when it's brought back.
+- A walk that switching off completes counts at once. If it was left in another hall, it counts when that hall is opened, as does any complete kept walk that's too long for the short candle. A friend's challenge changes no best, so a hall that's opened by one waits for a press on the plan, a switch or leaving.
+- Links don't carry it. A rival is worked out and watched with the full candle, and the switch does nothing meanwhile.
+- A roomy window shows the switch. On a phone it's below the window, and using it scrolls back to the plan.
 
 ## What's proved
 
