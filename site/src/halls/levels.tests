@@ -9,6 +9,12 @@ test "the known routes and the candles have the lengths that were meant" {
     == [22_000, 23_000, 28_500, 27_000, 32_500, 18_000, 28_500, 23_500]
 }
 
+// In the last three halls, a fifth less would be 14.40, 22.80 and 18.80 m.
+test "the short candles have a fifth less wax, or else just enough for the known route" {
+  expect levels.map(level => level.hall.wax_of(:short))
+    == [17_600, 18_400, 22_800, 21_600, 26_000, 14_910, 23_790, 20_100]
+}
+
 test "every room is convex, so no wall can come between a patch and anyone on the floor" {
   for level in levels {
     for wall in level.hall.room.walls() {

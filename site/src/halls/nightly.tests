@@ -15,6 +15,7 @@ test "on any night, a player who draws the known route completes the picture" {
     walk = Draft { marks: hall.known_route.corners }.walk(hall)
     expect walk.ending == :complete and walk.burned == hall.par
     expect hall.par > 8000 and 100 * hall.wax >= 124 * hall.par
+    expect 5 * hall.wax_of(:short) == 4 * hall.wax
     expect walk.lit_count(0) == 0 and hall.room.patches.size >= 7
   }
 }

@@ -5,7 +5,10 @@ import ./walk { Route, Walk, follow, is_all_open }
 // Candles are cut to a whole number of half meters.
 const wax_step = 500
 
-// `par` is the length of the known route. Only `Hall.of` can make a Hall.
+pub type Candle = full | short
+
+// `par` is the length of the known route, and `wax` is the full candle's. Only `Hall.of` can make a
+// Hall.
 pub type Hall {
   pub readonly room: Room,
   pub readonly known_route: Route,
@@ -13,6 +16,7 @@ pub type Hall {
   pub readonly wax: Size,
 }
   claim @room.patches.size > 0 and @known_route.seat < @room.seats.size and 0 < @par <= @wax
+  claim @wax % wax_step == 0
   // Nothing is in the way of any dot of the known route, even one that comes after the last glint.
   claim is_all_open(@room, @known_route.corners)
   // Every hall allows enough wax for its known route.
@@ -38,4 +42,18 @@ pub fn Hall.walk(self, route: Route) -> Walk {
   claim result == follow(@room, route, @wax)
 
   follow(@room, route, @wax)
+}
+
+// The short candle has a fifth less wax, unless the known route would then be too long for it.
+// There it's as long as that route, to the whole centimeter that the page shows.
+pub fn Hall.wax_of(self, candle: Candle) -> Size {
+  claim @par <= result <= @wax
+  claim if candle == :full { result == @wax }
+  claim if candle == :short and 5 * @par <= 4 * @wax { 5 * result == 4 * @wax }
+  claim if candle == :short and 5 * @par > 4 * @wax { result < @par + 10 }
+
+  match candle {
+    :full => @wax
+    :short => max(@wax - @wax / 5, @par.round_up(10))
+  }
 }

@@ -115,6 +115,14 @@ fn last_glint_at(glints: [Footfall?]) -> Int {
   glints.map(glint => glint?.walked else 0).max() else 0
 }
 
+// What's left of this walk if the candle has only this much wax. Following the route again would
+// add a footfall where that runs out, and a glint there would give the walk a second length.
+pub fn Walk.cut_off(take self, wax: Size) -> Walk {
+  if @burned < wax or @burned == wax and @ending == :complete { return self }
+  glints = @glints.map(glint => if glint is some(it) and it.walked <= wax { glint } else { none })
+  Walk { ..self, glints, burned: wax, ending: :burnt_out }
+}
+
 // Whether a patch has glinted by the time that the bearer has come this far.
 pub fn Walk.is_lit(self, patch: Int, walked: Int) -> Bool {
   claim result

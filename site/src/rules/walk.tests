@@ -32,6 +32,33 @@ test "the last drop of wax is enough, and any less isn't" {
   expect short.ending == :burnt_out and short.burned == 5090 and short.lit_count(5090) == 1
 }
 
+test "a walk that's cut off keeps a glint on the last of the wax, and none after it" {
+  walk = follow(plain_room, eastward, 9000)
+  expect walk.cut_off(5100) == walk
+  for (wax, lit) in [(5099, 1), (3460, 1), (3459, 0)] {
+    cut = walk.cut_off(wax)
+    expect cut.ending == :burnt_out and cut.burned == wax and cut.lit_count(9000) == lit
+  }
+}
+
+test "a walk that had stopped is burnt out if it's cut off at its very end" {
+  for corners in [[at(800, 400)][..], [at(800, 400), at(1400, 400)]] {
+    walk = follow(plain_room, Route { corners }, 9000)
+    expect walk.cut_off(4001) == walk and walk.cut_off(4000).ending == :burnt_out
+  }
+}
+
+test "cut off at a footfall, a walk ends as it would with that much wax" (
+  corners: List<Point>,
+  choice: u16,
+) {
+  route = Route { corners: [at(800, 400)] + corners }
+  walk = follow(plain_room, route, 30_000)
+  wax = walk.footfalls[choice % walk.footfalls.size].walked
+  (cut, again) = (walk.cut_off(wax), follow(plain_room, route, wax))
+  expect cut.glints == again.glints and cut.burned == again.burned and cut.ending == again.ending
+}
+
 test "a walk stops at the corner before a column" {
   walk = follow(plain_room, Route { corners: [at(800, 400), at(1400, 400)] }, 20_000)
   expect walk.ending == :blocked and walk.burned == 4000
