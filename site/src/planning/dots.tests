@@ -6,7 +6,7 @@ import ./editor { Editor }
 import ../halls/levels { levels }
 import ../halls/nightly
 import ../rules/fixtures { at, plain_hall }
-import ../rules/hall { Hall }
+import ../rules/hall { Candle, Hall }
 import ../rules/room { seat_radius }
 
 const reach = 25.0
@@ -104,9 +104,13 @@ test "a drag draws and moves corners just as it does with no dots" (
   }
 }
 
-// Each click misses by any amount that's within reach, short of landing on a seat, and slips.
 fn follow_the_dots(hall: Hall, how_far: F64, seed: Int) {
-  var rng = random.new(seed), editor = Editor(hall)
+  for candle in Candle.all { follow_with(candle, hall, how_far, seed) }
+}
+
+// Each click misses by any amount that's within reach, short of landing on a seat, and slips.
+fn follow_with(candle: Candle, hall: Hall, how_far: F64, seed: Int) {
+  var rng = random.new(seed), editor = Editor(hall, candle: candle)
   (seat, dots) = (hall.known_route.seat, hall.known_route.corners)
   editor.replace(Draft { seat })
   for dot in dots {

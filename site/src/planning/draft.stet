@@ -2,7 +2,7 @@
 import json { Json }
 import ./detour
 import ../rules/geometry { Point }
-import ../rules/hall { Hall }
+import ../rules/hall { Candle, Hall }
 import ../rules/room { Room }
 import ../rules/walk { Route, Walk, follow, is_all_open }
 import ../vector
@@ -20,11 +20,16 @@ pub fn Draft.route(self, room: Room) -> Route {
   Route { seat: @seat, corners: detour.corners_through(room, @marks) }
 }
 
+// This is with the full candle, which is how bests and rivals are measured.
 pub fn Draft.walk(self, hall: Hall) -> Walk {
   claim @seat < hall.room.seats.size
   claim result == follow(hall.room, @route(hall.room), hall.wax)
 
   hall.walk(@route(hall.room))
+}
+
+pub fn Draft.walk_with(self, hall: Hall, candle: Candle) -> Walk {
+  @walk(hall).cut_off(hall.wax_of(candle))
 }
 
 pub fn Draft.without(self, mark: Size) -> Draft {
@@ -48,22 +53,24 @@ const tolerances = [24.0, 12.0, 6.0, 3.0]
 
 // A hand wobbles, and each wobble costs wax. This redraws the marks from `first` on with few
 // straight legs, unless that would lose a glint that the player has already seen, or take more wax.
-pub fn Draft.straightened(self, hall: Hall, first: Size) -> Draft {
+pub fn Draft.straightened(self, hall: Hall, first: Size, candle: Candle = :full) -> Draft {
   require first <= @marks.size
-  claim if @walk(hall) returns before and result.walk(hall) returns after {
+  claim if @walk_with(hall, candle) returns before
+      and result.walk_with(hall, candle) returns after {
     every i, glint in before.glints { glint is none or after.glints[i] is not none }
   }
 
   // Lifting the pointer never costs wax, and so never costs a flame.
-  claim if @walk(hall) returns before and result.walk(hall) returns after {
+  claim if @walk_with(hall, candle) returns before
+      and result.walk_with(hall, candle) returns after {
     after.burned <= before.burned
   }
 
-  drawn = @walk(hall)
+  drawn = @walk_with(hall, candle)
   for tolerance in tolerances {
     stroke = simplified(@before(first, hall), @marks[first..], tolerance)
     straighter = Draft { ..self, marks: @marks[..first] + stroke }
-    walk = straighter.walk(hall)
+    walk = straighter.walk_with(hall, candle)
     if walk.burned <= drawn.burned and keeps_every_glint(drawn, walk) { return straighter }
   }
 

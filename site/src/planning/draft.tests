@@ -33,3 +33,22 @@ test "a stroke that has earned three flames still has them once it's straightene
     expect walk.ending == :complete and rating.flames(walk.burned, hall.par) == 3
   }
 }
+
+// This stroke dips into the first wedge just before the short candle ends, at 12.40 m.
+// Straightened, it would only get there afterward.
+test "straightening keeps a glint that the short candle only just reaches" {
+  hall = plain_hall()
+  before = [at(400, 850), at(400, 407), at(730, 400)]
+  dip = Draft { marks: before + [at(746, 400), at(730, 410), at(740, 500), at(880, 500)] }
+  expect dip.walk_with(hall, :short).glints[0] is not none
+  expect dip.straightened(hall, 3).walk_with(hall, :short).glints[0] is none
+  expect dip.straightened(hall, 3, candle: :short).walk_with(hall, :short).glints[0] is not none
+}
+
+// The last wedge begins within the short candle, but the first footfall in it is at 17.61 m.
+test "a walk has the same length with either candle, so this one is too long for the short" {
+  draft = Draft { marks: [at(800, 520), at(800, 200), at(800, 411), at(1398, 660)] }
+  hall = levels[0].hall
+  expect follow(hall.room, draft.route(hall.room), 17_600).ending == :complete
+  expect draft.walk(hall).burned == 17_610 and draft.walk_with(hall, :short).ending == :burnt_out
+}

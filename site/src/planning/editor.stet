@@ -5,7 +5,7 @@ import ./dots { next_in_reach }
 import ./draft { Draft }
 import ./nearness { is_in_reach, is_nearest, nearest }
 import ../rules/geometry { Point }
-import ../rules/hall { Hall }
+import ../rules/hall { Candle, Hall }
 import ../rules/room { seat_radius }
 import ../rules/walk { Walk }
 import ../vector { Vector }
@@ -34,6 +34,7 @@ type Gesture {
 
 pub type Editor {
   pub readonly hall: Hall,
+  pub readonly candle: Candle,
   pub readonly draft: Draft,
   pub readonly walk: Walk,
   history: undo.History<Draft> = undo.History<Draft>.new(),
@@ -41,20 +42,21 @@ pub type Editor {
 }
   // Whatever the player does, the walk that's shown is the draft's.
   claim @draft.seat < @hall.room.seats.size
-    and @draft.walk(@hall) returns _
-    and @walk == @draft.walk(@hall)
+    and @draft.walk_with(@hall, @candle) returns _
+    and @walk == @draft.walk_with(@hall, @candle)
 
 // A kept draft for a seat that isn't here gives a fresh start.
-pub fn Editor.new(hall: Hall, kept: Draft = Draft {}) -> Editor {
-  claim result.hall == hall and not result.can_undo() and not result.can_redo()
+pub fn Editor.new(hall: Hall, kept: Draft = Draft {}, candle: Candle = :full) -> Editor {
+  claim result.hall == hall and result.candle == candle
+  claim not result.can_undo() and not result.can_redo()
   claim result.draft == if kept.seat < hall.room.seats.size { kept } else { Draft {} }
 
   draft = if kept.seat < hall.room.seats.size { kept } else { Draft {} }
-  Editor { hall, draft, walk: draft.walk(hall) }
+  Editor { hall, candle, draft, walk: draft.walk_with(hall, candle) }
 }
 
 fn Editor.show(edit self, take draft: Draft) {
-  @walk = draft.walk(@hall)
+  @walk = draft.walk_with(@hall, @candle)
   @draft = draft
 }
 
@@ -229,7 +231,7 @@ pub fn Editor.release(edit self) {
   gesture = @gesture.take() else return
   match gesture.grip {
     _ if gesture.if_clicked is some(clicked) => @show(clicked)
-    :drawing(first) => @show(@draft.straightened(@hall, first))
+    :drawing(first) => @show(@draft.straightened(@hall, first, candle: @candle))
     :moving(mark) if gesture.has_moved => @merge(mark, max(gesture.drop_reach, merging_distance))
 
     // This was a click on an earlier part of the walk, which is as good a place to go as any.
@@ -267,6 +269,16 @@ pub fn Editor.replace(edit self, draft: Draft) {
   if draft == @draft or draft.seat >= @hall.room.seats.size { return }
   @history.record(@draft)
   @show(draft)
+}
+
+pub fn Editor.switch_to(edit self, candle: Candle) {
+  require not @is_held()
+
+  // The seat, the corners, Undo and Redo stay as they were.
+  claim identical(self, Editor { ..old self, candle, walk: @walk })
+
+  @walk = @draft.walk_with(@hall, candle)
+  @candle = candle
 }
 
 pub fn Editor.can_undo(self) -> Bool { @history.can_undo() }

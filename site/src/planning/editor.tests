@@ -103,6 +103,18 @@ test "Undo in the middle of a stroke takes back only that stroke" {
   expect editor.draft.marks == [at(500, 400)] and editor.can_undo()
 }
 
+test "the short candle stops a stroke sooner, and switching back lets the walk go on" {
+  var editor = clicked([])
+  editor.switch_to(:short)
+  stroke(edit editor, [at(400, 800), at(400, 200), at(420, 600), at(600, 200)])
+  expect editor.walk.ending == :burnt_out and editor.walk.burned == 12_400
+  editor.switch_to(:full)
+  expect editor.draft.marks == [at(400, 800), at(400, 200), at(420, 600)]
+  expect editor.can_walk_on() and editor.walk.burned == 14_005
+  editor.undo()
+  expect editor.draft.marks.is_empty() and not editor.can_undo()
+}
+
 const throne_room = levels[7].hall
 
 // These are far from the Throne Room's seats, and use up its candle.
@@ -164,7 +176,16 @@ test "a press may miss a seat by half its reach, unless it's nearer to the candl
     == [:floor, :seat(1), :seat(1), :floor]
 }
 
-type Step = press(Point) | press_mark(u8) | drag(Point) | release | cancel | undo | redo | sit(u8)
+type Step =
+  | press(Point)
+  | press_mark(u8)
+  | drag(Point)
+  | release
+  | cancel
+  | undo
+  | redo
+  | sit(u8)
+  | switch(Candle)
 
 test "whatever the player does, the walk is the draft's, and Undo leads back to the door" (
   steps: List<Step>,
@@ -183,9 +204,15 @@ test "whatever the player does, the walk is the draft's, and Undo leads back to 
       :undo => editor.undo()
       :redo => editor.redo()
       :sit(seat) => editor.replace(Draft { seat: seat % 3 })
+      :switch(candle) => {
+        editor.put_down()
+        editor.switch_to(candle)
+      }
     }
 
-    expect editor.walk == editor.draft.walk(editor.hall) and editor.walk.ending != :blocked
+    full = editor.draft.walk(editor.hall)
+    expect editor.walk == if editor.candle == :full { full } else { full.cut_off(12_400) }
+    expect editor.walk.ending != :blocked
   }
 
   while editor.is_held() or editor.can_undo() { editor.undo() }
