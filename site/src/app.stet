@@ -86,7 +86,7 @@ view Progress() {
     :complete if game.rival is some(rival) =>
       words.against_the_rival(game.walked, rival.walk.burned)
     :complete => words.verdict(game.walked, game.level.hall.par)
-    :burnt_out => words.burnt_out(@dark_count)
+    :burnt_out => words.burnt_out(game.editor.candle, @dark_count)
     :blocked => words.blocked
   }
 

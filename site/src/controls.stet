@@ -4,13 +4,14 @@ import widgets/shortcuts { Command }
 import ./chimes
 import ./game
 
-pub type Action = undo | redo | start_over | cancel | hint | mute
+pub type Action = undo | redo | start_over | cancel | hint | candle | mute
 
 pub const commands: List<Command<Action>> = [
   Command { id: :undo, label: "Undo", keys: "mod+z" },
   Command { id: :redo, label: "Redo", keys: "mod+shift+z" },
   Command { id: :start_over, label: "Start over", keys: "r" },
   Command { id: :hint, label: "Show or hide the known walk", keys: "k" },
+  Command { id: :candle, label: "Switch the short candle on or off", keys: "s" },
   Command { id: :mute, label: "Turn the sound off or on", keys: "m" },
   Command { id: :cancel, label: "Cancel a drag, or stop watching", keys: "escape" },
 ]
@@ -22,6 +23,7 @@ pub fn run(action: Action) {
     :start_over => game.start_over()
     :cancel => if game.is_watching { game.stop_watching() } else { game.cancel() }
     :hint => game.toggle_hint()
+    :candle => game.switch_candle()
     :mute => chimes.toggle()
   }
 }

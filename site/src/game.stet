@@ -15,6 +15,7 @@ import ./procession { Pace, Procession }
 import ./records { Records }
 import ./rival { Rival }
 import ./rules/geometry { Point }
+import ./rules/hall { Candle }
 import ./rules/rating { Flames }
 import ./rules/room { Room }
 import ./vector { Vector }
@@ -67,6 +68,7 @@ pub live best = @records.value.best_in(@level)
 
 pub live room = @level.hall.room
 pub live shown_walk = @watched?.walk else @editor.walk
+pub live wax = @level.hall.wax_of(if @is_watching { :full } else { @editor.candle })
 pub live visitor = @room.seats[@watched?.draft.seat else @editor.draft.seat]
 pub live wedges = @room.patches.map(patch => wedge.outline(@room, patch, @visitor))
 pub live hidden_count = @wedges.count(outline => outline.is_empty())
@@ -81,7 +83,9 @@ fn at_the_door(room: Room) -> Procession {
   Procession(room.patches.size, vector.angle(inward))
 }
 
-fn as_it_was_left(opened: Level) -> Editor { Editor(opened.hall, kept: kept.walk_in(opened)) }
+fn as_it_was_left(opened: Level) -> Editor {
+  Editor(opened.hall, kept: kept.walk_in(opened), candle: kept.candle())
+}
 
 fn at_the_end(shown: Editor) -> Procession {
   var arrived = at_the_door(shown.hall.room)
@@ -219,6 +223,18 @@ pub fn drag_by_key(place: Vector) { @editor.drag_by_key(place) }
 pub fn release() { play(editor => editor.release()) }
 
 pub fn put_down() { play(editor => editor.put_down()) }
+
+pub fn switch_candle() {
+  if @is_watching { return }
+
+  // What's in hand is finished, and may count, with the candle that it was drawn by.
+  put_down()
+  other: Candle = if @editor.candle == :full { :short } else { :full }
+  play(editor => editor.switch_to(other))
+  kept.keep_candle(other)
+  @replayed = none
+  @fault = none
+}
 
 fn settle() {
   note_record()

@@ -3,8 +3,8 @@ import ./game
 import ./words
 
 pub view Gauge() {
-  live wax = game.level.hall.wax
-  live percent_left = 100.0 * F64(@wax - game.walked) / F64(@wax)
+  // It's drawn to the full candle's scale, so the short one looks short.
+  live percent_left = 100.0 * F64(game.wax - game.walked) / F64(game.level.hall.wax)
 
   <section class="gauge" aria-label="The candle">
     <div class="candle" class.is-out={game.ending == :burnt_out} aria-hidden="true">
@@ -13,7 +13,7 @@ pub view Gauge() {
     <dl>
       <div><dt>"Glints"</dt><dd id="lit">"{game.lit_count} of {game.room.patches.size}"</dd></div>
       <div><dt>"Walked"</dt><dd id="walked">{words.meters(game.walked)}</dd></div>
-      <div><dt>"Wax left"</dt><dd id="wax-left">{words.wax_left(@wax, game.walked)}</dd></div>
+      <div><dt>"Wax left"</dt><dd id="wax-left">{words.wax_left(game.wax, game.walked)}</dd></div>
     </dl>
   </section>
 }

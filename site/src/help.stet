@@ -23,6 +23,11 @@ pub view Help(on.close) {
         " is sure to work. Tracing it by hand may just miss a wedge."
       </li>
       <li>
+        <b>"Short candle"</b>" takes a fifth off your wax, but always leaves enough for the known "
+        "walk. Switching keeps your corners, and a complete walk counts with either candle. A rival "
+        "always has the full one."
+      </li>
+      <li>
         "On the plan, the "<b>"arrow keys"</b>" aim, and Shift makes their steps finer. "
         <b>"Enter"</b>" walks there, or picks up a corner and puts it down."
       </li>

@@ -1,12 +1,14 @@
-// The walk that was left in each hall, and its rival. Each is saved under a key of its own, so
-// neither damage nor another tab's save can reach any other.
+// The walk that was left in each hall, its rival, and the player's candle. Each is saved under a
+// key of its own, so neither damage nor another tab's save can reach any other.
 import json
 import ./halls/levels { Level }
 import ./planning/draft { Draft }
 import ./rival { Rival }
+import ./rules/hall { Candle }
 
 const walk_prefix = "walk/"
 const rival_prefix = "rival/"
+const candle_key = "candle"
 
 // A change that the browser wouldn't save lasts until a reload, or until another tab saves there.
 data Unsaved { text: Text?, in_place_of: Text? }
@@ -48,6 +50,15 @@ pub fn forget_rival(level: Level, rival: Rival) {
   if draft_at(rival_key_of(level)) == rival.draft { save(rival_key_of(level), none) }
 }
 
+pub fn candle() -> Candle {
+  if latest(candle_key) == "short" { :short } else { :full }
+}
+
+// The full candle takes no room, so it can be chosen even when storage is full.
+pub fn keep_candle(chosen: Candle) {
+  save(candle_key, if chosen == :short { "short" } else { none })
+}
+
 fn draft_at(key: Str) -> Draft? { json.try_decode<Draft>(try latest(key)) }
 
 fn latest(key: Str) -> Text? {
@@ -63,12 +74,13 @@ fn save(key: Str, text: Str?) {
   }
 }
 
-// Takes the walks and rivals out of storage while something else is saved, and puts back those that
-// still fit. The player's own walks go back first.
+// Takes all that's kept here out of storage while something else is saved, and puts back what still
+// fits. The candle goes back first, and then the player's own walks.
 pub fn make_room_for(save_it: fn()) {
   var taken = Map<Text, Text>()
   keys = Storage.keys(:local)
-  for key in keys.filter(it => it.starts_with(walk_prefix))
+  for key in keys.filter(it => it == candle_key)
+      + keys.filter(it => it.starts_with(walk_prefix))
       + keys.filter(it => it.starts_with(rival_prefix)) {
     text = latest(key) else continue
 

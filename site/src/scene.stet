@@ -42,7 +42,7 @@ fn candle() -> Vector { vector.of(game.shown_walk.place(game.walked)) }
 // The flame sinks as the wax runs low, and is 0 once it's out.
 fn flame_size() -> F64 {
   if game.ending == :burnt_out { return 0.0 }
-  left = 1.0 - F64(game.walked) / F64(game.level.hall.wax)
+  left = 1.0 - F64(game.walked) / F64(game.wax)
   0.72 + 0.28 * left.sqrt()
 }
 

@@ -48,6 +48,8 @@ test "the candle beside the plan is as tall as the wax that's left" {
   whole = tab.bounding_box(css(".wax")).height
   click_on(tab, [at(690, 520)])
   expect (tab.bounding_box(css(".wax")).height / whole).is_near(0.75, 0.01)
+  tab.click("Short candle")
+  expect (tab.bounding_box(css(".wax")).height / whole).is_near(0.55, 0.01)
 }
 
 test "the known walk has a ring around the seat that it's for" {

@@ -10,3 +10,16 @@ li.is-met { color: var(--gold); }
 li:not(.is-met) .is-lit { color: #8b8399; }
 
 .best { display: flex; justify-content: space-between; min-height: 1.5rem; margin: 0.6rem 0 0; }
+
+/* The switch shares a row, since the shortest roomy windows have no height to spare. */
+.last-row { display: flex; flex-wrap: wrap; }
+
+.short-candle {
+  display: flex;
+  align-items: center;
+  gap: 0.35rem;
+  height: 1.5rem;
+  margin-left: auto;
+  font-size: 0.8rem;
+  white-space: nowrap;
+}

@@ -1,4 +1,5 @@
-// The lengths that earn flames in this hall, and the player's best walk.
+// The lengths that earn flames in this hall, the player's best walk, and the short candle's switch.
+import browser
 import icons { Icon }
 import ./challenge { Challenge }
 import ./game
@@ -39,10 +40,29 @@ pub view Score() {
         <span id="best">"No complete walk yet"</span>
       }
     </p>
-    <Challenge/>
+    <div class="last-row"><Challenge/><CandleSwitch/></div>
   </section>
 }
 
 view Goal(flames: Flames, is_met: Bool, children: view()) {
   <li class.is-met={is_met}><FlameRow count={flames}/><span>children()</span></li>
+}
+
+// On a phone the switch is below the window, and what it changes has been scrolled out of sight.
+fn switch_candle() {
+  game.switch_candle()
+  window.scroll_to(0, 0)
+}
+
+view CandleSwitch() {
+  <label class="short-candle">
+    "Short candle"
+    <input
+      type="checkbox"
+      role="switch"
+      checked={game.editor.candle == :short}
+      disabled={game.is_watching}
+      on.change={switch_candle()}
+    />
+  </label>
 }

@@ -1,5 +1,6 @@
 // The sentences and figures that the page shows.
 import ./links { Fault }
+import ./rules/hall { Candle }
 
 // Lengths are shown to the centimeter, rounded up, as the wax is burned.
 fn centimeters(millimeters: Int) -> Int { millimeters.ceil_div(10) }
@@ -24,8 +25,9 @@ pub const blocked = "Something is in the bearer's way. Drag a corner, or undo."
 
 pub fn still_dark(count: Int) -> Text { "{patches(count)} still dark. Walk into a gold wedge." }
 
-pub fn burnt_out(dark_count: Int) -> Text {
-  "The candle is out, with {patches(dark_count)} still dark. Drag a corner, or undo."
+pub fn burnt_out(candle: Candle, dark_count: Int) -> Text {
+  name = if candle == :short { "short candle" } else { "candle" }
+  "The {name} is out, with {patches(dark_count)} still dark. Drag a corner, or undo."
 }
 
 pub fn verdict(length: Int, par: Int) -> Text {
