@@ -41,7 +41,12 @@ fn open_the_link() fails Fault {
 }
 
 fn arrive_at(address: Address) {
-  if router.arrival == :loaded { game.start_in(address) } else { game.enter(address) }
+  is_challenge = @query.walk is not none
+  if router.arrival == :loaded {
+    game.start_in(address, is_challenge: is_challenge)
+  } else {
+    game.enter(address, is_challenge: is_challenge)
+  }
 }
 
 pub fn choose(address: Address) {

@@ -93,16 +93,16 @@ fn at_the_end(shown: Editor) -> Procession {
   arrived
 }
 
-pub fn enter(next: Address) {
+pub fn enter(next: Address, is_challenge: Bool = false) {
   if next == @address { return }
 
   // The picture may be complete before the pointer has lifted.
   put_down()
-  start_in(next)
+  start_in(next, is_challenge: is_challenge)
 }
 
 // At a load, there's no hall to leave.
-pub fn start_in(next: Address) {
+pub fn start_in(next: Address, is_challenge: Bool = false) {
   @address = next
   @level = match next {
     :hall(number) => levels[number - 1]
@@ -115,6 +115,9 @@ pub fn start_in(next: Address) {
   @wants_hint = false
   @fault = none
   show_own_walk()
+
+  // Switching off in another hall may have completed this walk. But no challenge changes a best.
+  if @editor.walk.burned > @level.hall.wax_of(:short) and not is_challenge { note_record() }
 }
 
 fn show_own_walk() {

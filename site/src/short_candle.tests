@@ -140,6 +140,39 @@ test "switching puts down a stroke, which counts with the candle that drew it" {
   expect figures(tab) == complete and tab.is_disabled("Redo")
 }
 
+fn switch_off_in_another_hall() -> BrowserTab {
+  tab = open_with_the_short_candle()
+  click_on(tab, long_way)
+  tab.click("The Crypt")
+  tab.click(switch)
+  tab
+}
+
+type WayBack = button | back | address
+
+test "a walk that's completed by switching off in another hall counts on return" {
+  set_time_limit(240s)
+  way_back = each(WayBack.all)
+  tab = switch_off_in_another_hall()
+  match way_back {
+    :button => tab.click("The Porch")
+    :back => tab.back()
+    :address => visit(tab, "/?hall=1")
+  }
+
+  expect figures(tab) == complete and text_of(tab, "#best") == "Your best: 18.92 m"
+}
+
+test "a challenge doesn't make that walk the best, but the player's next move does" {
+  set_time_limit(120s)
+  tab = switch_off_in_another_hall()
+  visit(tab, long_link)
+  for button in ["Watch theirs", "Dismiss"] { tab.click(button) }
+  expect figures(tab) == complete and tab.stored(:local, "records") is none
+  tab.press("s")
+  expect figures(tab) == out and text_of(tab, "#best") == "Your best: 18.92 m"
+}
+
 test "another tab goes on with its own candle until it leaves its hall" {
   set_time_limit(120s)
   (first, second) = (open_game(), open_game())
