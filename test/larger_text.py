@@ -15,7 +15,7 @@ from support import chromium
 FAULTS = """(() => {
   const page = document.documentElement, faults = [], pieces = []
   const top = document.querySelector('dialog') ?? document.querySelector('.page')
-  for (const node of top.querySelectorAll('button, canvas, svg, .candle')) {
+  for (const node of top.querySelectorAll('button, input, canvas, svg, .candle')) {
     const name = node.ariaLabel || node.textContent || node.tagName
     pieces.push({ node, name, box: node.getBoundingClientRect() })
   }
@@ -81,6 +81,11 @@ def screens(tab, site, way):
 
     tab.wait_for("The candle is out")
     yield "burnt out"
+    tab.evaluate("document.querySelector('[role=switch]').click()")
+    tab.wait_for("The short candle is out")
+    yield "short candle"
+    assert tab.plan() == plan, "the plan has moved under the finger"
+    tab.evaluate("document.querySelector('[role=switch]').click()")
     tab.click("Start over")
     for place in [(541, 384), (794, 260), (1400, 660)]:
         tab.tap(*place)

@@ -61,7 +61,7 @@ fn grid(widths: [Int], heights: [Int], plan_length: F64) -> List<Phone> {
 }
 
 const parts =
-  "button, h1, h2, p:not(:has(button)), p:has(button) > span, canvas, .candle, dt, dd, li"
+  "button, label, h1, h2, p:not(:has(button)), p:has(button) > span, canvas, .candle, dt, dd, li"
 
 // Returns where the plan is.
 fn check_the_fit(tab: BrowserTab, selectors: [Str], phone: Phone) -> BoundingBox {
@@ -171,7 +171,7 @@ test "the calendar shows all six weeks of August 2026 in every window" {
   }
 }
 
-const extras = ["h2", "hgroup p", "#picture", ".score li", ".best", ".challenge"]
+const extras = ["h2", "hgroup p", "#picture", ".score li", ".best", ".challenge", ".short-candle"]
 
 // Words that are only there for screen readers are one pixel wide.
 fn has_its_words(tab: BrowserTab) -> Bool {
@@ -304,4 +304,26 @@ test "what's wrong with a link fits in the line, and doesn't move the plan" {
     expect tab.count(css(".is-trouble")) == 1
     expect windows.map(window => check_the_fit(tab, with_a_rival, window)) == plans
   }
+}
+
+test "the short candle's line fits in the window, and doesn't move the plan" {
+  set_time_limit(240s)
+  (phone, selectors) = each<(Phone, List<Str>)>(
+    (Phone { width: 320, height: 450, plan_length: 240.0 }, needed),
+    (Phone { width: 568, height: 260, plan_length: 240.0 }, needed),
+    (Phone { width: 768, height: 1024, plan_length: 700.0 }, needed[..] + extras),
+    (Phone { width: 1366, height: 600, plan_length: 700.0 }, needed[..] + extras),
+    (Phone { width: 993, height: 481, plan_length: 560.0 }, needed[..] + extras),
+    (Phone { width: 993, height: 609, plan_length: 560.0 }, needed[..] + extras),
+    (Phone { width: 1201, height: 609, plan_length: 560.0 }, needed[..] + extras),
+  )
+
+  tab = open_on_a_touch_screen()
+  visit(tab, each("/", porch_link))
+  plan = check_the_fit(tab, selectors, phone)
+  tab.tap("Short candle")
+  expect check_the_fit(tab, selectors, phone) == plan
+  tap_on(tab, [at(760, 520), at(760, 220), at(760, 620), at(1400, 620)])
+  expect text_of(tab, ".progress").starts_with("The short candle is out")
+  expect check_the_fit(tab, selectors, phone) == plan
 }
