@@ -19,13 +19,15 @@ fn key_of(level: Level) -> Text { walk_prefix + level.title }
 
 fn rival_key_of(level: Level) -> Text { rival_prefix + level.title }
 
-// No hall's walk or rival is saved in the place of another's, of each other, or of the bests.
+// No hall's walk or rival is saved in the place of another's, of each other, of the bests or of the
+// candle.
 pub proof fn keys_differ(one: Level, other: Level) {
   claim if one.title != other.title { key_of(one) != key_of(other) }
   claim if one.title != other.title { rival_key_of(one) != rival_key_of(other) }
   claim rival_key_of(one) != key_of(other)
   claim key_of(one) != "records"
   claim rival_key_of(one) != "records"
+  claim key_of(one) != candle_key and rival_key_of(one) != candle_key and candle_key != "records"
 }
 
 // It's empty if there's none, or if it can't be read.
@@ -56,6 +58,8 @@ pub fn candle() -> Candle {
 
 // The full candle takes no room, so it can be chosen even when storage is full.
 pub fn keep_candle(chosen: Candle) {
+  claim before Storage.set(_, key, _) { key == candle_key }
+
   save(candle_key, if chosen == :short { "short" } else { none })
 }
 

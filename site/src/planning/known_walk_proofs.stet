@@ -1,4 +1,4 @@
-// Why clicking the dots of the known walk works, in any hall.
+// Why clicking the dots of the known walk works, in any hall and with either candle.
 import ./draft { Draft }
 import ./editor { Editor }
 import ./nearness { is_in_reach }

@@ -30,6 +30,7 @@ pub type Walk {
   claim if @ending == :complete and @glints.size > 0 {
     any glint in @glints { glint?.walked == @burned }
   }
+  claim if @glints.is_empty() { @burned == 0 }
   // The footfalls are in order, and go from the start of the walk to its end.
   claim @footfalls.first()?.walked == 0 and are_in_order(@footfalls)
   claim @footfalls.last() is some(last) and 0 <= @burned <= last.walked
@@ -118,6 +119,16 @@ fn last_glint_at(glints: [Footfall?]) -> Int {
 // What's left of this walk if the candle has only this much wax. Following the route again would
 // add a footfall where that runs out, and a glint there would give the walk a second length.
 pub fn Walk.cut_off(take self, wax: Size) -> Walk {
+  claim result.legs == @legs and result.footfalls == @footfalls
+  claim result.burned == min(@burned, wax) and result.glints.size == @glints.size
+  claim every i, glint in @glints {
+    result.glints[i] == if glint is some(it) and it.walked <= wax { glint } else { none }
+  }
+
+  claim (result.ending == :complete) == (@ending == :complete and @burned <= wax)
+  claim result.ending
+    == if result.ending != :complete and @burned >= wax { :burnt_out } else { @ending }
+
   if @burned < wax or @burned == wax and @ending == :complete { return self }
   glints = @glints.map(glint => if glint is some(it) and it.walked <= wax { glint } else { none })
   Walk { ..self, glints, burned: wax, ending: :burnt_out }
