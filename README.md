@@ -93,7 +93,7 @@ The short candle:
 
 ## What's proved
 
-The four rules are in site/src/rules. They use whole centimeters, so the proofs are about the very arithmetic that runs. A proof says nothing about a call that panics.
+The four rules are in site/src/rules. They use whole centimeters, so the proofs are about the very arithmetic that runs. A proof says nothing about a call that panics. From Counting to On the way, a walk is the full candle's, and The short candle says what's left of it.
 
 - **Glints.** A patch glints exactly when the candle and the visitor are both in front of its tiles, the candle is within the patch's spread of the mirrored line of sight, and no column blocks either line. A column blocks a line exactly when some point of that line is inside it. The candle and the visitor could change places.
 - **Counting.** A patch is counted exactly when it glints at one of the walk's footfalls, and only at the first of those. The picture is complete exactly when every patch is counted.
@@ -101,10 +101,12 @@ The four rules are in site/src/rules. They use whole centimeters, so the proofs 
 - **Endings.** A walk that isn't complete is burnt out exactly when it has used all the wax. Otherwise it's blocked if some leg of its route isn't open, and unfinished if they all are.
 - **Obstacles.** A leg is open exactly when all of it is at least 50 cm inside every wall, and at least 18 cm from every column and seat. A walk takes its route's legs up to the first that isn't open. That's about the exact line, so a footfall may be nearer by its rounding.
 - **On the way.** At any distance along a walk, a patch is lit exactly when it has glinted at a footfall that has been reached. The count is the number of those, never falls, and is full only at the end of a complete walk. The bearer's place is the last footfall reached, so it's the very place of each glint as that happens. After each frame, the patches that are marked to shine are just the lit ones. How fast the bearer goes, and the painting, are only tested.
-- **Editing.** After any gesture, Undo or Redo, the editor's walk is the one that these rules give for its draft, with its hall's room and wax. The route turns at each of the player's marks and ends at the last, and is just those marks if nothing is in the way. That it keeps their order when it goes around something is only tested.
+- **The short candle.** It has exactly a fifth less wax if that's enough for the known walk, and otherwise that walk's length, to the centimeter. A walk keeps just the glints that come within it, burns no more than it has, and is burnt out exactly when it has used it all without being complete. It's complete exactly when the full candle completes it within that length, and is then just as long, so noting it gives a best that's no longer. The full candle cuts nothing off.
+- **Switching.** With nothing in hand, it leaves the editor's seat, corners, Undo and Redo as they were. The setting is saved only under its own key. Putting a gesture down first, noting the walk and reading the setting back are only tested.
+- **Editing.** After any gesture, Undo, Redo or switch, the editor's walk is the one that these rules give for its draft, with its hall's room and its candle. The route turns at each of the player's marks and ends at the last, and is just those marks if nothing is in the way. That it keeps their order when it goes around something is only tested.
 - **Slips.** Wherever a press lands, if it only slips, it leaves the same walk and the same steps to undo as a still one. After any move that isn't a slip, it's a drag until it ends. Measuring the 3 pixels is only tested.
 - **Dots.** A dot is found for a press exactly when one is in reach. However the walk has strayed, it's the earliest in reach that the walk doesn't turn at yet, or else the nearest. Measuring the distance to a dot is only tested, and so is when a seat or a corner gets the press instead.
-- **Following the dots.** In any hall, if the walk has followed the dots so far and can go on, a click in reach of the next dot adds exactly that dot, however it slips. That leaves out a press inside a seat's circle, and a dot that's at the same place as the one before. With the ringed seat and all the dots, the picture is complete, as short as the known walk.
+- **Following the dots.** In any hall and with either candle, if the walk has followed the dots so far and can go on, a click in reach of the next dot adds exactly that dot, however it slips. That leaves out a press inside a seat's circle, and a dot that's at the same place as the one before. With the ringed seat and all the dots, the picture is complete, as short as the known walk.
 - **Flames.** They follow the limits above, to the centimeter, and a shorter walk never earns fewer.
 - **Records.** Whatever was read from storage, a hall has a best exactly when its saved walk completes the picture, and its length is what that walk burns. Once a complete walk is noted, the best is no longer than it. Noting a walk replaces a best only with a shorter one, and leaves the other halls' alone. Reading the saved text, damaged or not, is only tested.
 - **Kept walks.** Halls with different titles have different keys in storage, and none has the bests' key. A hall that's given a kept walk starts with exactly its seat and corners, or afresh if that seat isn't there, and with nothing to undo or redo. Saving the walks and reading them back are only tested.
@@ -114,7 +116,7 @@ The four rules are in site/src/rules. They use whole centimeters, so the proofs 
 Two rules are checked on every call, and the proof is that the check can't be skipped:
 
 - A hall is only made once its known route has been walked, with that hall's wax, has completed the picture, and has nothing in the way of any leg. For the eight halls that happens at build time. That a good route is accepted is only tested.
-- A straightened stroke is only used if it keeps every glint of the stroke as drawn, and burns no more wax. That strokes do get straightened is only tested.
+- A straightened stroke is only used if it keeps every glint of the stroke as drawn, and burns no more wax, with the candle that's in use. That strokes do get straightened is only tested.
 
 ## What's only tested
 
@@ -126,10 +128,11 @@ Two rules are checked on every call, and the proof is that the check can't be sk
 - That a hall gives back the walk that was left in it, and that this costs no best, with damage, two tabs and full storage.
 - That the address, Back and Forward, the calendar and its keys open the right hall, and that only tonight's is called tonight's.
 - That a rival is kept, compared, watched and dismissed as above, with damage, two tabs and full storage. The page tests check after every event that it belongs to the hall that's shown, and that nothing is held while it's watched.
+- That the switch and S work as above: the figures and the line, a gesture in hand, a walk left in another hall, watching, damage, two tabs and full storage. That no night needs more than four fifths of its wax, on a sample of dates.
 - That a fully played month answers in half a second. test/full_month.py times the page's own thread, with 31 bests of 500 corners, and test/refused_copy.py tries a browser that won't copy.
 - The phone's layout: every hall at seven sizes, and the Porch, complete, at 62 from 320 × 450 to 440 × 950 and from 568 × 260 to 950 × 440. No test has a smaller window, and no real phone has been tried.
 - The roomy layouts: every hall at 768 × 1024 and 1366 × 600, and the Porch at 46 sizes.
-- With a rival: the eight halls and one night at eight sizes, and the Porch and that night at 69 more. The calendar, at 12 sizes.
+- With a rival: the eight halls and one night at eight sizes, and the Porch and that night at 69 more. The calendar, at 12 sizes. The short candle's line, in the Porch at seven.
 - Text at 150%, in every hall, with a rival and in the calendar, at 390 × 800 alone. A page test can't enlarge text, so test/larger_text.py does.
 - What each other gesture does to a draft, and the pointer, touch, the keys, Undo, saving, two tabs, the figures and the drawing, by tests that read them back.
 
@@ -145,7 +148,8 @@ The sounds are played in the tests, but nothing checks what they sound like.
 | mosaic/ | The pictures, and how they're laid in tiles |
 | paint/ | Canvas drawing, which knows nothing of the page's state |
 | records.stet | The saved best walks |
-| kept.stet | The walk that was left in each hall, and its rival |
+| kept.stet | The walk that was left in each hall, its rival, and which candle is chosen |
+| candle_proofs.stet | What the choice of candle can change, and what it can't |
 | links.stet, rival.stet | How a link names a hall and holds a walk, and what makes that a rival. challenge_proofs.stet joins them up |
 | nights.stet | Today's date, and the nights' halls, which the calendar makes in a worker |
 | address_bar.stet | Keeps the hall that's open and the address in step |
