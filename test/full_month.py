@@ -68,3 +68,10 @@ with chromium.open_on_a_phone(site) as tab:
     assert tab.evaluate("document.querySelectorAll('.month .is-lit').length") == 3 * 31
     press(tab, "January 15, 2026", "The Hall of 2026-01-15")
     press(tab, "Nights", "January 2026")
+
+    # Switching works a walk out again, and this one has 500 corners.
+    tab.visit(f"{site}?night=2026-01-01", "Bring it back")
+    tab.click("Bring it back")
+    tab.wait_for("Complete, and")
+    press(tab, "Short candle", "Complete, and")
+    assert tab.evaluate("document.querySelector('[role=switch]').checked")

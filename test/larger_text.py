@@ -81,11 +81,11 @@ def screens(tab, site, way):
 
     tab.wait_for("The candle is out")
     yield "burnt out"
-    tab.evaluate("document.querySelector('[role=switch]').click()")
+    tab.click("Short candle")
     tab.wait_for("The short candle is out")
     yield "short candle"
     assert tab.plan() == plan, "the plan has moved under the finger"
-    tab.evaluate("document.querySelector('[role=switch]').click()")
+    tab.click("Short candle")
     tab.click("Start over")
     for place in [(541, 384), (794, 260), (1400, 660)]:
         tab.tap(*place)

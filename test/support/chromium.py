@@ -50,7 +50,7 @@ class Tab:
         self.wait_for(text)
 
     def click(self, label):
-        self.evaluate(f"""[...document.querySelectorAll('button')]
+        self.evaluate(f"""[...document.querySelectorAll('button, label')]
           .find(it => (it.ariaLabel ?? it.textContent) == {json.dumps(label)}).click()""")
         self.evaluate("new Promise(done => requestAnimationFrame(() => setTimeout(done)))")
 
