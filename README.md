@@ -93,30 +93,50 @@ The short candle:
 
 ## What's proved
 
-The four rules are in site/src/rules. They use whole centimeters, so the proofs are about the very arithmetic that runs. A proof says nothing about a call that panics. From Counting to On the way, a walk is the full candle's, and The short candle says what's left of it.
+The four rules are in site/src/rules. They use whole centimeters, so the proofs are about the very arithmetic that runs. A proof says nothing about a call that panics.
+
+**The proofs cover the rules, and not the page that uses them.** It's only tested that the page hands them the right things, offers every complete walk as a best, shows their answers, and saves and reads back bests, walks, rivals and the switch. So no proof says that your work can't be lost, and REVIEWS.md has three ways in which it can.
+
+Below, a *leg* is a straight part of a walk, and a *footfall* is a place where the candle is tried against the patches.
+
+Light and walking, with the full candle:
 
 - **Glints.** A patch glints exactly when the candle and the visitor are both in front of its tiles, the candle is within the patch's spread of the mirrored line of sight, and no column blocks either line. A column blocks a line exactly when some point of that line is inside it. The candle and the visitor could change places.
-- **Counting.** A patch is counted exactly when it glints at one of the walk's footfalls, and only at the first of those. The picture is complete exactly when every patch is counted.
-- **Wax.** The footfalls follow the route from the door, each to the nearest centimeter and at most 2 cm of walking apart, until it ends, is blocked or has used all the wax. Every corner that's reached is a footfall. Each leg costs its true length, rounded up to a millimeter. No more is burned than the candle has, and no glint comes after the end.
-- **Endings.** A walk that isn't complete is burnt out exactly when it has used all the wax. Otherwise it's blocked if some leg of its route isn't open, and unfinished if they all are.
-- **Obstacles.** A leg is open exactly when all of it is at least 50 cm inside every wall, and at least 18 cm from every column and seat. A walk takes its route's legs up to the first that isn't open. That's about the exact line, so a footfall may be nearer by its rounding.
-- **On the way.** At any distance along a walk, a patch is lit exactly when it has glinted at a footfall that has been reached. The count is the number of those, never falls, and is full only at the end of a complete walk. The bearer's place is the last footfall reached, so it's the very place of each glint as that happens. After each frame, the patches that are marked to shine are just the lit ones. How fast the bearer goes, and the painting, are only tested.
-- **The short candle.** It has exactly a fifth less wax if that's enough for the known walk, and otherwise that walk's length, to the centimeter. A walk keeps just the glints that come within it, burns no more than it has, and is burnt out exactly when it has used it all without being complete. It's complete exactly when the full candle completes it within that length, and is then just as long, so noting it gives a best that's no longer. The full candle cuts nothing off.
-- **Switching.** With nothing in hand, it leaves the editor's seat, corners, Undo and Redo as they were. The setting is saved only under its own key. Putting a gesture down first, noting the walk and reading the setting back are only tested.
-- **Editing.** After any gesture, Undo, Redo or switch, the editor's walk is the one that these rules give for its draft, with its hall's room and its candle. The route turns at each of the player's marks and ends at the last, and is just those marks if nothing is in the way. That it keeps their order when it goes around something is only tested.
-- **Slips.** Wherever a press lands, if it only slips, it leaves the same walk and the same steps to undo as a still one. After any move that isn't a slip, it's a drag until it ends. Measuring the 3 pixels is only tested.
-- **Dots.** A dot is found for a press exactly when one is in reach. However the walk has strayed, it's the earliest in reach that the walk doesn't turn at yet, or else the nearest. Measuring the distance to a dot is only tested, and so is when a seat or a corner gets the press instead.
-- **Following the dots.** In any hall and with either candle, if the walk has followed the dots so far and can go on, a click in reach of the next dot adds exactly that dot, however it slips. That leaves out a press inside a seat's circle, and a dot that's at the same place as the one before. With the ringed seat and all the dots, the picture is complete, as short as the known walk.
+- **Counting.** A patch is counted exactly when it glints at a footfall, and only at the first of those. The picture is complete exactly when every patch is counted.
+- **Footfalls.** They follow the route from the door, until it ends, is blocked or has used all the wax. Each is to the nearest centimeter, they're at most 2 cm of walking apart, and every corner that's reached is one.
+- **Wax.** Each leg costs its true length, rounded up to a millimeter. No more is burned than the candle has, and no glint comes after the end.
+- **Obstacles.** A leg is open exactly when all of it is at least 50 cm inside every wall, and at least 18 cm from every column and seat. A walk stops before the first leg that isn't open. A footfall may be a little nearer, since it's rounded.
+- **Endings.** A walk that isn't complete is burnt out exactly when it has used all the wax. Otherwise it's blocked if some leg isn't open, and unfinished if they all are.
+- **On the way.** As the bearer walks, a patch is lit exactly when it has glinted at a footfall that has been reached. The count of lit patches never falls, and is full only at the end of a complete walk. The bearer stands at the last footfall reached, and so is at the very place of each glint as it happens.
+
+The short candle:
+
+- **Its length.** It has exactly a fifth less wax if that's enough for the known walk. Otherwise it's as long as that walk, to the centimeter.
+- **Its walk.** That's the full candle's walk, cut off where the short one ends: it keeps just the glints up to there, and burns no more. If it isn't complete, it's burnt out exactly when it has used all the wax. With the switch off, nothing is cut off.
+- **One length.** It completes a walk exactly when the full candle does so within the short one's wax. The walk is then just as long with either candle, and can be a best with either.
+- **Switching.** Between gestures, changing the candle leaves the seat, the corners, Undo and Redo as they were. That switching first puts a gesture down, and never loses a best or a rival, is only tested.
+
+Drawing:
+
+- **Your corners.** After any gesture, Undo, Redo or switch, the walk is the one that these rules give for your seat, corners and candle. Its route turns at each of your corners and ends at the last, and has no other turns if nothing is in the way. That it keeps their order when it goes around something is only tested.
+- **Slips.** A press that only slips leaves the same walk, and the same steps to undo, as a still one. Once it has gone further, it's a drag until it ends. Measuring the 3 pixels is only tested.
+- **Dots.** A dot of the known walk is found for a press exactly when one is in reach. It's the earliest in reach that your walk doesn't turn at yet, or else the nearest. Measuring the distance is only tested, and so is when a seat or a corner gets the press instead.
+- **Following the dots.** If your walk has followed the dots so far and can go on, a click in reach of the next dot adds exactly that dot, however it slips. That leaves out a click inside a seat's circle, and a dot at the same place as the one before. With the ringed seat and all the dots, the picture is complete and as short as the known walk, in any hall and with either candle.
+
+Bests, kept walks and challenges:
+
 - **Flames.** They follow the limits above, to the centimeter, and a shorter walk never earns fewer.
-- **Records.** Whatever was read from storage, a hall has a best exactly when its saved walk completes the picture, and its length is what that walk burns. Once a complete walk is noted, the best is no longer than it. Noting a walk replaces a best only with a shorter one, and leaves the other halls' alone. Reading the saved text, damaged or not, is only tested.
-- **Kept walks.** Halls with different titles have different keys in storage, and none has the bests' key. A hall that's given a kept walk starts with exactly its seat and corners, or afresh if that seat isn't there, and with nothing to undo or redo. Saving the walks and reading them back are only tested.
-- **Links.** A hall's number, or a night from 2026-01-01 to the reader's tomorrow, is read back as that same hall or night. No other night is accepted, unless it's the device's own tonight, and nor is a hall with a night. A walk can be sent exactly when it has at most 500 corners, and is read back with the same seat and corners. A best's walk is always accepted as a rival in its hall, at the same length. Putting those parts in the address and taking them out are only tested.
-- **Rivals.** A walk is accepted exactly when its seat is there and it completes the picture, and every rival has the walk that the rules give for its corners. Receiving or dismissing one writes only to a rival's key, which is no walk's key and not the bests'. That the page shows that length, and that opening the hall and watching change nothing, are only tested.
+- **Bests.** A hall has a best exactly when the walk that was read from storage completes the picture, and its length is what that walk burns. Once a complete walk has been offered as a best, the best is at least that short. A best is only replaced by a shorter one, and the other halls' are left alone.
+- **Kept walks.** A hall that's given a kept walk starts with exactly its seat and corners, or afresh if that seat isn't there, and with nothing to undo or redo.
+- **Separate storage.** Each hall's walk, each hall's rival, the bests and the switch all have different keys, given that no two halls share a title. Saving or forgetting a rival writes only to a rival's key, and saving the switch only to its own. That doesn't stop a new best from taking their room in full storage.
+- **A link's hall.** A hall's number, or a night from 2026-01-01 to the reader's tomorrow, is read back as that same hall or night. Any other night is refused, unless it's the device's own tonight. So is a link with both a hall and a night.
+- **A link's walk.** A walk can be sent exactly when it has at most 500 corners, and is read back with the same seat and corners. A best is always accepted as a rival in its hall, at the same length.
+- **Rivals.** A walk is accepted as a rival exactly when its seat is there and it completes the picture by these rules. That opening a challenge and watching it change nothing of yours is only tested.
 
 Two rules are checked on every call, and the proof is that the check can't be skipped:
 
 - A hall is only made once its known route has been walked, with that hall's wax, has completed the picture, and has nothing in the way of any leg. For the eight halls that happens at build time. That a good route is accepted is only tested.
-- A straightened stroke is only used if it keeps every glint of the stroke as drawn, and burns no more wax, with the candle that's in use. That strokes do get straightened is only tested.
+- A straightened stroke is only used if it keeps every glint of the stroke as drawn, and burns no more wax. That strokes do get straightened is only tested.
 
 ## What's only tested
 
@@ -124,7 +144,7 @@ Two rules are checked on every call, and the proof is that the check can't be sk
 - That the rooms are convex, so that walls hide nothing, and that a way around the columns is always found.
 - That a hall is found for each night, on a sample of dates. The search for its known route isn't sure to find the shortest. Making that hall uses floating point, which Stet's docs say has the same bits on every machine. No browser but Chromium has been compared.
 - That a known walk doesn't end before its last dot, or have the same dot twice in a row, in the eight halls and on a sample of nights. Those tests click the dots, with presses that miss and slip.
-- That the page gives the rules the right things: the hall that's shown, its dots, the reach, whether a move is a slip, which way the plan lies, and each complete walk to note. The page tests check after every event that the editor's hall is the one that's shown, and that every finished change has been passed on to be kept.
+- That the page gives the rules the right things: the hall that's shown, its dots, the reach, whether a move is a slip, which way the plan lies, and each complete walk to offer as a best. The page tests check after every event that the editor's hall is the one that's shown, and that every finished change has been passed on to be kept.
 - That a hall gives back the walk that was left in it, and that this costs no best, with damage, two tabs and full storage.
 - That the address, Back and Forward, the calendar and its keys open the right hall, and that only tonight's is called tonight's.
 - That a rival is kept, compared, watched and dismissed as above, with damage, two tabs and full storage. The page tests check after every event that it belongs to the hall that's shown, and that nothing is held while it's watched.
@@ -134,7 +154,7 @@ Two rules are checked on every call, and the proof is that the check can't be sk
 - The roomy layouts: every hall at 768 × 1024 and 1366 × 600, and the Porch at 46 sizes.
 - With a rival: the eight halls and one night at eight sizes, and the Porch and that night at 69 more. The calendar, at 12 sizes. The short candle's line, in the Porch at seven.
 - Text at 150%, in every hall, with a rival and in the calendar, at 390 × 800 alone. A page test can't enlarge text, so test/larger_text.py does.
-- What each other gesture does to a draft, and the pointer, touch, the keys, Undo, saving, two tabs, the figures and the drawing, by tests that read them back.
+- What each other gesture does to a walk, and the pointer, touch, the keys, Undo, saving, two tabs, the figures, the bearer's pace and the drawing, by tests that read them back.
 
 The sounds are played in the tests, but nothing checks what they sound like.
 
