@@ -48,3 +48,49 @@ README.md names each of these, and each does as it says.
 - 93 window sizes, with and without touch, with a rival, a best, a bad link and the short candle out. All fit. At 568 × 260 with a desktop's scroll bar, which no phone has, the plan is 228 pixels long and not 240.
 
 Not tried: other browsers, real phones and the sounds.
+
+## 2027-01-09, a second review, at bd8eaff
+
+Four more bugs, each seen in the built site in Chromium. None loses a walk or a best. The code hasn't changed since the review above, so its three weren't tried again. Each case starts with nothing saved, on 2027-01-09, at 1280 × 800 with a mouse. The *long way* and the *link* are as above.
+
+### 4. After the browser's graphics restart, the floor and the mosaic are gone
+
+- **Input:** With canvases drawn by the GPU, open `?hall=3`, and click (355, 303) and (568, 142). Restart the GPU process, as a driver's reset does. This used DevTools' `Browser.crashGpuProcess`, with SwiftShader as the GPU. Wait for both canvases' `contextrestored`, and click (1202, 273).
+- **Right:** The Crypt as it was, with four of the owl's six pieces lit. SPEC.md has the player see a floor plan, and glints accumulate into a picture.
+- **Seen:** There's no floor, wall, door, candlelight or shadow. The wedges, columns and walk float on black. The picture is an empty ring with a few twinkles, beside "4 of 6". Waiting and walking on brought neither back. Widening the window by a pixel brought back the floor, but not the picture.
+
+### 5. In high contrast, halls and nights that were never played show three flames
+
+- **Input:** Turn on forced colors, as Windows' contrast themes do. This used DevTools' `forced-colors: active`, in the dark scheme. Open `?hall=1`, click the long way, and open Nights.
+- **Right:** One flame for the Porch, and none for any other hall or night. The three limits have one, two and three flames, and only the first is met.
+- **Seen:** Halls 2 to 8 and January 1 to 9 each have three solid white flames. So does each limit, even "Complete the picture", and nothing shows which are met. Only the open hall's button is right, so the one hall that was played looks the worst. The drawn candle has no wax or flame either.
+
+### 6. By keyboard, a second press of Previous month opens a night
+
+- **Input:** Open `?hall=1`, and click (760, 520), (760, 220) and (760, 620). Open Nights, and press Shift+Tab twice, to reach Previous month. Press Enter twice.
+- **Right:** The calendar shows November 2026, as after two clicks, and the Porch is still open. A button that stays enabled should keep the focus.
+- **Seen:** The first Enter shows December, with the focus on December 9. The second closes the calendar and opens `?night=2026-12-09`. Back returns to the Porch's walk, but with nothing to undo. Next month and Space do the same: from `?night=2026-03-10`, two presses open April 10.
+
+### 7. On a few nights, a patch glints from floor where its wedge isn't drawn
+
+- **Input:** Open `?night=2026-01-24`, and click (1278, 520) and (1278, 648).
+- **Right:** The gold shows where a patch glints. README.md says that wedges are drawn where the rule says, to within 4 cm.
+- **Seen:** "6 of 9", where (1278, 647) gives 5. The lower patch on the left wall glints 86 cm from its drawn wedge, on a hairline over 4 m long that isn't drawn.
+- It's rare: 3 of the 740 nights from 2026-01-01, on a 9 cm grid. The other two, found by calling the code, are 2027-08-11 and 2027-04-15, whose known walk takes a glint 65 cm from the drawn wedge.
+
+### For the owner to decide
+
+- **A walk can cross a drawn wedge and get no glint.** README.md names this gap. On `?night=2026-02-11`, a thin gold ray crosses the hall. A click on (893, 336) crosses it for 3 of 8, but (886, 333) and (897, 338) cross it for 2 of 8, and the line says "Walk into a gold wedge". Of 33 such clicks, worked out by the rules, 28 missed. The Nave and about 23 of the nights so far have such a ray.
+- **Reloading an old link replaces a later rival.** Open the link, open `?hall=1&walk=0-760-520-760-220-760-620-1400-620` in a second tab, and reload the first. The kept rival is 13.52 m again, and the 18.92 m one is gone. Opening the link, then `?hall=1`, Dismiss and Back also shows the dismissed rival.
+- **The line doesn't always say that the short candle is out,** as the ticket asks. In the Apse, from the first seat, switch it on and click (1000, 520), (200, 520) and (1000, 520). With 0.00 m left, the line only says that the visitor can't see 2 patches.
+- **A double click on a night also draws in it.** On January 5, it left a kept walk of 7.57 m. Undo is there for it, until the hall is left.
+
+### Also tried, with no bug found
+
+- All 374 nights so far, in the browser. Each opened within a quarter of a second, with the same wax and three-flame limit as native code gives. With their known walks saved, the calendar gave each three flames.
+- 2,600 random actions by mouse, touch and keys, with drags cut short by a key, a resize, Back, a second finger or a cancelled touch. Nothing panicked, no best got worse, every complete walk counted, and 233 reloads each gave back what was shown.
+- At 32 window sizes, with and without touch, no control was covered, and the plan didn't move as a walk burned out, completed or changed.
+- Which notes are played, and when: glints, both endings, switching, watching, returning and Mute. Nobody listened to them.
+- Storage refused altogether, plain http, a missing worker script, midnight with the calendar open, Back with no back/forward cache, keys inside dialogs, and links of about 500 corners inside columns or walls.
+
+Not tried: other browsers, real phones and screen readers.
