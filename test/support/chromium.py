@@ -44,28 +44,77 @@ class Tab:
         while not self.evaluate(f"document.body?.innerText.includes({json.dumps(text)})"):
             time.sleep(0.1)
 
+    def expect(self, selector, text):
+        """Waits for what the selector matches to read as given, since the bearer may be walking."""
+        deadline = time.monotonic() + 20
+        while (shown := self.text_of(selector)) != text:
+            assert time.monotonic() < deadline, f"expected {text!r}, but it shows {shown!r}"
+            time.sleep(0.05)
+
+    def text_of(self, selector):
+        return self.evaluate(f"""[...document.querySelectorAll({json.dumps(selector)})]
+          .map(it => it.textContent).join(' | ')""")
+
     def visit(self, address, text):
-        self.evaluate("document.body?.replaceChildren()")
-        self.call("Page.navigate", url=address)
+        self.load("Page.navigate", url=address)
         self.wait_for(text)
+
+    def reload(self):
+        self.load("Page.reload")
+        self.wait_for("Glints")
+
+    def load(self, method, **params):
+        left = self.evaluate("performance.timeOrigin")
+        self.call(method, **params)
+        while self.evaluate("performance.timeOrigin") == left:
+            time.sleep(0.05)
+
+    def go(self, steps):
+        """Presses Back for -1 and Forward for 1, unless the game has no page that way."""
+        history = self.call("Page.getNavigationHistory")
+        index, entries = history["currentIndex"] + steps, history["entries"]
+        if index == len(entries) or entries[index]["url"] == "about:blank":
+            return
+
+        self.call("Page.navigateToHistoryEntry", entryId=entries[index]["id"])
+
+        # The page's own count leaves out the blank page that the tab began with.
+        while self.evaluate("navigation.currentEntry?.index") != index - 1:
+            time.sleep(0.05)
+
+        self.wait_for("Glints")
+        self.next_frame()
+
+    def next_frame(self):
+        self.evaluate("new Promise(done => requestAnimationFrame(() => setTimeout(done)))")
 
     def click(self, label):
         self.evaluate(f"""[...document.querySelectorAll('button, label')]
           .find(it => (it.ariaLabel ?? it.textContent) == {json.dumps(label)}).click()""")
-        self.evaluate("new Promise(done => requestAnimationFrame(() => setTimeout(done)))")
+        self.next_frame()
 
     def plan(self):
         return self.evaluate("document.querySelector('#plan').getBoundingClientRect().toJSON()")
 
-    def tap(self, x, y):
-        """Taps a place in the plan's centimeters. The plan is turned if its canvas is tall."""
+    def pixel(self, x, y):
+        """Finds a place in the plan's centimeters. The plan is turned if its canvas is tall."""
         box = self.plan()
         width, height = box["width"], box["height"]
         right, down = (y - 520, 800 - x) if height > width else (x - 800, y - 520)
         scale = min(max(width, height) / 1600, min(width, height) / 1040)
-        at = {"x": box["x"] + width / 2 + right * scale, "y": box["y"] + height / 2 + down * scale}
-        self.call("Input.dispatchTouchEvent", type="touchStart", touchPoints=[at])
+        return {"x": box["x"] + width / 2 + right * scale, "y": box["y"] + height / 2 + down * scale}
+
+    def tap(self, x, y):
+        self.call("Input.dispatchTouchEvent", type="touchStart", touchPoints=[self.pixel(x, y)])
         self.call("Input.dispatchTouchEvent", type="touchEnd", touchPoints=[])
+
+    def mouse(self, event, place):
+        self.call("Input.dispatchMouseEvent", type=event, button="left", **self.pixel(*place))
+
+    def click_on(self, *places):
+        for place in places:
+            self.mouse("mousePressed", place)
+            self.mouse("mouseReleased", place)
 
 
 class QuietHandler(http.server.SimpleHTTPRequestHandler):
@@ -84,7 +133,7 @@ def serve():
 
 
 @contextlib.contextmanager
-def open_on_a_phone(address):
+def open_blank_tab(*flags):
     program = (os.environ.get("CHROME") or os.environ.get("CHROME_PATH")
                or shutil.which("chromium") or shutil.which("google-chrome")
                or sys.exit("This needs Chromium"))
@@ -93,15 +142,29 @@ def open_on_a_phone(address):
         chromium = subprocess.Popen(
             ["sh", "-c", 'exec "$@" 3<&0 4>&1 >/dev/null 2>&1', "sh", program, "--headless",
              "--no-sandbox", "--disable-gpu", "--disable-background-networking",
-             "--remote-debugging-pipe", f"--user-data-dir={profile}"],
+             "--remote-debugging-pipe", f"--user-data-dir={profile}", *flags],
             stdin=subprocess.PIPE, stdout=subprocess.PIPE)
         try:
-            tab = Tab(chromium)
-            tab.call("Emulation.setDeviceMetricsOverride",
-                     width=390, height=800, deviceScaleFactor=1, mobile=True)
-            tab.call("Emulation.setTouchEmulationEnabled", enabled=True)
-            tab.visit(address, "Glints")
-            yield tab
+            yield Tab(chromium)
         finally:
             chromium.terminate()
             chromium.wait()
+
+
+@contextlib.contextmanager
+def open_on_a_phone(address):
+    with open_blank_tab() as tab:
+        tab.call("Emulation.setDeviceMetricsOverride",
+                 width=390, height=800, deviceScaleFactor=1, mobile=True)
+        tab.call("Emulation.setTouchEmulationEnabled", enabled=True)
+        tab.visit(address, "Glints")
+        yield tab
+
+
+@contextlib.contextmanager
+def open_on_a_desktop(address, *flags):
+    with open_blank_tab(*flags) as tab:
+        tab.call("Emulation.setDeviceMetricsOverride",
+                 width=1280, height=800, deviceScaleFactor=1, mobile=False)
+        tab.visit(address, "Glints")
+        yield tab
