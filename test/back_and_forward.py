@@ -1,10 +1,17 @@
 #!/usr/bin/env python3
 """Checks Back and Forward between pages, with the back/forward cache, which a page test lacks."""
+import random
+
 from support import chromium
 
 PORCH_LINK = "?hall=1&walk=0-541-384-794-260-1400-660"
+LONG_LINK = "?hall=1&walk=0-760-520-760-220-760-620-1400-620"
 APSE_LINK = "?hall=4&walk=1-114-272-354-917-563-876-1064-690-1437-619"
+RIVALS = {PORCH_LINK: "13.52", LONG_LINK: "18.92", APSE_LINK: "20.65"}
 BACK, FORWARD = -1, 1
+
+# Each hall's name and how far its door is from the plan's left side.
+HALLS = {"?hall=1": ("The Porch", 140), "?hall=4": ("The Apse", 130)}
 
 
 def is_short(tab):
@@ -54,8 +61,49 @@ def a_drag_that_was_left_in_hand_saves_over_nothing(tab):
     tab.expect("#walked", "5.20 m")
 
 
+def no_way_of_moving_loses_anything(tab, rng):
+    """Takes steps at random. The model knows nothing of pages: each hall has one walk and rival."""
+    walks, rivals, short = dict.fromkeys(HALLS, 0), {}, False
+    address = hall = "?hall=1"
+    for _ in range(120):
+        step = rng.choices(
+            ["walk", "switch", "dismiss", "choose", "open", "reload", "back", "forward"],
+            [4, 2, 1, 2, 4, 1, 5, 3])[0]
+        print(step, "at", address)
+        if step == "walk":
+            walks[hall] += 30
+            tab.click_on((HALLS[hall][1] + walks[hall], 520))
+        elif step == "switch":
+            short = not short
+            tab.click("Short candle")
+        elif step == "dismiss" and rivals.pop(hall, None):
+            tab.click("Dismiss")
+        elif step == "choose":
+            tab.click(HALLS[rng.choice([*HALLS])][0])
+        elif step == "open":
+            tab.visit(site + rng.choice([*HALLS, *RIVALS]), "Glints")
+        elif step == "reload":
+            tab.reload()
+        elif step in ["back", "forward"]:
+            tab.go(BACK if step == "back" else FORWARD)
+
+        address = tab.evaluate("location.search")
+        hall = address.partition("&")[0]
+        if step in ["open", "reload"] and address in RIVALS:
+            rivals[hall] = RIVALS[address]
+
+        to_beat = f"To beat: {rivals[hall]} m | " if hall in rivals else ""
+        tab.expect("h2, #to-beat, #walked", f"{HALLS[hall][0]} | {to_beat}{walks[hall] / 100:.2f} m")
+        assert is_short(tab) == short
+
+
 site = chromium.serve()
 for check in [the_walk_and_the_rival_are_the_latest, the_switch_is_as_it_was_last_set,
               a_drag_that_was_left_in_hand_saves_over_nothing]:
     with chromium.open_on_a_desktop(f"{site}?hall=1") as tab:
         check(tab)
+
+# A browser lets go of a cached page after some minutes, and Back then has to load it.
+for seed, flags in enumerate([[], ["--disable-back-forward-cache"]]):
+    with chromium.open_on_a_desktop(f"{site}?hall=1", *flags) as tab:
+        no_way_of_moving_loses_anything(tab, random.Random(seed))

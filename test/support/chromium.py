@@ -22,14 +22,18 @@ class Tab:
         self.session = self.call("Target.attachToTarget", **target, flatten=True)
 
     def call(self, method, **params):
+        reply = self.reply_to(method, **params)
+        assert "error" not in reply, reply
+        return reply["result"]
+
+    def reply_to(self, method, **params):
         request = {"id": 1, "method": method, "params": params, **self.session}
         self.chromium.stdin.write(json.dumps(request).encode() + b"\0")
         self.chromium.stdin.flush()
         while True:
             reply = json.loads(b"".join(iter(self.next_byte, b"\0")))
             if "id" in reply:
-                assert "error" not in reply, reply
-                return reply["result"]
+                return reply
 
     def next_byte(self):
         return self.chromium.stdout.read(1) or sys.exit("Chromium has stopped")
@@ -66,7 +70,15 @@ class Tab:
     def load(self, method, **params):
         left = self.evaluate("performance.timeOrigin")
         self.call(method, **params)
-        while self.evaluate("performance.timeOrigin") == left:
+        self.wait_to_arrive(f"performance.timeOrigin != {left}")
+
+    def wait_to_arrive(self, condition):
+        """Chromium answers with an error if it's asked just as one page gives way to the next."""
+        while True:
+            reply = self.reply_to("Runtime.evaluate", expression=condition)
+            if "error" not in reply and reply["result"]["result"].get("value"):
+                return
+
             time.sleep(0.05)
 
     def go(self, steps):
@@ -79,9 +91,7 @@ class Tab:
         self.call("Page.navigateToHistoryEntry", entryId=entries[index]["id"])
 
         # The page's own count leaves out the blank page that the tab began with.
-        while self.evaluate("navigation.currentEntry?.index") != index - 1:
-            time.sleep(0.05)
-
+        self.wait_to_arrive(f"navigation.currentEntry?.index == {index - 1}")
         self.wait_for("Glints")
         self.next_frame()
 
