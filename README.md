@@ -60,6 +60,7 @@ While Known walk is shown:
 Addresses and nights:
 
 - Choosing a hall puts it in the address, as `?hall=1` to `?hall=8` or `?night=2027-02-14`. A reload stays there, and Back and Forward change halls as the buttons do. Other parameters are ignored.
+- Back and Forward show a hall's latest walk and rival, and the switch as it was last set, even from one page of the tab to another. Returning to a link that way doesn't open it again. A gesture that's still in hand as a page is left is dropped, as at a reload.
 - A bare address opens the first hall that has no best. Once a hall is chosen, the address that's left behind names just the hall that it showed, so Back returns there, and doesn't bring back a rival that has been dismissed.
 - The calendar offers each night from 2026-01-01 to tonight, with the flames of its best, and opens at the night that's being played, or else at tonight. An address may also name tomorrow.
 - In the calendar, the arrow keys move by a day or a week, Page Up and Page Down by a month, and Home and End to the month's ends. Weeks start on Monday.

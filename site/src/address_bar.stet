@@ -30,6 +30,15 @@ task follow_the_address {
   open_the_link() catch fault { game.report(fault) }
 }
 
+// The browser may keep a page that's left, and show it again at Back or Forward. Meanwhile, the
+// tab's other pages may have changed the walk, the rival and the candle.
+task catch_up_on_return {
+  loop {
+    shown = await window.next_pageshow()
+    if shown.persisted { game.start_in(game.address) }
+  }
+}
+
 fn open_the_link() fails Fault {
   named = @query.address(nights.date_now()) catch fault {
     arrive_at(game.first_unfinished())
@@ -37,7 +46,15 @@ fn open_the_link() fails Fault {
   }
 
   arrive_at(named else game.first_unfinished())
-  if @query.walk is some(text) { game.receive_rival(links.read_walk(text)) }
+
+  // A link that's only returned to has given its rival already, and there may be a later one.
+  if @query.walk is some(text) and not is_a_return() { game.receive_rival(links.read_walk(text)) }
+}
+
+fn is_a_return() -> Bool {
+  if router.arrival != :loaded { return router.arrival == :back_forward }
+  load = window.performance.get_entries_by_type("navigation").first() else return false
+  load.as<PerformanceNavigationTiming>()?.type == :back_forward
 }
 
 fn arrive_at(address: Address) {

@@ -101,7 +101,7 @@ pub fn enter(next: Address, is_challenge: Bool = false) {
   start_in(next, is_challenge: is_challenge)
 }
 
-// At a load, there's no hall to leave.
+// Opens a hall as it's kept. Whatever the page was showing is dropped, and not put down.
 pub fn start_in(next: Address, is_challenge: Bool = false) {
   @address = next
   @level = match next {
