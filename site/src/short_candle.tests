@@ -2,7 +2,8 @@ import test_tabs { BrowserTab, css, wait }
 import ./halls/levels { levels }
 import ./halls/masonry { at }
 import ./player {
-  click_on, let_the_bearer_arrive, open_game, percent_lit, point_at, reload, text_of, visit,
+  click_on, let_the_bearer_arrive, open_game, percent_lit, point_at, porch_link, reload, text_of,
+  visit,
 }
 
 with test_tabs
@@ -163,14 +164,42 @@ test "a walk that's completed by switching off in another hall counts on return"
   expect figures(tab) == complete and text_of(tab, "#best") == "Your best: 18.92 m"
 }
 
-test "a challenge doesn't make that walk the best, but the player's next move does" {
-  set_time_limit(120s)
+type NextMove = start_over | edit_by_keys | watch_and_leave
+
+test "it counts at once if a challenge opens its hall, whatever is done next" {
+  set_time_limit(240s)
+  next_move = each(NextMove.all)
   tab = switch_off_in_another_hall()
-  visit(tab, long_link)
-  for button in ["Watch theirs", "Dismiss"] { tab.click(button) }
-  expect figures(tab) == complete and tab.stored(:local, "records") is none
-  tab.press("s")
-  expect figures(tab) == out and text_of(tab, "#best") == "Your best: 18.92 m"
+  visit(tab, porch_link)
+  expect figures(tab) == complete and flames_of_the_porch(tab) == 1
+  expect text_of(tab, "#to-beat, #best") == "To beat: 13.52 m | Your best: 18.92 m"
+  match next_move {
+    :start_over => tab.click("Start over")
+    :edit_by_keys => {
+      tab.focus(css("#plan"))
+      for key in ["enter"] + List.filled(15, "left") + ["enter"] { tab.press(key) }
+    }
+    :watch_and_leave => {
+      for button in ["Watch theirs", "The Crypt"] { tab.click(button) }
+      tab.press("s")
+      tab.click("The Porch")
+    }
+  }
+
+  reload(tab)
+  expect text_of(tab, "#lit") != "4 of 4" and text_of(tab, "#best") == "Your best: 18.92 m"
+}
+
+test "it replaces a longer best there too" {
+  set_time_limit(120s)
+  tab = open_game("/?hall=1")
+  click_on(tab, [at(760, 520), at(760, 120), at(760, 620), at(1400, 620)])
+  expect text_of(tab, "#best") == "Your best: 20.92 m"
+  for button in ["Start over", switch] { tab.click(button) }
+  click_on(tab, long_way)
+  for button in ["The Crypt", switch] { tab.click(button) }
+  visit(tab, porch_link)
+  expect text_of(tab, "#best") == "Your best: 18.92 m" and not tab.is_visible("Bring it back")
 }
 
 test "another tab goes on with its own candle until it leaves its hall" {
