@@ -66,6 +66,11 @@ var sounded = @editor.walk.ending
 live records = storage.slot("records", Records(), from_text: Records.from_text)
 pub live best = @records.value.best_in(@level)
 
+// A complete walk has counted by the time that it's put down, so no later change can lose it.
+tested claim if @editor.walk.ending == :complete and not @editor.is_held() {
+  @best is some(best) and best.length <= @editor.walk.burned
+}
+
 pub live room = @level.hall.room
 pub live shown_walk = @watched?.walk else @editor.walk
 pub live wax = @level.hall.wax_of(if @is_watching { :full } else { @editor.candle })

@@ -1,7 +1,9 @@
+import json
 import test_tabs { BrowserTab, css, wait }
 import ./halls/masonry { at }
+import ./planning/draft { Draft }
 import ./player {
-  click_on, drag_through, let_the_bearer_arrive, open_game, point_at, text_of, visit,
+  click_on, drag_through, let_the_bearer_arrive, open_game, point_at, porch_link, text_of, visit,
 }
 import ./rules/geometry { Point }
 
@@ -196,4 +198,34 @@ test "whatever is in hand as a hall is left, the walk that's shown is its best" 
   expect text_of(tab, "#walked") == "0.00 m"
   tab.click("The Porch")
   expect text_of(tab, "#walked, #best") == "13.51 m | Your best: 13.51 m"
+}
+
+type WayIn = button | back | address | bare_address | challenge | bad_walk | bad_hall
+
+// One walk is within the short candle, and the other isn't.
+test "however its hall is opened, a complete kept walk that isn't the best yet becomes it" {
+  set_time_limit(300s)
+  (way_in, is_long) = (each(WayIn.all), each(false, true))
+  marks: List<Point> = if is_long {
+    [at(760, 520), at(760, 220), at(760, 620), at(1400, 620)]
+  } else {
+    [at(541, 384), at(794, 260), at(1334, 614)]
+  }
+
+  tab = open_game()
+  tab.click("The Crypt")
+  tab.store(:local, "walk/The Porch", json.encode(Draft { marks }))
+  match way_in {
+    :button => tab.click("The Porch")
+    :back => tab.back()
+    :address => visit(tab, "/?hall=1")
+    :bare_address => visit(tab, "/")
+    :challenge => visit(tab, porch_link)
+    :bad_walk => visit(tab, "/?hall=1&walk=gold")
+    :bad_hall => visit(tab, "/?hall=9&walk=0-640-520")
+  }
+
+  tab.click("Start over")
+  visit(tab, "/?hall=1")
+  expect text_of(tab, "#best") == if is_long { "Your best: 18.92 m" } else { "Your best: 13.51 m" }
 }

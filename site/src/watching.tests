@@ -113,13 +113,14 @@ test "watching puts down a gesture, and leaving the hall ends it" {
   expect walked(tab) == "5.00 m" and not tab.is_visible("Back to mine")
 }
 
-// Such a walk is left when a best was damaged, or couldn't be saved.
-test "a complete kept walk doesn't become a best because of a rival" {
+// Such a walk is left when a best was damaged, or couldn't be saved. The rival's is shorter.
+test "a complete kept walk becomes the best when a challenge opens its hall, and no rival does" {
   set_time_limit(120s)
   tab = open_game()
-  click_on(tab, [at(541, 384), at(794, 260), at(1400, 660)])
-  tab.store(:local, "records", none)
+  click_on(tab, [at(760, 520), at(760, 220), at(760, 620), at(1400, 620)])
   saved = all_that_is_saved(tab)
+  tab.click("The Crypt")
+  tab.store(:local, "records", none)
   for link in [apse_link, porch_link] {
     visit(tab, link)
     tab.click("Watch theirs")
