@@ -37,6 +37,7 @@ Where the brief was silent, these were decided:
 - A click inside a seat's circle is always that seat's. A press may miss the circle by half its reach, unless a corner is in reach, or it's nearer to the candle, or to the line of a walk that has ended.
 - A corner that Enter has picked up is put down where it is, if the focus leaves the plan or the plan is clicked.
 - A dragged corner is removed if it's dropped within 16 cm of a neighbor, or by a finger within 10 pixels if that's more.
+- The player's own complete walk counts as soon as it's shown and put down, however its hall was opened. A friend's walk never does.
 - The best walk in each hall is saved in the browser. Leaving a hall in the middle of a drag puts it down first.
 - A saved walk is walked again before it's believed. It's as long as it is to walk, whatever length was saved with it. If it doesn't complete the picture, the hall has no best, and any complete walk replaces it.
 - A saved walk that can't be read is left out, and the other halls keep theirs. If the saved text isn't JSON at all, no hall has a best.
@@ -70,7 +71,7 @@ Challenges:
 
 - A link to a best gives a friend the same hall and the same length. It ends like `?hall=1&walk=0-541-384-794-260-1400-660`: the seat, from 0, and then each corner that the player placed. If copying is refused, the link is shown. A best with over 500 corners can't be sent.
 - The sent walk is worked out by the rules. If it completes the picture it's the hall's rival, so a rival always completes its hall, at the length shown. Its route and seat show only while it's watched.
-- Opening, watching or dismissing a rival never changes the player's walks, bests or flames.
+- Opening, watching or dismissing a rival never changes the player's walks. Opening a challenge may improve a best, but only by the player's own complete walk in that hall.
 - With a rival, the line under a complete walk compares the two, by their lengths as shown. Flames still go by the known walk.
 - Each hall keeps its latest rival until Dismiss, which also takes it out of the address. A kept rival is walked again before it's believed, and a damaged one costs nothing else.
 - If storage is full, rivals give up their room to a best, before any kept walk does. A rival that the browser won't save lasts until a reload.
@@ -88,7 +89,7 @@ The short candle:
 - It's off at first, and stays as it's set from hall to hall and through reloads. A saved setting that can't be read means off, and one that the browser won't save lasts until a reload. Another tab goes on with its own candle until it leaves its hall.
 - Switching puts down any gesture, and works the walk out again. It isn't a step to undo, never moves a corner that has been put down, and never loses or worsens a best, a flame or a rival.
 - Each hall has one best and the same flame limits, and a complete walk counts with either candle. A best that's too long for the short candle can still be sent, and burns out when it's brought back.
-- A walk that switching off completes counts at once. If it was left in another hall, it counts when that hall is opened, as does any complete kept walk that's too long for the short candle. A friend's challenge changes no best, so a hall that's opened by one waits for a press on the plan, a switch or leaving.
+- A walk that switching off completes counts at once. If it was left in another hall, it counts when that hall is opened.
 - Links don't carry it. A rival is worked out and watched with the full candle, and the switch does nothing meanwhile.
 - A roomy window shows the switch. On a phone it's below the window, and using it scrolls back to the plan.
 
@@ -132,7 +133,7 @@ Bests, kept walks and challenges:
 - **Separate storage.** Each hall's walk, each hall's rival, the bests and the switch all have different keys, given that no two halls share a title. Saving or forgetting a rival writes only to a rival's key, and saving the switch only to its own. That doesn't stop a new best from taking their room in full storage.
 - **A link's hall.** A hall's number, or a night from 2026-01-01 to the reader's tomorrow, is read back as that same hall or night. Any other night is refused, unless it's the device's own tonight. So is a link with both a hall and a night.
 - **A link's walk.** A walk can be sent exactly when it has at most 500 corners, and is read back with the same seat and corners. A best is always accepted as a rival in its hall, at the same length.
-- **Rivals.** A walk is accepted as a rival exactly when its seat is there and it completes the picture by these rules. That opening a challenge and watching it change nothing of yours is only tested.
+- **Rivals.** A walk is accepted as a rival exactly when its seat is there and it completes the picture by these rules. That a rival never becomes your walk or your best is only tested.
 
 Two rules are checked on every call, and the proof is that the check can't be skipped:
 

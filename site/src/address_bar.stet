@@ -58,12 +58,7 @@ fn is_a_return() -> Bool {
 }
 
 fn arrive_at(address: Address) {
-  is_challenge = @query.walk is not none
-  if router.arrival == :loaded {
-    game.start_in(address, is_challenge: is_challenge)
-  } else {
-    game.enter(address, is_challenge: is_challenge)
-  }
+  if router.arrival == :loaded { game.start_in(address) } else { game.enter(address) }
 }
 
 pub fn choose(address: Address) {

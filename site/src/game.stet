@@ -98,16 +98,16 @@ fn at_the_end(shown: Editor) -> Procession {
   arrived
 }
 
-pub fn enter(next: Address, is_challenge: Bool = false) {
+pub fn enter(next: Address) {
   if next == @address { return }
 
   // The picture may be complete before the pointer has lifted.
   put_down()
-  start_in(next, is_challenge: is_challenge)
+  start_in(next)
 }
 
 // Opens a hall as it's kept. Whatever the page was showing is dropped, and not put down.
-pub fn start_in(next: Address, is_challenge: Bool = false) {
+pub fn start_in(next: Address) {
   @address = next
   @level = match next {
     :hall(number) => levels[number - 1]
@@ -121,8 +121,8 @@ pub fn start_in(next: Address, is_challenge: Bool = false) {
   @fault = none
   show_own_walk()
 
-  // Switching off in another hall may have completed this walk. But no challenge changes a best.
-  if @editor.walk.burned > @level.hall.wax_of(:short) and not is_challenge { note_record() }
+  // Switching off in another hall may have completed this walk, or its best may not have been saved.
+  note_record()
 }
 
 fn show_own_walk() {
