@@ -3,6 +3,9 @@
 
 In a built site, saving the bests also writes a key of Stet's own, which a page test doesn't show.
 """
+import json
+import random
+
 from support import chromium
 
 LINK = "?hall=1&walk=0-541-384-794-260-1400-660"
@@ -60,7 +63,60 @@ def a_first_best_by_a_click(tab):
         tab.expect("#to-beat, #walked", "To beat: 13.52 m | 13.20 m")
 
 
+def draft(marks):
+    return json.dumps({"seat": 0, "marks": [{"x": x, "y": y} for x, y in marks]}, separators=",:")
+
+
+def drawn_storage(rng):
+    """Some walks and rivals, and bests that are missing, sound, damaged or not even JSON."""
+    baptistery = draft([(570, 863), (906, 939), (1017, 132)])
+    bests = '{"bests":{"The Baptistery":{"length":16421,"draft":' + baptistery + "}}}"
+    entries = {"records": rng.choice([None, None, bests, bests.replace("570", "-70"), bests[:-1]])}
+    for key in ["walk/The Nave", "rival/The Nave", "rival/The Porch"]:
+        entries[key] = rng.choice([None, draft([(200, 520)] * rng.randrange(1, 4))])
+
+    return {key: text for key, text in entries.items() if text}
+
+
+def only_a_saved_best_takes_room(tab, rng):
+    """Returns whether the best was saved."""
+    way, room = rng.choice(["click", "switch", "return"]), rng.choice([0, rng.randrange(300)])
+    entries = drawn_storage(rng) | {
+        "walk/The Apse": draft([(430, 520)]),
+        "walk/The Porch": draft(LONG_WAY[:3] if way == "click" else LONG_WAY),
+    } | ({"candle": "short"} if way == "switch" else {})
+    print(way, room, entries)
+    tab.evaluate(f"localStorage.clear(); void Object.assign(localStorage, {json.dumps(entries)})")
+    fill(tab, room)
+
+    # There may be no room for this change, and then the Apse's earlier walk has to stay.
+    tab.visit(f"{site}?hall=4", "The Apse")
+    tab.click_on((530, 520))
+    before = stored(tab)
+    tab.click("The Porch")
+    if way == "click":
+        tab.click_on(LONG_WAY[3])
+    elif way == "switch":
+        tab.click("Short candle")
+
+    is_saved = has_saved_the_best(tab)
+    after = stored(tab)
+    room_left = CAPACITY - size(after) - tab.evaluate("('filler' + localStorage.filler).length")
+    for key, text in before.items():
+        may_be = [text, draft(LONG_WAY)] if key == "walk/The Porch" else [text]
+        if key.startswith(("walk/", "rival/")) and after.get(key) not in may_be:
+            assert is_saved, f"{key} is lost, and the best isn't saved"
+            assert size({key: text}) > room_left, f"{key} is lost, though there's room for it"
+
+    assert is_saved or after.get("records") == before.get("records")
+    return is_saved
+
+
 site = chromium.serve()
 for check in [a_first_best_by_switching, a_first_best_by_a_click]:
     with chromium.open_on_a_desktop(site + LINK) as tab:
         check(tab)
+
+with chromium.open_on_a_desktop(site) as tab:
+    outcomes = [only_a_saved_best_takes_room(tab, random.Random(seed)) for seed in range(30)]
+    assert 5 < sum(outcomes) < 25, "both outcomes have to be tried"
