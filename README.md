@@ -43,7 +43,7 @@ Where the brief was silent, these were decided:
 - A saved walk that can't be read is left out, and the other halls keep theirs. If the saved text isn't JSON at all, no hall has a best.
 - Each hall also keeps the walk in hand, however it ends: its seat and corners after the last finished gesture, Undo, Redo, Start over or Bring it back. On return it's worked out again, and Undo and Redo start empty. Keeping it never loses or worsens a best.
 - A kept walk that can't be read, or names a seat that isn't there, gives a fresh start in that hall, and costs nothing else.
-- If storage is full, kept walks give up their room to a best. A walk that the browser won't save is kept until a reload, with no warning.
+- If storage is full, kept walks and rivals give up their room to a best, but only if it then gets saved. Otherwise the page warns, and they all stay. A walk that the browser won't save is kept until a reload, with no warning.
 - With two tabs, the later change to a hall is the one kept. The other tab goes on showing its own walk until it leaves that hall.
 - Tonight's hall goes by the device's own date, and a night's walk belongs to that date alone. The moon button shows tonight's flames without being opened. At midnight the moon moves on, and a hall that's open stays open but is no longer called tonight's.
 - A phone, either way up, shows the whole plan, the line under it, the four buttons, the figures and the button that leads on, without scrolling, in a window as small as 320 × 450 upright or 568 × 260 on its side. The plan is at least 240 pixels long, and at 844 × 390, 667 × 375 and 390 × 700 at least 360. The flame limits and the best walk are below the window. The hall's lesson is left out of an upright window that's 512 pixels tall or less, and of any that's 304 or less.
@@ -87,7 +87,7 @@ The short candle:
 - A walk with it is the full candle's walk, cut off where the short one ends. The patches are tried at the same places, with no extra try at the cut. So it's complete just when its length is within the short candle, and that's the length of its best and its link too.
 - Wax left counts down from it, and the line under the plan says when it's the short candle that's out.
 - It's off at first, and stays as it's set from hall to hall and through reloads. A saved setting that can't be read means off, and one that the browser won't save lasts until a reload. Another tab goes on with its own candle until it leaves its hall.
-- Switching puts down any gesture, and works the walk out again. It isn't a step to undo, never moves a corner that has been put down, and never loses or worsens a best, a flame or a rival.
+- Switching puts down any gesture, and works the walk out again. It isn't a step to undo, never moves a corner that has been put down, and never loses or worsens a best or a flame. It never loses a rival either, unless that gives up its room to the best that switching earns.
 - Each hall has one best and the same flame limits, and a complete walk counts with either candle. A best that's too long for the short candle can still be sent, and burns out when it's brought back.
 - A walk that switching off completes counts at once. If it was left in another hall, it counts when that hall is opened.
 - Links don't carry it. A rival is worked out and watched with the full candle, and the switch does nothing meanwhile.
@@ -171,6 +171,7 @@ The sounds are played in the tests, but nothing checks what they sound like.
 | paint/ | Canvas drawing, which knows nothing of the page's state |
 | records.stet | The saved best walks |
 | kept.stet | The walk that was left in each hall, its rival, and which candle is chosen |
+| snapshot.stet | Puts storage back as it was, after a best couldn't be saved |
 | candle_proofs.stet | What the choice of candle can change, and what it can't |
 | links.stet, rival.stet | How a link names a hall and holds a walk, and what makes that a rival. challenge_proofs.stet joins them up |
 | nights.stet | Today's date, and the nights' halls, which the calendar makes in a worker |

@@ -121,7 +121,8 @@ pub fn start_in(next: Address) {
   @fault = none
   show_own_walk()
 
-  // Switching off in another hall may have completed this walk, or its best may not have been saved.
+  // Switching off in another hall may have completed this walk, or its best may not have been
+  // saved.
   note_record()
 }
 
@@ -238,8 +239,8 @@ pub fn switch_candle() {
   // What's in hand is finished, and may count, with the candle that it was drawn by.
   put_down()
   other: Candle = if @editor.candle == :full { :short } else { :full }
-  play(editor => editor.switch_to(other))
   kept.keep_candle(other)
+  play(editor => editor.switch_to(other))
   @replayed = none
   @fault = none
 }
@@ -256,12 +257,10 @@ fn note_record() {
   if @editor.walk.ending != :complete { return }
   if not @records.value.is_beaten_by(@level, @editor.walk.burned) { return }
   (played, drawn) = (@level, @editor.draft)
-  @records.change(it => it.note(played, drawn))
-
-  // The kept walks and rivals may have taken the room that a best needs.
-  if @records.has_failed {
-    kept.make_room_for(() => @records.change(it => it.note(played, drawn)))
-  }
+  kept.save_with_priority(() => {
+    @records.change(it => it.note(played, drawn))
+    not @records.has_failed
+  })
 }
 
 pub fn flames_in(other: Level) -> Flames {

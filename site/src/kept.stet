@@ -5,6 +5,7 @@ import ./halls/levels { Level }
 import ./planning/draft { Draft }
 import ./rival { Rival }
 import ./rules/hall { Candle }
+import ./snapshot
 
 const walk_prefix = "walk/"
 const rival_prefix = "rival/"
@@ -78,22 +79,42 @@ fn save(key: Str, text: Str?) {
   }
 }
 
-// Takes all that's kept here out of storage while something else is saved, and puts back what still
-// fits. The candle goes back first, and then the player's own walks.
-pub fn make_room_for(save_it: fn()) {
-  var taken = Map<Text, Text>()
+// Saves something else, for which all that's kept here gives up its room if it has to. What still
+// fits is put back, and that's everything if the save fails even then.
+pub fn save_with_priority(try_to_save: fn() -> Bool) {
+  before = snapshot.now()
+  if try_to_save() { return }
+  taken = take_out_all()
+
+  // A save that fails may have written other keys first, in the room that was made for it.
+  if not try_to_save() and before is some(earlier) {
+    earlier.restore() catch e { Log.line("couldn't undo a failed save: {e}") }
+  }
+
+  for entry in taken {
+    if not Storage.set(:local, entry.key, entry.stored) {
+      @unsaved[entry.key] = Unsaved { text: entry.latest, in_place_of: none }
+    }
+  }
+}
+
+// The latest text isn't the stored one if there was no room for it.
+data Taken { key: Text, stored: Text?, latest: Text? }
+
+// They're in the order that they go back: the candle, the player's own walks, and then the rivals.
+fn take_out_all() -> List<Taken> {
+  var taken = List<Taken>()
   keys = Storage.keys(:local)
   for key in keys.filter(it => it == candle_key)
       + keys.filter(it => it.starts_with(walk_prefix))
       + keys.filter(it => it.starts_with(rival_prefix)) {
-    text = latest(key) else continue
+    entry = Taken { key, stored: Storage.get(:local, key), latest: latest(key) }
 
     // A browser that refuses even this has no room to give, and wouldn't take the walk back.
     if not Storage.set(:local, key, "") { continue }
     _ = Storage.set(:local, key, none)
-    taken[key] = text
+    taken.push(entry)
   }
 
-  save_it()
-  for key, text in taken { save(key, text) }
+  taken
 }
