@@ -164,3 +164,19 @@ test "kept walks give up as much room as a best needs" {
   expect text_of(tab, "#walked, #best") == "13.52 m | Your best: 13.52 m"
   check_the_apse(tab)
 }
+
+test "the page warns of each best that it can't save, even once a warning has been dismissed" {
+  set_time_limit(120s)
+  tab = open_game()
+  tab.set_storage_full(true)
+  click_on(tab, [at(760, 520), at(760, 220), at(760, 620), at(1400, 620)])
+  expect warning_count(tab) == 1
+  for button in ["Dismiss", "Start over"] { tab.click(button) }
+  expect warning_count(tab) == 0
+  click_on(tab, complete_walk)
+  expect text_of(tab, "#best") == "Your best: 13.52 m" and warning_count(tab) == 1
+}
+
+fn warning_count(tab: BrowserTab) -> Int {
+  text_of(tab, "body").split_text("couldn't be saved on this device").list().size - 1
+}
