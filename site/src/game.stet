@@ -1,6 +1,7 @@
 // The state of play, and the things that a player can do to it.
 import storage
 import time { Date }
+import widgets/toasts
 import ./chimes
 import ./halls/levels { Level, levels }
 import ./halls/masonry
@@ -19,6 +20,7 @@ import ./rules/hall { Candle }
 import ./rules/rating { Flames }
 import ./rules/room { Room }
 import ./vector { Vector }
+import ./words
 
 pub var address = Address.hall(1)
 pub var level = levels[0]
@@ -257,10 +259,16 @@ fn note_record() {
   if @editor.walk.ending != :complete { return }
   if not @records.value.is_beaten_by(@level, @editor.walk.burned) { return }
   (played, drawn) = (@level, @editor.draft)
+  had_failed = @records.has_failed
   kept.save_with_priority(() => {
     @records.change(it => it.note(played, drawn))
     not @records.has_failed
   })
+
+  // The slot's own notice is only for the first failure of a run, and may have been dismissed.
+  if had_failed and @records.has_failed {
+    toasts.show(words.unsaved_again, kind: :warning, duration: 10s)
+  }
 }
 
 pub fn flames_in(other: Level) -> Flames {

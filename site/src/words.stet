@@ -53,6 +53,7 @@ pub fn against_the_rival(length: Int, to_beat: Int) -> Text {
 }
 
 pub const watching = "This is the rival's walk. Yours is as you left it."
+pub const unsaved_again = "This best couldn't be saved on this device either."
 pub const copied = "Link copied. Send it to a friend."
 pub const too_long_to_send = "Your best has over {links.most_corners} corners, so it can't be sent."
 
