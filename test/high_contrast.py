@@ -66,9 +66,38 @@ def one_flame_in_the_porch(tab):
     expect(set(flames(tab, ".month")), {""})
 
 
+def every_count_in_every_place(tab):
+    """Each number of flames, on the open hall's button and on a closed one, and in the limits."""
+    walks = [[], LONG_WAY, [(620, 450), (760, 220), (1400, 620)],
+             [(541, 384), (794, 260), (1400, 660)]]
+    for earned, walk in enumerate(walks):
+        tab.click_on(*walk)
+        tab.click("Start over")
+        expect(flames(tab, ".score"), [("#" if n <= earned else "o") * n for n in [1, 2, 3]])
+        for hall in ["The Crypt", "The Porch"]:
+            tab.click(hall)
+            expect(flames(tab, "nav"), ["#" * earned] + [""] * 7)
+
+    tab.visit(f"{site}?night=2026-01-12", "Glints")
+    tab.click_on((1193, 473), (1405, 438))
+    for night in ["January 13, 2026", "January 12, 2026"]:
+        tab.click("Nights")
+        expect(flames(tab, ".month"), [""] * 11 + ["###"] + [""] * 19)
+        tab.click(night)
+
+
+def the_flame_goes_out_with_the_wax(tab):
+    expect(candle(tab), [True, True])
+    tab.click_on((1140, 520), (240, 500), (1140, 460))
+    tab.expect("#wax-left", "0.00 m")
+    tab.evaluate("Promise.all(document.getAnimations().map(it => it.finished)).then(() => {})")
+    expect(ink(tab, ".gauge", ".flame"), [[0, 0]])
+
+
 site = chromium.serve()
 for scheme in ["dark", "light"]:
-    for check in [one_flame_in_the_porch]:
+    for check in [one_flame_in_the_porch, every_count_in_every_place,
+                  the_flame_goes_out_with_the_wax]:
         with chromium.open_on_a_desktop(f"{site}?hall=1") as tab:
             tab.call("Emulation.setEmulatedMedia", features=[
                 {"name": "forced-colors", "value": "active"},
