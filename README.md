@@ -49,6 +49,7 @@ Where the brief was silent, these were decided:
 - A phone, either way up, shows the whole plan, the line under it, the four buttons, the figures and the button that leads on, without scrolling, in a window as small as 320 × 450 upright or 568 × 260 on its side. The plan is at least 240 pixels long, and at 844 × 390, 667 × 375 and 390 × 700 at least 360. The flame limits and the best walk are below the window. The hall's lesson is left out of an upright window that's 512 pixels tall or less, and of any that's 304 or less.
 - A roomy window shows the buttons' words, the flame limits and the best walk too. That's an upright one from 737 pixels wide, or any from 993 × 481. At 768 × 1024 and 1366 × 600, the plan is at least 700 pixels long.
 - With text at 150%, at 390 × 800, nothing overlaps, spills or runs off the side. The figures and each set of buttons get a row of their own, and the plan is at least 240 pixels long.
+- In high contrast, dark or light, a hall or a night shows just the flames that it has earned. A limit's flames are solid if it's met and hollow if it isn't, and the candle has its wax and its flame.
 
 While Known walk is shown:
 

@@ -38,6 +38,10 @@ h2 { flex: 1; margin: 0 0 0 0.3rem; color: var(--gold); font-size: min(1.3rem, 6
 .month button[aria-current] { border-color: var(--gold); background: #f2c46d1c; color: var(--gold); }
 .month button > :global(.flames) { font-size: min(0.6rem, 2.8vw); }
 
+@media (forced-colors: active) {
+  .month button[aria-current] { border-color: Highlight; background: Highlight; color: HighlightText; }
+}
+
 /* On a phone on its side, a night's flames go beside its number. */
 @media (max-height: 22rem) {
   .month button { grid-template: auto / 1.2rem 2.1rem; align-items: center; font-size: 0.95rem; }

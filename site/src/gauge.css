@@ -46,6 +46,10 @@ dd { margin: 0; font: 1.3rem var(--font-heading); font-variant-numeric: lining-n
   100% { transform: rotate(-1deg) scaleY(0.94); }
 }
 
+@media (forced-colors: active) {
+  .wax, .flame { background: CanvasText; }
+}
+
 @media (prefers-reduced-motion: reduce) {
   .flame { animation: none; }
 }

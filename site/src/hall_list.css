@@ -19,6 +19,10 @@ button:hover { border-color: var(--dim); }
 button[aria-current] { border-color: var(--gold); background: #f2c46d1c; color: var(--gold); }
 button > :global(.flames) { font-size: 0.55rem; }
 
+@media (forced-colors: active) {
+  button[aria-current] { border-color: Highlight; background: Highlight; color: HighlightText; }
+}
+
 @media (max-width: 46rem) {
   nav { order: 1; width: 100%; gap: 0.2rem; }
   button { flex: 1; width: auto; min-width: 0; height: 2.4rem; }
