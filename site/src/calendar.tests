@@ -103,3 +103,17 @@ test "the keys move through the calendar, stop at its ends, and don't reach the 
   tab.press("enter")
   expect text_of(tab, "h2") == "The Hall of 2026-01-01"
 }
+
+test "a month button can be pressed again and again by key" {
+  set_time_limit(120s)
+  tab = open_game("/?night=2026-03-10")
+  tab.click("Nights")
+  tab.focus("Next month")
+  for _ in 0..2 { tab.press("space") }
+  expect month_shown(tab) == "May 2026" and tab.is_focused("Next month")
+  tab.focus("Previous month")
+  for _ in 0..4 { tab.press("enter") }
+  expect month_shown(tab) == "January 2026"
+  for _ in 0..3 { tab.press("enter") }
+  expect text_of(tab, "h2") == "The Hall of 2026-03-10 | January 2026"
+}
