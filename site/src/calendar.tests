@@ -117,3 +117,29 @@ test "a month button can be pressed again and again by key" {
   for _ in 0..3 { tab.press("enter") }
   expect text_of(tab, "h2") == "The Hall of 2026-03-10 | January 2026"
 }
+
+// The calendar has 15 months, so each run goes past an end. Some come back to the month that it
+// opened at.
+test "no run of presses on a month button opens a night, and an enabled one keeps the focus" {
+  set_time_limit(300s)
+  (opened_at, key) = (each("2026-01-31", "2026-08-15", "2027-03-01"), each("enter", "space"))
+  tab = open_game("/?night={opened_at}")
+  click_on(tab, [at(800, 520)])
+  tab.click("Nights")
+  for button in ["Next month", "Previous month", "Next month"] {
+    if tab.is_disabled(button) { continue }
+    tab.focus(button)
+    for _ in 0..17 {
+      (month, was_enabled) = (month_shown(tab), tab.is_enabled(button))
+      tab.press(key)
+      expect tab.count(css("dialog")) == 1 and (month_shown(tab) != month) == was_enabled
+      expect tab.is_focused(button) or tab.is_disabled(button)
+    }
+  }
+
+  // The keys still lead from there to the nights, and out.
+  tab.press("left")
+  expect tab.is_focused("February 28, 2027")
+  tab.press("escape")
+  expect tab.address() == "/?night={opened_at}" and tab.is_enabled("Undo")
+}
