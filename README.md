@@ -66,6 +66,7 @@ Addresses and nights:
 - A bare address opens the first hall that has no best. Once a hall is chosen, the address that's left behind names just the hall that it showed, so Back returns there, and doesn't bring back a rival that has been dismissed.
 - The calendar offers each night from 2026-01-01 to tonight, with the flames of its best, and opens at the night that's being played, or else at tonight. An address may also name tomorrow.
 - In the calendar, the arrow keys move by a day or a week, Page Up and Page Down by a month, and Home and End to the month's ends. Weeks start on Monday.
+- A month button keeps the focus while it's enabled. At the calendar's ends it passes the focus to the month's name, so pressing on never opens a night.
 - Even a fully played month opens, and answers a press, within half a second. Its flames may follow.
 
 Challenges:

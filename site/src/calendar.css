@@ -14,6 +14,7 @@
 header { display: flex; align-items: center; gap: 0; margin: 0; }
 header button { flex: none; margin: 0; width: min(2.5rem, 12vw); height: min(2.5rem, 13dvh); min-width: 0; min-height: 0; }
 h2 { flex: 1; margin: 0 0 0 0.3rem; color: var(--gold); font-size: min(1.3rem, 6vw); }
+h2:focus-visible { border-radius: 0.2rem; outline: 2px solid var(--ring); }
 
 .month { display: grid; grid-template: auto repeat(6, minmax(0, 1fr)) / repeat(7, minmax(0, 1fr)); gap: 2px; margin: 0; }
 .month > span { color: var(--dim); font-size: 0.75rem; text-align: center; }

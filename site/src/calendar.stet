@@ -49,6 +49,9 @@ pub view Calendar(on.close) {
   live has_earlier = @month.first_day() > first_night
   live has_later = @month.last_day() < nights.today
 
+  // With `autofocus`, each month's night would take the focus from the button that turned to it.
+  task start_at_the_cursor { Window.focus("night-{@cursor}") }
+
   task find_flames {
     restart on @played
 
@@ -58,8 +61,9 @@ pub view Calendar(on.close) {
   fn turn(months: Int) {
     @cursor = within_the_calendar(@cursor.plus_months(months) else return, nights.today)
 
-    // The button that was pressed can't keep the focus once it's disabled.
-    if not (if months < 0 { @has_earlier } else { @has_later }) { Window.focus("night-{@cursor}") }
+    // The button can't keep the focus once it's disabled. On the heading, another press does
+    // nothing.
+    if not (if months < 0 { @has_earlier } else { @has_later }) { Window.focus("month-name") }
   }
 
   fn use_key(event: KeyEvent) {
@@ -76,7 +80,9 @@ pub view Calendar(on.close) {
     on.keydown={use_key(event)}
   >
     <header>
-      <h2 aria-live="polite">"{month_name(@cursor)} {@cursor.year}"</h2>
+      <h2 id="month-name" tabindex="-1" aria-live="polite">
+        "{month_name(@cursor)} {@cursor.year}"
+      </h2>
       <button
         class="ghost icon"
         aria-label="Previous month"
@@ -133,7 +139,6 @@ view Night(date: Date, has_cursor: Bool, on.click) {
     aria-description={@flames.map(count => count.with_noun("flame"))}
     aria-current={if game.address == :night(date) { "true" }}
     tabindex={if has_cursor { 0 } else { -1 }}
-    autofocus={has_cursor}
     disabled={date > nights.today}
     on.click={on.click()}
   >

@@ -25,7 +25,7 @@ test "the calendar goes from January 2026 to tonight" {
   expect tab.is_enabled("March 1, 2027") and tab.count(css(".month button:disabled")) == 30
   for _ in 0..14 { tab.click("Previous month") }
   expect month_shown(tab) == "January 2026" and tab.is_disabled("Previous month")
-  expect tab.is_focused("January 1, 2026")
+  expect tab.is_focused(css("dialog h2"))
 
   // It was a Thursday.
   (first, thursday) =
@@ -124,7 +124,8 @@ test "no run of presses on a month button opens a night, and an enabled one keep
   set_time_limit(300s)
   (opened_at, key) = (each("2026-01-31", "2026-08-15", "2027-03-01"), each("enter", "space"))
   tab = open_game("/?night={opened_at}")
-  click_on(tab, [at(800, 520)])
+  click_on(tab, [at(700, 400)])
+  expect tab.is_enabled("Undo")
   tab.click("Nights")
   for button in ["Next month", "Previous month", "Next month"] {
     if tab.is_disabled(button) { continue }
