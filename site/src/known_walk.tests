@@ -121,6 +121,24 @@ test "Enter goes to a dot too" {
   expect text_of(tab, "#walked") == "4.24 m"
 }
 
+// The mouse is 19 cm from the dot at (541, 384), and reaches over 20 cm here.
+test "with the mouse at rest, Enter goes where the ring is" {
+  set_time_limit(120s)
+  tab = open_game()
+  tab.resize(1280, 800)
+  for length in ["4.24 m", "4.42 m"] {
+    tab.click("Known walk")
+    tab.focus(css("#plan"))
+    point_at(tab, at(560, 384))
+    wait(400ms)
+    expect (color_at(tab, at(541, 375)).b > 150) == (length == "4.24 m")
+    tab.press("enter")
+    let_the_bearer_arrive()
+    expect text_of(tab, "#walked") == length
+    tab.click("Start over")
+  }
+}
+
 test "a corner that's on a dot can be dragged 4 pixels off it" {
   set_time_limit(120s)
   tab = open_game()
