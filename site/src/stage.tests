@@ -1,3 +1,5 @@
+import math { tau }
+import random
 import test_tabs { BrowserTab, css, wait }
 import ./halls/masonry { at }
 import ./player {
@@ -67,6 +69,68 @@ test "however a corner is put down, it stays where it is, and only Enter walks b
     :floor => if is_moved { "2.64 m" } else { "2.40 m" }
     :second_enter if not is_moved => "2.00 m"
     else => if is_moved { "1.64 m" } else { "1.40 m" }
+  }
+}
+
+fn kept_in_the_apse(tab: BrowserTab) -> Text? { tab.stored(:local, "walk/The Apse") }
+
+// Gives what some steps leave in the Apse, and then undoes them.
+fn left_by(tab: BrowserTab, steps: fn()) -> Text? {
+  before = kept_in_the_apse(tab)
+  steps()
+  after = kept_in_the_apse(tab)
+  if after != before { tab.press("ctrl+z") }
+  after
+}
+
+// The ring is drawn for a click. The mouse reaches further than the keys in the small window, and
+// less far in the large one.
+test "wherever the mouse rests, Enter takes hold of what a click would, and leaves the same" {
+  set_time_limit(300s)
+  (width, height) = each((1000, 700), (2200, 1300))
+  (dot, corner, seat) = (at(114, 272), at(430, 520), at(1250, 520))
+  tab = open_game("/?hall=4")
+  tab.resize(width, height)
+  tab.click("Known walk")
+  click_on(tab, [corner, at(430, 420)])
+  drawn = kept_in_the_apse(tab)
+  var rng = random.new(width)
+  for (near, radius) in [(dot, 0.0), (corner, 0.0), (seat, 26.0)] {
+    for miss in 1..=32 by 3 {
+      away = vector.polar(tau * rng.float(), radius + F64(miss))
+      point_at(tab, vector.nearest_point(vector.of(near) + away))
+      picks_up = near == corner and tab.count(css("#plan.can-grab")) == 1
+      by_click = left_by(tab, () => {
+        tab.pointer_down()
+        tab.pointer_up()
+      })
+
+      by_key = left_by(tab, () => {
+        tab.press("enter")
+        if picks_up {
+          expect kept_in_the_apse(tab) == drawn
+          tab.press("enter")
+        }
+      })
+
+      expect by_key == by_click
+    }
+  }
+}
+
+// The arrow moves the aim 20 cm, to 14 or 16 cm from the dot at (541, 384).
+test "after an arrow key, Enter reaches 15 cm, however far the mouse did" {
+  set_time_limit(240s)
+  (width, height) = each((1000, 700), (2200, 1300))
+  tab = open_game()
+  tab.resize(width, height)
+  tab.click("Known walk")
+  tab.focus(css("#plan"))
+  for (x, length) in [(575, "4.24 m"), (577, "4.39 m")] {
+    point_at(tab, at(x, 384))
+    for key in ["left", "enter"] { tab.press(key) }
+    expect walked(tab) == length
+    tab.press("r")
   }
 }
 
