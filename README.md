@@ -35,6 +35,7 @@ Where the brief was silent, these were decided:
 - A complete walk earns one flame, one within 10% of the known walk earns two, and one within 2% earns three.
 - A press, by finger or mouse, that never strays more than 3 pixels leaves just what a still press there leaves. Once it has gone further it's a drag, even if it comes back, so a corner can be nudged.
 - A click inside a seat's circle is always that seat's. A press may miss the circle by half its reach, unless a corner is in reach, or it's nearer to the candle, or to the line of a walk that has ended.
+- Enter acts on what the aiming ring shows. While the mouse is aiming it has the mouse's reach, and after an arrow key 15 cm.
 - A corner that Enter has picked up is put down where it is, if the focus leaves the plan or the plan is clicked.
 - A dragged corner is removed if it's dropped within 16 cm of a neighbor, or by a finger within 10 pixels if that's more.
 - The player's own complete walk counts as soon as it's shown and put down, however its hall was opened. A friend's walk never does.
@@ -53,7 +54,7 @@ Where the brief was silent, these were decided:
 
 While Known walk is shown:
 
-- A click, a tap or Enter that would add to the walk goes to exactly the dot that's in reach. Reach is 13 pixels for a mouse, 22 for a finger and 15 cm for the keys, as it is for a corner. A drag draws or moves a corner as usual.
+- A click, a tap or Enter that would add to the walk goes to exactly the dot that's in reach. Reach is 13 pixels for a mouse, 22 for a finger and 15 cm after an arrow key, as it is for a corner. A drag draws or moves a corner as usual.
 - Of several dots in reach, it takes the earliest that the walk doesn't turn at yet, or else the nearest.
 - A dot in reach wins over a seat, unless the press is inside that seat's own circle.
 - Enter on an earlier corner picks it up as usual, even beside a dot. A second Enter, without moving, goes to the dot.

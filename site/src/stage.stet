@@ -114,12 +114,14 @@ fn use_key(event: KeyEvent) {
   }
 }
 
-fn key_place() -> Vector {
-  @cursor?.place else vector.of(game.editor.draft.tip(game.level.hall))
+// The keys go on from the ring, whichever hand put it there, or else from the end of the walk.
+fn key_cursor() -> Cursor {
+  @cursor else Cursor { place: vector.of(game.editor.draft.tip(game.level.hall)), reach: key_reach }
 }
 
 fn nudge(step: Vector) {
-  place = vector.of(vector.nearest_point(key_place() + painted_viewport().plan_direction(step)))
+  place =
+    vector.of(vector.nearest_point(key_cursor().place + painted_viewport().plan_direction(step)))
   @cursor = Cursor { place, reach: key_reach }
   game.drag_by_key(place)
 }
@@ -127,7 +129,7 @@ fn nudge(step: Vector) {
 // This is a whole click, except on a mark, which stays in hand until the key is pressed again.
 fn click_by_key() {
   if game.editor.is_held() { return game.release() }
-  game.press(key_place(), key_reach)
+  game.press(key_cursor().place, key_cursor().reach)
   if game.editor.held_mark() is none { game.release() }
 }
 
