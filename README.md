@@ -86,7 +86,7 @@ Challenges:
 
 The short candle:
 
-- **For the owner to decide:** it has a fifth less wax, except where that would break rule 4. In the Rotunda, the Cistern and the Throne Room, a fifth less (14.40, 22.80 and 18.80 m) is too little for the known walk. There it's as long as that walk is shown to be: 14.91, 23.79 and 20.10 m.
+- It has a fifth less wax, except where that would break rule 4. In the Rotunda, the Cistern and the Throne Room, a fifth less (14.40, 22.80 and 18.80 m) is too little for the known walk. There it's as long as that walk is shown to be: 14.91, 23.79 and 20.10 m.
 - A walk with it is the full candle's walk, cut off where the short one ends. The patches are tried at the same places, with no extra try at the cut. So it's complete just when its length is within the short candle, and that's the length of its best and its link too.
 - Wax left counts down from it, and the line under the plan says when it's the short candle that's out.
 - It's off at first, and stays as it's set from hall to hall and through reloads. A saved setting that can't be read means off, and one that the browser won't save lasts until a reload. Another tab goes on with its own candle until it leaves its hall.
@@ -96,11 +96,19 @@ The short candle:
 - Links don't carry it. A rival is worked out and watched with the full candle, and the switch does nothing meanwhile.
 - A roomy window shows the switch. On a phone it's below the window, and using it scrolls back to the plan.
 
+## Known limits
+
+- After the browser's graphics restart, the floor and the picture are missing until a reload.
+- On a few nights, a patch glints along a hairline that isn't drawn.
+- Reopening an old link, or reloading it, makes its walk the latest rival again.
+- The line under the plan reports a hidden patch ahead of a candle that's out.
+- A double click on a night also clicks its plan.
+
 ## What's proved
 
 The four rules are in site/src/rules. They use whole centimeters, so the proofs are about the very arithmetic that runs. A proof says nothing about a call that panics.
 
-**The proofs cover the rules, and not the page that uses them.** It's only tested that the page hands them the right things, offers every complete walk as a best, shows their answers, and saves and reads back bests, walks, rivals and the switch. So no proof says that your work can't be lost, and REVIEWS.md has three ways in which it can.
+**The proofs cover the rules, and not the page that uses them.** It's only tested that the page hands them the right things, offers every complete walk as a best, shows their answers, and saves and reads back bests, walks, rivals and the switch. So no proof says that your work can't be lost.
 
 Below, a *leg* is a straight part of a walk, and a *footfall* is a place where the candle is tried against the patches.
 
@@ -145,13 +153,16 @@ Two rules are checked on every call, and the proof is that the check can't be sk
 
 ## What's only tested
 
-- That the wedges are drawn where the rule says, to within 4 cm, and that the rule agrees with plain trigonometry.
+- That the wedges are drawn where the rule says, to within 4 cm, apart from the hairlines above, and that the rule agrees with plain trigonometry.
 - That the rooms are convex, so that walls hide nothing, and that a way around the columns is always found.
 - That a hall is found for each night, on a sample of dates. The search for its known route isn't sure to find the shortest. Making that hall uses floating point, which Stet's docs say has the same bits on every machine. No browser but Chromium has been compared.
 - That a known walk doesn't end before its last dot, or have the same dot twice in a row, in the eight halls and on a sample of nights. Those tests click the dots, with presses that miss and slip.
-- That the page gives the rules the right things: the hall that's shown, its dots, the reach, whether a move is a slip, which way the plan lies, and each complete walk to offer as a best. The page tests check after every event that the editor's hall is the one that's shown, and that every finished change has been passed on to be kept.
+- That the page gives the rules the right things: the hall that's shown, its dots, the reach, whether a move is a slip, which way the plan lies, and each complete walk to offer as a best. The page tests check after every event that the editor's hall is the one that's shown, that every finished change has been passed on to be kept, and that the best is no longer than a complete walk that's put down.
 - That a hall gives back the walk that was left in it, and that this costs no best, with damage, two tabs and full storage.
-- That the address, Back and Forward, the calendar and its keys open the right hall, and that only tonight's is called tonight's.
+- That only a best that's saved takes the room of a walk or a rival. test/full_storage.py tries 30 drawn cases in the built site.
+- That moving between halls and pages loses no walk, rival or candle. test/back_and_forward.py takes steps at random, with the browser's back/forward cache and without it.
+- That the address, Back and Forward, the calendar and its keys open the right hall, that no run of presses on a month button opens one, and that only tonight's is called tonight's.
+- That Enter does what a click would, wherever the mouse rests near a dot, a corner or a seat.
 - That a rival is kept, compared, watched and dismissed as above, with damage, two tabs and full storage. The page tests check after every event that it belongs to the hall that's shown, and that nothing is held while it's watched.
 - That the switch and S work as above: the figures and the line, a gesture in hand, a walk left in another hall, watching, damage, two tabs and full storage. That no night needs more than four fifths of its wax, on a sample of dates.
 - That a fully played month answers in half a second. test/full_month.py times the page's own thread, with 31 bests of 500 corners, and test/refused_copy.py tries a browser that won't copy.
@@ -159,6 +170,7 @@ Two rules are checked on every call, and the proof is that the check can't be sk
 - The roomy layouts: every hall at 768 × 1024 and 1366 × 600, and the Porch at 46 sizes.
 - With a rival: the eight halls and one night at eight sizes, and the Porch and that night at 69 more. The calendar, at 12 sizes. The short candle's line, in the Porch at seven.
 - Text at 150%, in every hall, with a rival and in the calendar, at 390 × 800 alone. A page test can't enlarge text, so test/larger_text.py does.
+- The flames and the candle in high contrast. test/high_contrast.py reads their pixels, in Chromium's emulation of both schemes.
 - What each other gesture does to a walk, and the pointer, touch, the keys, Undo, saving, two tabs, the figures, the bearer's pace and the drawing, by tests that read them back.
 
 The sounds are played in the tests, but nothing checks what they sound like.

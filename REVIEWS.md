@@ -1,5 +1,7 @@
 # Reviews
 
+These say what was found at the time. Bugs 1, 2, 3, 5 and 6 have since been fixed. The owner has accepted bugs 4 and 7, and all that was left to decide, as README.md has them.
+
 ## 2027-01-09, at c03404d
 
 Three bugs, each seen in the built site in Chromium. Places are in the plan's centimeters. Each case starts at `?hall=1` with nothing saved, at 1280 × 800 with a mouse. The *long way* is clicks on (760, 520), (760, 220), (760, 620) and (1400, 620). The *link* is `?hall=1&walk=0-541-384-794-260-1400-660`, and it's opened in the same tab, as when it's pasted into the address bar.
