@@ -34,6 +34,9 @@ INK = """async (png, frame, selector) => {
 
 
 def ink(tab, holder, parts):
+    # The plan shows through the calendar as it fades in, and the candle's flame fades out.
+    tab.evaluate(f"""Promise.allSettled(document.getAnimations()
+      .filter(it => it.effect.target.matches('dialog, {holder} *')).map(it => it.finished))""")
     box = tab.evaluate(f"document.querySelector('{holder}').getBoundingClientRect().toJSON()")
     frame = {"x": int(box["x"]) - 4, "y": int(box["y"]) - 4, "scale": 4,
              "width": int(box["width"]) + 8, "height": int(box["height"]) + 8}
@@ -90,7 +93,6 @@ def the_flame_goes_out_with_the_wax(tab):
     expect(candle(tab), [True, True])
     tab.click_on((1140, 520), (240, 500), (1140, 460))
     tab.expect("#wax-left", "0.00 m")
-    tab.evaluate("Promise.all(document.getAnimations().map(it => it.finished)).then(() => {})")
     expect(ink(tab, ".gauge", ".flame"), [[0, 0]])
 
 
