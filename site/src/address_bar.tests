@@ -2,10 +2,9 @@ import clock { FakeClock }
 import test_tabs { BrowserTab, css, wait }
 import ./halls/masonry { at }
 import ./player { click_on, open_game, point_at, reload, text_of, visit, walked }
+import ./samples { near_way, past_nights_way }
 
 with test_tabs
-
-const complete_walk = [at(541, 384), at(794, 260), at(1400, 660)]
 
 test "choosing a hall puts it in the address, and Back and Forward change halls" {
   set_time_limit(120s)
@@ -28,7 +27,7 @@ test "choosing a hall puts it in the address, and Back and Forward change halls"
 test "Back returns to a hall that a bare address opened, even once it's finished" {
   set_time_limit(120s)
   tab = open_game()
-  click_on(tab, complete_walk)
+  click_on(tab, near_way)
   expect tab.address() == "/"
   tab.click("Next hall")
   expect tab.address() == "/?hall=2"
@@ -74,7 +73,7 @@ test "a link that names no hall on offer opens as a bare address does, and says 
     expect text_of(tab, "h2, .progress.is-trouble") == "The Porch | {sentence}"
   }
 
-  click_on(tab, complete_walk)
+  click_on(tab, near_way)
   expect text_of(tab, ".progress").starts_with("Complete")
   visit(tab, "/?hall=9")
   expect text_of(tab, "h2, .progress") == "The Baptistery | {links[0].1}"
@@ -98,7 +97,7 @@ test "at midnight, the hall that's open stops being tonight's"
     with Clock = FakeClock { ms: 1_802_649_570_000 } {
   set_time_limit(120s)
   tab = open_game("/?night=2027-02-14")
-  click_on(tab, [at(1138, 819), at(1379, 692), at(493, 444), at(186, 450)])
+  click_on(tab, past_nights_way)
   expect how_it_is_named(tab) == "Tonight's Rose | 1" and tab.count(css("nav .is-lit")) == 3
   tab.hide()
   wait(1m)

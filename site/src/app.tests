@@ -3,6 +3,7 @@ import ./halls/masonry { at }
 import ./player {
   click_on, color_at, drag_through, let_the_bearer_arrive, open_game, point_at, text_of,
 }
+import ./samples { known_way }
 
 with test_tabs
 
@@ -79,7 +80,7 @@ test "the known walk shows on request, and is put away in the next hall" {
 test "a replay walks slowly from the door, and a change to the walk ends it" {
   set_time_limit(120s)
   tab = open_game()
-  click_on(tab, [at(541, 384), at(794, 260), at(1334, 614)])
+  click_on(tab, known_way)
   tab.click("Watch again")
   wait(2s)
   expect text_of(tab, "#lit") == "1 of 4"

@@ -3,8 +3,9 @@ import test_tabs { BrowserTab, becomes_true, css, open_blank_tab, wait }
 import ./halls/masonry { at }
 import ./halls/nightly
 import ./planning/draft { Draft }
-import ./player { click_on, open_game, reload, text_of, visit }
+import ./player { click_on, open_game, reload, text_of }
 import ./records { Records }
+import ./samples { past_nights_way }
 
 with test_tabs
 
@@ -43,7 +44,7 @@ test "a past night keeps its walk and has its own flames, which aren't the moon'
   tab.click("February 14, 2027")
   expect tab.address() == "/?night=2027-02-14"
     and text_of(tab, "#lit, #wax-left") == "0 of 9 | 23.50 m"
-  click_on(tab, [at(1138, 819), at(1379, 692), at(493, 444), at(186, 450)])
+  click_on(tab, past_nights_way)
   reload(tab)
   expect text_of(tab, "h2, #lit, #walked") == "The Hall of 2027-02-14 | 9 of 9 | 18.50 m"
   expect text_of(tab, "figcaption") == "The Night's Rose"

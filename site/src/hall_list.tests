@@ -3,6 +3,7 @@ import time { Date }
 import ./halls/masonry { at }
 import ./halls/nightly
 import ./player { click_on, color_at, open_game, open_on_a_phone, tap_on, text_of, visit }
+import ./samples { long_way, tonight }
 
 with test_tabs
 
@@ -61,11 +62,10 @@ test "tonight's hall follows the player's own calendar, and can be completed" {
 
 fn flames_of_the_moon(tab: BrowserTab) -> Int { tab.count(css("nav button:last-child .is-lit")) }
 
-// The test's clock starts on this date.
 fn complete_tonights_hall(tab: BrowserTab) {
   tab.click("Tonight's hall")
   tab.click("Known walk")
-  tap_on(tab, nightly.level(Date { year: 2027, month: 3, day: 1 }).hall.known_route.corners)
+  tap_on(tab, nightly.level(tonight).hall.known_route.corners)
 }
 
 test "after a new load, the moon has tonight's flames and walk, and on the next day neither" {
@@ -94,7 +94,7 @@ fn flames_of_each_hall(tab: BrowserTab) -> List<Int> {
 test "every tab shows the flames that have been earned, whichever halls it has opened" {
   set_time_limit(240s)
   (earlier, playing) = (open_game(), open_game())
-  tap_on(playing, [at(760, 520), at(760, 220), at(760, 620), at(1400, 620)])
+  tap_on(playing, long_way)
   complete_tonights_hall(playing)
   for tab in [playing, earlier, open_game()] {
     expect flames_of_each_hall(tab) == [1, 0, 0, 0, 0, 0, 0, 0, 3]

@@ -3,10 +3,9 @@ import ./halls/masonry { at }
 import ./player {
   click_on, open_game, open_on_a_phone, point_at, reload, tap_on, text_of, touch, visit, walked,
 }
+import ./samples { long_way, near_way }
 
 with test_tabs
-
-const complete_walk = [at(541, 384), at(794, 260), at(1400, 660)]
 
 fn walk_shown_in(tab: BrowserTab, hall: Str) -> Text {
   tab.click(hall)
@@ -53,7 +52,7 @@ fn kept_in_the_porch() -> Text {
 test "a walk is kept however it ends, and after Undo, Redo and Bring it back" {
   set_time_limit(240s)
   tab = open_game()
-  click_on(tab, complete_walk)
+  click_on(tab, near_way)
   expect kept_in_the_porch() == "13.52 m"
   tab.click("Start over")
   click_on(tab, [at(1140, 520), at(240, 500), at(1140, 460)])
@@ -87,7 +86,7 @@ test "a gesture that isn't finished isn't kept, but leaving the hall finishes it
 test "a damaged walk gives a fresh start in its hall, and costs nothing else" {
   set_time_limit(240s)
   tab = open_on_a_phone()
-  tap_on(tab, complete_walk)
+  tap_on(tab, near_way)
   tab.click("Start over")
   tap_on(tab, [at(640, 520)])
   draw_in_the_apse(tab)
@@ -136,7 +135,7 @@ test "if the browser won't save, a walk is kept until a reload or another tab's 
   draw_in_the_apse(tab)
   tab.click("The Porch")
   tab.set_storage_full(true)
-  click_on(tab, complete_walk)
+  click_on(tab, near_way)
   check_the_apse(tab)
   expect walk_shown_in(tab, "The Porch") == "13.52 m"
 
@@ -157,7 +156,7 @@ test "kept walks give up as much room as a best needs" {
   tab.store(:local, "walk/The Rotunda", json.encode(long_walk))
   draw_in_the_apse(tab)
   tab.click("The Porch")
-  click_on(tab, complete_walk)
+  click_on(tab, near_way)
   expect tab.stored_keys(:local) == ["filler", "records", "walk/The Apse", "walk/The Porch"]
   reload(tab)
   tab.click("The Porch")
@@ -169,11 +168,11 @@ test "the page warns of each best that it can't save, even once a warning has be
   set_time_limit(120s)
   tab = open_game()
   tab.set_storage_full(true)
-  click_on(tab, [at(760, 520), at(760, 220), at(760, 620), at(1400, 620)])
+  click_on(tab, long_way)
   expect warning_count(tab) == 1
   for button in ["Dismiss", "Start over"] { tab.click(button) }
   expect warning_count(tab) == 0
-  click_on(tab, complete_walk)
+  click_on(tab, near_way)
   expect text_of(tab, "#best") == "Your best: 13.52 m" and warning_count(tab) == 1
 }
 

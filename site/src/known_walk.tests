@@ -13,6 +13,7 @@ import ./player {
   text_of, trace_pixels,
 }
 import ./rules/geometry { Point }
+import ./samples { known_way, tonight }
 import ./vector { xy }
 
 with test_tabs
@@ -52,11 +53,8 @@ fn follow_the_dots_of_every_hall(hand: Hand, width: Int, height: Int) {
   var rng = random.new(width)
   tab = open_game()
   tab.resize(width, height)
-
-  // The test's clock starts on this date.
-  tonight = nightly.level(Date { year: 2027, month: 3, day: 1 })
-  for level in levels + [tonight] {
-    tab.click(if level.title == tonight.title { "Tonight's hall" } else { level.title })
+  for level in levels + [nightly.level(tonight)] {
+    tab.click(if level.title == nightly.title(tonight) { "Tonight's hall" } else { level.title })
     tab.click("Known walk")
     route = level.hall.known_route
     for point in [level.hall.room.seats[route.seat]] + route.corners {
@@ -143,7 +141,7 @@ test "a corner that's on a dot can be dragged 4 pixels off it" {
   set_time_limit(120s)
   tab = open_game()
   tab.click("Known walk")
-  click_on(tab, [at(541, 384), at(794, 260)])
+  click_on(tab, known_way[..2])
   expect text_of(tab, "#walked") == "7.06 m"
   drag_through(tab, [at(541, 384), at(541, 391)])
   expect text_of(tab, "#walked") == "7.07 m"

@@ -1,13 +1,12 @@
 // What a player needs has to be in the window at once, since a drag on the plan doesn't scroll.
 import test_tabs { BoundingBox, BrowserTab, css, open_blank_tab }
-import time { Date }
 import ./halls/levels { levels }
-import ./halls/masonry { at }
 import ./halls/nightly
 import ./links
 import ./planning/draft { Draft }
+import ./player { click_on, open_game, tap_on, text_of, visit }
 import ./rules/hall { Hall }
-import ./player { click_on, open_game, porch_link, tap_on, text_of, visit }
+import ./samples { long_way, near_way, past_night, porch_link, tonight }
 
 with test_tabs
 
@@ -42,7 +41,7 @@ test "a short upright phone shows all of a complete walk's message, and Next hal
   set_time_limit(120s)
   tab = open_game()
   tab.resize(390, 700)
-  click_on(tab, [at(541, 384), at(794, 260), at(1400, 660)])
+  click_on(tab, near_way)
   expect text_of(tab, ".progress")
     == "Complete, and 0.01 m over the known walk. Drag the corners to shorten it."
   expect text_of(tab, ".onward .primary") == "Next hall"
@@ -91,17 +90,16 @@ fn open_on_a_touch_screen() -> BrowserTab {
 
 fn check_every_hall(windows: [Phone], selectors: [Str] = needed) {
   tab = open_on_a_touch_screen()
-
-  // The test's clock starts on this date. No button leads on from tonight's hall.
-  tonight = nightly.level(Date { year: 2027, month: 3, day: 1 })
-  for level in levels + [tonight] {
-    is_tonight = level.title == tonight.title
+  for level in levels + [nightly.level(tonight)] {
+    is_tonight = level.title == nightly.title(tonight)
     tab.click(if is_tonight { "Tonight's hall" } else { level.title })
     plans = windows.map(phone => check_the_fit(tab, selectors, phone))
 
     tab.click("Known walk")
     route = level.hall.known_route
     tap_on(tab, [level.hall.room.seats[route.seat]] + route.corners)
+
+    // No button leads on from tonight's hall.
     expect tab.count(css(".onward .primary")) == if is_tonight { 0 } else { 1 }
     for i, phone in windows {
       expect check_the_fit(tab, selectors + [".onward button"], phone) == plans[i]
@@ -130,7 +128,7 @@ test "a complete walk fits the windows in between" {
   )
 
   tab = open_on_a_touch_screen()
-  tap_on(tab, [at(541, 384), at(794, 260), at(1400, 660)])
+  tap_on(tab, near_way)
   expect text_of(tab, ".progress").ends_with("Drag the corners to shorten it.")
   expect text_of(tab, ".onward button") == "Watch again | Next hall"
   for phone in grid(widths, heights, 240.0) {
@@ -183,7 +181,7 @@ test "a tablet and a short laptop show the buttons' words, the flame limits and 
   (width, height) = each((768, 1024), (1366, 600))
   tab = open_game()
   tab.resize(width, height)
-  click_on(tab, [at(541, 384), at(794, 260), at(1400, 660)])
+  click_on(tab, near_way)
   expect text_of(tab, ".toolbar span") == "Undo | Redo | Start over | Known walk"
   expect text_of(tab, ".score li, #best, .onward .primary")
     == "Complete the picture | 14.87 m or less | 13.79 m or less | Your best: 13.52 m | Next hall"
@@ -207,11 +205,11 @@ test "every roomy window shows all that there is, and has words on its buttons" 
   )
 
   tab = if each(true, false) { open_on_a_touch_screen() } else { open_game() }
-  tap_on(tab, [at(541, 384), at(794, 260), at(1400, 660)])
+  tap_on(tab, near_way)
   tab.click("Start over")
   windows = grid(widths, heights, 560.0)
   plans = windows.map(window => check_the_fit(tab, needed[..] + extras, window))
-  tap_on(tab, [at(760, 520), at(760, 220), at(760, 620), at(1400, 620)])
+  tap_on(tab, long_way)
   expect text_of(tab, "aside button")
     == "Bring it back | Challenge a friend | Watch again | Next hall"
   for i, window in windows {
@@ -227,7 +225,7 @@ test "a rival fits a phone with a complete walk, and watching it shows the plan 
   (width, height) = each((320, 450), (568, 260), (390, 700))
   tab = open_game(porch_link)
   tab.resize(width, height)
-  click_on(tab, [at(541, 384), at(794, 260), at(1400, 660)])
+  click_on(tab, near_way)
   expect text_of(tab, "#to-beat, .onward .primary") == "To beat: 13.52 m | Next hall"
   expect out_of_sight(tab, with_a_rival, width, height) == []
 
@@ -251,8 +249,6 @@ fn check_with_a_rival(tab: BrowserTab, query: Str, hall: Hall, windows: [Phone],
   tab.click("Watch theirs")
   expect windows.map(window => check_the_fit(tab, selectors, window)) == plans
 }
-
-const past_night = Date { year: 2027, month: 2, day: 14 }
 
 test "every hall fits its windows with a rival too" {
   set_time_limit(600s)
@@ -323,7 +319,7 @@ test "the short candle's line fits in the window, and doesn't move the plan" {
   plan = check_the_fit(tab, selectors, phone)
   tab.tap("Short candle")
   expect check_the_fit(tab, selectors, phone) == plan
-  tap_on(tab, [at(760, 520), at(760, 220), at(760, 620), at(1400, 620)])
+  tap_on(tab, long_way)
   expect text_of(tab, ".progress").starts_with("The short candle is out")
   expect check_the_fit(tab, selectors, phone) == plan
 }

@@ -1,27 +1,27 @@
-const march_1 = Date { year: 2027, month: 3, day: 1 }
+import ./samples { tonight }
 
 test "each hall and each night up to tomorrow has an address" {
-  expect Query {}.address(march_1) is none
+  expect Query {}.address(tonight) is none
   for number in 1..=8 {
-    expect Query { hall: "{number}" }.address(march_1) == :hall(number)
+    expect Query { hall: "{number}" }.address(tonight) == :hall(number)
   }
 
-  for date in first_night.through(Date { ..march_1, day: 2 }) {
-    expect query_for(:night(date)).address(march_1) == :night(date)
+  for date in first_night.through(Date { ..tonight, day: 2 }) {
+    expect query_for(:night(date)).address(tonight) == :night(date)
   }
 }
 
 test "no other hall or night is on offer" {
   for hall in ["0", "9", "-1", "", "1.0", "one", "99999999999999999999"] {
-    expect Query { hall }.address(march_1) fails Fault.no_such_hall
+    expect Query { hall }.address(tonight) fails Fault.no_such_hall
   }
 
   for night in ["2025-12-31", "2027-02-30", "2027-03-03", "9999-12-31", "", "2027-2-14"] {
-    expect Query { night }.address(march_1) fails Fault.no_such_night
+    expect Query { night }.address(tonight) fails Fault.no_such_night
   }
 
-  expect Query { hall: "2", night: "2027-02-14" }.address(march_1) fails Fault.hall_and_night
-  expect Query { walk: "0-640-520" }.address(march_1) fails Fault.no_such_hall
+  expect Query { hall: "2", night: "2027-02-14" }.address(tonight) fails Fault.hall_and_night
+  expect Query { walk: "0-640-520" }.address(tonight) fails Fault.no_such_hall
 }
 
 test "tonight is on offer whatever the device's date" (today: Date) {

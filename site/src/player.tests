@@ -123,6 +123,3 @@ pub fn percent_lit(tab: BrowserTab) -> Int {
 
   lit * 100 / 12
 }
-
-pub const porch_link = "/?hall=1&walk=0-541-384-794-260-1400-660"
-pub const apse_link = "/?hall=4&walk=1-114-272-354-917-563-876-1064-690-1437-619"

@@ -1,9 +1,10 @@
 import ./halls/levels { levels }
 import ./halls/masonry { at }
+import ./samples { known_way, long_way }
 
 const porch = levels[0]
-const known = Draft { marks: [at(541, 384), at(794, 260), at(1334, 614)] }
-const long_way = Draft { marks: [at(760, 520), at(760, 220), at(760, 620), at(1400, 620)] }
+const known = Draft { marks: known_way }
+const longer = Draft { marks: long_way }
 
 test "records are saved as they always have been, and read back" {
   var records = Records()
@@ -18,11 +19,11 @@ test "only a shorter walk that's complete replaces a record" {
   var records = Records()
   records.note(porch, Draft {})
   expect records.best_in(porch) is none
-  records.note(porch, long_way)
-  expect records.best_in(porch)?.draft == long_way
+  records.note(porch, longer)
+  expect records.best_in(porch)?.draft == longer
   records.note(porch, known)
   as_short = Draft { marks: known.marks + [at(1334, 700)] }
-  for draft in [long_way, as_short, Draft {}, Draft { ..known, seat: 1 }] {
+  for draft in [longer, as_short, Draft {}, Draft { ..known, seat: 1 }] {
     records.note(porch, draft)
   }
 

@@ -3,13 +3,12 @@ import json
 import test_tabs { BrowserTab, css }
 import ./halls/masonry { at }
 import ./planning/draft { Draft }
-import ./player { apse_link, click_on, color_at, open_game, porch_link, reload, text_of, visit }
+import ./player { click_on, color_at, open_game, reload, text_of, visit }
+import ./samples {
+  apse_link, known_way, long_link, long_way, near_way, night_link, past_nights_way, porch_link,
+}
 
 with test_tabs
-
-const complete_walk = [at(541, 384), at(794, 260), at(1400, 660)]
-const long_link = "/?hall=1&walk=0-760-520-760-220-760-620-1400-620"
-const night_link = "/?night=2027-02-14&walk=0-1138-819-1379-692-493-444-186-450"
 
 // It's empty if there's no rival.
 fn to_beat(tab: BrowserTab) -> Text { text_of(tab, "#to-beat").replace("To beat: ", "") }
@@ -22,7 +21,7 @@ fn copied_address(tab: BrowserTab) -> Text {
 test "a friend who opens the link has a length to beat, and nothing else" {
   set_time_limit(120s)
   mine = open_game()
-  click_on(mine, complete_walk)
+  click_on(mine, near_way)
   tab = open_game(copied_address(mine), browser: "friend")
   expect text_of(tab, "h2, #to-beat, #lit, #walked, #best")
     == "The Porch | To beat: 13.52 m | 0 of 4 | 0.00 m | No complete walk yet"
@@ -35,7 +34,7 @@ test "a friend who opens the link has a length to beat, and nothing else" {
 test "a night's best has a link too" {
   set_time_limit(120s)
   tab = open_game("/?night=2027-02-14")
-  click_on(tab, [at(1138, 819), at(1379, 692), at(493, 444), at(186, 450)])
+  click_on(tab, past_nights_way)
   expect copied_address(tab) == night_link
 }
 
@@ -51,7 +50,7 @@ test "it gives the same hall and length on a later date"
 test "a complete walk is compared with the rival as shown, and earns flames by the known walk" {
   set_time_limit(120s)
   tab = open_game(porch_link)
-  click_on(tab, [at(760, 520), at(760, 220), at(760, 620), at(1400, 620)])
+  click_on(tab, long_way)
   expect text_of(tab, ".progress, #walked")
     == "Complete, and 5.40 m longer than the rival's walk. | 18.92 m"
   expect tab.count(css("nav .is-lit")) == 1
@@ -60,7 +59,7 @@ test "a complete walk is compared with the rival as shown, and earns flames by t
   expect text_of(tab, ".progress, #walked")
     == "Complete, and a tie with the rival's walk. | 13.52 m"
   tab.click("Start over")
-  click_on(tab, [at(541, 384), at(794, 260), at(1334, 614)])
+  click_on(tab, known_way)
   expect text_of(tab, ".progress, #walked")
     == "Complete, and 0.01 m shorter than the rival's walk! | 13.51 m"
   tab.click("Dismiss")
@@ -121,7 +120,7 @@ test "a damaged rival is dropped, and costs nothing else" {
   set_time_limit(240s)
   tab = open_game(apse_link)
   visit(tab, porch_link)
-  click_on(tab, complete_walk)
+  click_on(tab, near_way)
   text = tab.stored(:local, "rival/The Porch") else panic("it's kept")
   for (part, damage) in [("1400", "800"), ("541", "-1"), (":0", ":9"), ("]}", ""), (text, "null")] {
     tab.store(:local, "rival/The Porch", text.replace(part, damage))
@@ -165,7 +164,7 @@ test "rivals give up their room to a best, before kept walks do" {
   tab.store(:local, "filler", "x".repeat(5_242_880 - 1100))
   long_walk = json.encode(Draft { marks: List.filled(25, at(200, 520)) })
   for key in ["rival/The Nave", "walk/The Rotunda"] { tab.store(:local, key, long_walk) }
-  click_on(tab, complete_walk)
+  click_on(tab, near_way)
   expect tab.stored_keys(:local) == ["filler", "records", "walk/The Porch", "walk/The Rotunda"]
   visit(tab, "/?hall=1")
   expect text_of(tab, "#walked, #best") == "13.52 m | Your best: 13.52 m"

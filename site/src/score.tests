@@ -3,17 +3,12 @@ import test_tabs { BrowserTab, css, wait }
 import ./halls/masonry { at }
 import ./planning/draft { Draft }
 import ./player {
-  click_on, drag_through, let_the_bearer_arrive, open_game, point_at, porch_link, text_of, visit,
+  click_on, drag_through, let_the_bearer_arrive, open_game, point_at, text_of, visit,
 }
 import ./rules/geometry { Point }
+import ./samples { baptistery_way, known_way, long_way, porch_link }
 
 with test_tabs
-
-// The first three legs come to 13.20 m. The last wedge's edge crosses y = 620 at x = 1330.4, and
-// the first footfall past that is 5.72 m along the last leg.
-fn walk_the_long_way(tab: BrowserTab) {
-  click_on(tab, [at(760, 520), at(760, 220), at(760, 620), at(1400, 620)])
-}
 
 fn flames_of_the_porch(tab: BrowserTab) -> Int { tab.count(css("nav button:first-child .is-lit")) }
 
@@ -29,7 +24,7 @@ test "the goals are 10% and 2% over the known walk of 13.51 m" {
 test "a long walk earns one flame, and reshaping it earns more" {
   set_time_limit(120s)
   tab = open_game()
-  walk_the_long_way(tab)
+  click_on(tab, long_way)
   expect text_of(tab, "dd") == "4 of 4 | 18.92 m | 3.08 m" and flames_of_the_porch(tab) == 1
   expect text_of(tab, ".progress")
     == "Complete, and 5.41 m over the known walk. Drag the corners to shorten it."
@@ -47,10 +42,10 @@ test "a long walk earns one flame, and reshaping it earns more" {
 test "the best walk survives a worse one and a reload, and can be brought back" {
   set_time_limit(120s)
   tab = open_game()
-  click_on(tab, [at(541, 384), at(794, 260), at(1334, 614)])
+  click_on(tab, known_way)
   expect text_of(tab, ".progress") == "Complete, and as short as the known walk."
   tab.click("Start over")
-  walk_the_long_way(tab)
+  click_on(tab, long_way)
   expect text_of(tab, "#best") == "Your best: 13.51 m" and flames_of_the_porch(tab) == 3
 
   tab.reload()
@@ -100,17 +95,16 @@ test "a saved walk that doesn't complete the picture earns nothing, and a real o
   tab.reload()
   wait(400ms)
   expect text_of(tab, "h2") == "The Porch"
-  walk_the_long_way(tab)
+  click_on(tab, long_way)
   expect text_of(tab, "#best") == "Your best: 18.92 m" and flames_of_the_porch(tab) == 1
 }
 
 test "a saved walk is as long as it is to walk, whatever length was saved with it" {
   set_time_limit(120s)
   tab = open_game()
-  the_long_way = `[{"x":760,"y":520}, {"x":760,"y":220}, {"x":760,"y":620}, {"x":1400,"y":620}]`
-  save_for_the_porch(tab, 5, `{"seat": 0, "marks": ` + the_long_way + "}")
+  save_for_the_porch(tab, 5, json.encode(Draft { marks: long_way }))
   expect text_of(tab, "#best") == "Your best: 18.92 m" and flames_of_the_porch(tab) == 1
-  click_on(tab, [at(541, 384), at(794, 260), at(1334, 614)])
+  click_on(tab, known_way)
   expect text_of(tab, "#best") == "Your best: 13.51 m" and flames_of_the_porch(tab) == 3
 }
 
@@ -124,7 +118,7 @@ test "one damaged entry doesn't take the other halls' records with it" {
   expect text_of(tab, "#best") == "Your best: 13.51 m"
 
   tab.click("The Baptistery")
-  click_on(tab, [at(570, 863), at(906, 939), at(1017, 132)])
+  click_on(tab, baptistery_way)
   visit(tab, "/")
   expect text_of(tab, "h2") == "The Crypt" and flames_of_the_porch(tab) == 3
   expect tab.stored(:local, "records.replaced")?.contains(nave) == true
@@ -135,11 +129,11 @@ test "two tabs keep each other's records" {
   (first, second) = (open_game(), open_game())
   second.click("The Baptistery")
   second.click("Known walk")
-  click_on(first, [at(541, 384), at(794, 260), at(1334, 614)])
-  click_on(second, [at(570, 863), at(906, 939), at(1017, 132)])
+  click_on(first, known_way)
+  click_on(second, baptistery_way)
   second.click("The Porch")
   second.click("Start over")
-  walk_the_long_way(second)
+  click_on(second, long_way)
   expect text_of(first, "#best") == "Your best: 13.51 m"
   expect text_of(second, "#best") == "Your best: 13.51 m"
   first.click("The Baptistery")
@@ -165,8 +159,8 @@ test "a walk that a change of seat completes is a record, even if that's undone 
 test "a walk that's complete is saved, even if Next hall is pressed before the lift" {
   set_time_limit(120s)
   tab = open_game()
-  click_on(tab, [at(541, 384), at(794, 260)])
-  point_at(tab, at(1334, 614))
+  click_on(tab, known_way[..2])
+  point_at(tab, known_way[2])
   tab.pointer_down()
   tab.press_in("Next hall", "enter")
   tab.pointer_up()
@@ -206,12 +200,7 @@ type WayIn = button | back | address | bare_address | challenge | bad_walk | bad
 test "however its hall is opened, a complete kept walk that isn't the best yet becomes it" {
   set_time_limit(300s)
   (way_in, is_long) = (each(WayIn.all), each(false, true))
-  marks: List<Point> = if is_long {
-    [at(760, 520), at(760, 220), at(760, 620), at(1400, 620)]
-  } else {
-    [at(541, 384), at(794, 260), at(1334, 614)]
-  }
-
+  marks = if is_long { long_way } else { known_way }
   tab = open_game()
   tab.click("The Crypt")
   tab.store(:local, "walk/The Porch", json.encode(Draft { marks }))

@@ -2,15 +2,13 @@ import test_tabs { BrowserTab, css, wait }
 import ./halls/levels { levels }
 import ./halls/masonry { at }
 import ./player {
-  click_on, let_the_bearer_arrive, open_game, percent_lit, point_at, porch_link, reload, text_of,
-  visit,
+  click_on, let_the_bearer_arrive, open_game, percent_lit, point_at, reload, text_of, visit,
 }
+import ./samples { long_link, long_way, near_way, past_nights_way, porch_link }
 
 with test_tabs
 
 const switch = "Short candle"
-const long_way = [at(760, 520), at(760, 220), at(760, 620), at(1400, 620)]
-const long_link = "/?hall=1&walk=0-760-520-760-220-760-620-1400-620"
 const out = "3 of 4 | 17.60 m | 0.00 m"
 const complete = "4 of 4 | 18.92 m | 3.08 m"
 
@@ -33,7 +31,7 @@ test "the short candle has a fifth less wax, and S switches it too" {
   expect not tab.is_checked(switch) and text_of(tab, "#wax-left") == "22.00 m"
   tab.click(switch)
   expect text_of(tab, "#wax-left") == "17.60 m" and tab.is_disabled("Undo")
-  click_on(tab, [at(541, 384), at(794, 260), at(1400, 660)])
+  click_on(tab, near_way)
   expect figures(tab) == "4 of 4 | 13.52 m | 4.08 m" and flames_of_the_porch(tab) == 3
   expect text_of(tab, "aside li") == "Complete the picture | 14.87 m or less | 13.79 m or less"
   tab.press("s")
@@ -103,7 +101,7 @@ test "the switch stays on from hall to hall and on nights, and a damaged setting
   expect text_of(tab, "#wax-left") == "22.80 m"
   visit(tab, "/?night=2027-02-14")
   expect text_of(tab, "#wax-left") == "18.80 m"
-  click_on(tab, [at(1138, 819), at(1379, 692), at(493, 444), at(186, 450)])
+  click_on(tab, past_nights_way)
   expect figures(tab) == "9 of 9 | 18.50 m | 0.30 m"
   tab.click("Nights")
   expect tab.count(css(`[aria-label="February 14, 2027"] .is-lit`)) == 3
@@ -232,7 +230,7 @@ test "the setting gives up its room to a best" {
   tab = open_game()
   tab.store(:local, "filler", "x".repeat(5_242_880 - 1000))
   tab.store(:local, "candle", "x".repeat(850))
-  click_on(tab, [at(541, 384), at(794, 260), at(1400, 660)])
+  click_on(tab, near_way)
   expect tab.stored_keys(:local) == ["filler", "records", "walk/The Porch"]
 }
 

@@ -4,6 +4,7 @@ import test_tabs { BrowserTab }
 import ./halls/masonry { at }
 import ./player { Hand, open_on_a_phone, pixel, tap_on, text_of, trace_pixels, walked }
 import ./rules/geometry { Point }
+import ./samples { near_way }
 import ./vector { Vector, xy }
 
 with test_tabs
@@ -43,7 +44,7 @@ test "a tap on the floor goes to where it came down" {
 test "a tap that slips on a corner of a complete walk loses no glint" {
   set_time_limit(120s)
   tab = open_on_a_phone()
-  tap_on(tab, [at(541, 384), at(794, 260), at(1400, 660)])
+  tap_on(tab, near_way)
   press_and_slip(tab, :finger, at(794, 260), [xy(2.0, 0.0)])
   expect walked(tab) == "13.52 m" and text_of(tab, "#lit") == "4 of 4"
 }

@@ -1,10 +1,11 @@
 import test_tabs { BrowserTab, css, wait }
 import ./halls/masonry { at }
 import ./player {
-  apse_link, click_on, color_at, drag_through, open_game, percent_lit, point_at, porch_link, reload,
-  text_of, visit, walked,
+  click_on, color_at, drag_through, open_game, percent_lit, point_at, reload, text_of, visit,
+  walked,
 }
 import ./rules/geometry { Point }
+import ./samples { apse_link, long_way, porch_link }
 
 with test_tabs
 
@@ -65,7 +66,7 @@ test "nothing edits a walk while the rival is watched, and each way out gives ba
   set_time_limit(300s)
   way_out = each(WayOut.all)
   tab = open_game(porch_link)
-  click_on(tab, [at(760, 520), at(760, 220), at(760, 620), at(1400, 620)])
+  click_on(tab, long_way)
   tab.click("Start over")
   click_on(tab, [at(340, 520), at(440, 520), at(540, 520)])
   for button in ["Undo", "Known walk"] { tab.click(button) }
@@ -117,7 +118,7 @@ test "watching puts down a gesture, and leaving the hall ends it" {
 test "a complete kept walk becomes the best when a challenge opens its hall, and no rival does" {
   set_time_limit(120s)
   tab = open_game()
-  click_on(tab, [at(760, 520), at(760, 220), at(760, 620), at(1400, 620)])
+  click_on(tab, long_way)
   saved = all_that_is_saved(tab)
   tab.click("The Crypt")
   tab.store(:local, "records", none)
