@@ -27,7 +27,7 @@ test "a click walks the candle there, and leaves a trail" {
   expect text_of(tab, ".progress") == "2 patches still dark. Walk into a gold wedge."
 }
 
-test "a drag does too" {
+test "a drag walks the candle along its stroke" {
   set_time_limit(120s)
   tab = open_game()
   drag_through(tab, [at(140, 520), at(600, 500), at(900, 240), at(1400, 620)])

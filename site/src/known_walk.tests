@@ -2,15 +2,14 @@
 import clock { FakeClock }
 import math { tau }
 import random { Rng }
-import test_tabs
 import test_tabs { BrowserTab, css, wait }
 import time { Date }
 import ./halls/levels { levels }
 import ./halls/masonry { at }
 import ./halls/nightly
 import ./player {
-  Hand, click_on, color_at, drag_through, let_the_bearer_arrive, open_game, pixel, point_at, tap_on,
-  text_of, trace_pixels,
+  Hand, click_on, color_at, drag_through, let_the_bearer_arrive, open_game,
+  open_the_apse_on_a_phone, pixel, point_at, tap_on, text_of, trace_pixels,
 }
 import ./rules/geometry { Point }
 import ./samples { known_way, tonight }
@@ -32,7 +31,7 @@ test "clicks that miss the dots by a centimeter or two still follow the known wa
   expect text_of(tab, ".progress") == "Complete, and as short as the known walk."
 }
 
-test "with the known walk hidden, those clicks go just where they fall" {
+test "with the known walk hidden, clicks that miss its dots go just where they fall" {
   set_time_limit(120s)
   tab = open_game()
   tab.click("The Crypt")
@@ -106,7 +105,7 @@ test "the ring that shows where a click would go is around the dot that's in rea
 
 // The cursor starts at the door, (140, 520), and these keys take it to (540, 376), which is 4.26 m
 // off.
-test "Enter goes to a dot too" {
+test "Enter goes to a dot that the arrow keys have brought in reach" {
   set_time_limit(120s)
   tab = open_game()
   tab.click("Known walk")
@@ -169,17 +168,10 @@ test "a slipping finger gets each of three dots that are all within its reach"
   expect text_of(tab, "#lit") == "9 of 9" and text_of(tab, "#walked") == "22.78 m"
 }
 
-fn open_the_apse_on_a_phone() -> BrowserTab {
-  tab = open_game()
-  tab.resize(390, 800)
-  tab.click("The Apse")
-  tab.click("Known walk")
-  tab
-}
-
 test "until something is drawn, the line says to take the ringed seat and follow the dots" {
   set_time_limit(120s)
   tab = open_the_apse_on_a_phone()
+  tab.click("Known walk")
   expect text_of(tab, ".progress") == "Click the ringed seat first, to move the visitor there."
   tap_on(tab, [at(1250, 520)])
   expect text_of(tab, ".progress") == "Click the dots in order, starting from the candle."
@@ -194,15 +186,17 @@ test "until something is drawn, the line says to take the ringed seat and follow
 test "a tap on a dot that's beside a seat walks there, and leaves the visitor be" {
   set_time_limit(120s)
   tab = open_the_apse_on_a_phone()
+  tab.click("Known walk")
   tap_on(tab, [at(1250, 520), at(114, 272), at(354, 917), at(563, 876)])
   expect text_of(tab, "#lit") == "5 of 7"
   tap_on(tab, [at(1064, 690), at(1437, 619)])
   expect text_of(tab, "#lit") == "7 of 7" and text_of(tab, "#walked") == "20.65 m"
 }
 
-test "a tap on the seat itself still moves the visitor" {
+test "a tap on a seat moves the visitor, even with a dot beside it" {
   set_time_limit(120s)
   tab = open_the_apse_on_a_phone()
+  tab.click("Known walk")
   tap_on(tab, [at(1250, 520), at(114, 272), at(354, 917), at(550, 830)])
   expect text_of(tab, "#lit") == "2 of 7" and text_of(tab, "#walked") == "9.37 m"
 }

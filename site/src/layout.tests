@@ -49,22 +49,22 @@ test "a short upright phone shows all of a complete walk's message, and Next hal
 }
 
 // A window, and how many pixels long the plan has to be drawn in it.
-data Phone { width: Int, height: Int, plan_length: F64 }
+data WindowSize { width: Int, height: Int, plan_length: F64 }
 
-fn phones(sizes: [(Int, Int)], plan_length: F64) -> List<Phone> {
-  sizes.map(((width, height)) => Phone { width, height, plan_length })
+fn windows_of(sizes: [(Int, Int)], plan_length: F64) -> List<WindowSize> {
+  sizes.map(((width, height)) => WindowSize { width, height, plan_length })
 }
 
-fn grid(widths: [Int], heights: [Int], plan_length: F64) -> List<Phone> {
-  phones(widths.flat_map(width => heights.map(height => (width, height))), plan_length)
+fn grid(widths: [Int], heights: [Int], plan_length: F64) -> List<WindowSize> {
+  windows_of(widths.flat_map(width => heights.map(height => (width, height))), plan_length)
 }
 
 const parts =
   "button, label, h1, h2, p:not(:has(button)), p:has(button) > span, canvas, .candle, dt, dd, li"
 
 // Returns where the plan is.
-fn check_the_fit(tab: BrowserTab, selectors: [Str], phone: Phone) -> BoundingBox {
-  Phone { width, height, plan_length } = phone
+fn check_the_fit(tab: BrowserTab, selectors: [Str], window: WindowSize) -> BoundingBox {
+  WindowSize { width, height, plan_length } = window
   tab.resize(width, height)
   expect out_of_sight(tab, selectors, width, height) == []
   expect ["html", ".toolbar", ".onward", "dl"].all(it => not tab.overflows_horizontally(css(it)))
@@ -88,12 +88,12 @@ fn open_on_a_touch_screen() -> BrowserTab {
   tab
 }
 
-fn check_every_hall(windows: [Phone], selectors: [Str] = needed) {
+fn check_every_hall(windows: [WindowSize], selectors: [Str] = needed) {
   tab = open_on_a_touch_screen()
   for level in levels + [nightly.level(tonight)] {
     is_tonight = level.title == nightly.title(tonight)
     tab.click(if is_tonight { "Tonight's hall" } else { level.title })
-    plans = windows.map(phone => check_the_fit(tab, selectors, phone))
+    plans = windows.map(window => check_the_fit(tab, selectors, window))
 
     tab.click("Known walk")
     route = level.hall.known_route
@@ -101,26 +101,26 @@ fn check_every_hall(windows: [Phone], selectors: [Str] = needed) {
 
     // No button leads on from tonight's hall.
     expect tab.count(css(".onward .primary")) == if is_tonight { 0 } else { 1 }
-    for i, phone in windows {
-      expect check_the_fit(tab, selectors + [".onward button"], phone) == plans[i]
+    for i, window in windows {
+      expect check_the_fit(tab, selectors + [".onward button"], window) == plans[i]
     }
   }
 }
 
 test "every hall fits a phone either way up, and its plan stays put as the walk is completed" {
   set_time_limit(300s)
-  check_every_hall(phones([(844, 390), (667, 375), (390, 700), (390, 800)], 360.0))
+  check_every_hall(windows_of([(844, 390), (667, 375), (390, 700), (390, 800)], 360.0))
 }
 
 // The last two are what a browser's bars leave of the smallest phones.
-test "every hall fits a small phone too" {
+test "every hall fits a small phone" {
   set_time_limit(300s)
-  check_every_hall(phones([(360, 560)], 320.0) + phones([(320, 450), (568, 260)], 240.0))
+  check_every_hall(windows_of([(360, 560)], 320.0) + windows_of([(320, 450), (568, 260)], 240.0))
 }
 
 // The Porch has the longest lesson, and this walk gets the longest line. The sizes include both
 // sides of each height and width at which the styles change.
-test "a complete walk fits the windows in between" {
+test "a complete walk fits a phone on both sides of each size at which the styles change" {
   set_time_limit(300s)
   (widths, heights) = each<(List<Int>, List<Int>)>(
     ([320, 360, 390, 440], [450, 512, 513, 560, 608, 609, 700, 950]),
@@ -131,8 +131,8 @@ test "a complete walk fits the windows in between" {
   tap_on(tab, near_way)
   expect text_of(tab, ".progress").ends_with("Drag the corners to shorten it.")
   expect text_of(tab, ".onward button") == "Watch again | Next hall"
-  for phone in grid(widths, heights, 240.0) {
-    _ = check_the_fit(tab, needed[..] + [".onward button"], phone)
+  for window in grid(widths, heights, 240.0) {
+    _ = check_the_fit(tab, needed[..] + [".onward button"], window)
   }
 }
 
@@ -189,9 +189,9 @@ test "a tablet and a short laptop show the buttons' words, the flame limits and 
   expect has_its_words(tab)
 }
 
-test "every hall shows all that it has in those two roomy windows, with a plan of 700 pixels" {
+test "every hall shows all that it has on a tablet and a short laptop, with a plan of 700 pixels" {
   set_time_limit(300s)
-  check_every_hall(phones([(768, 1024), (1366, 600)], 700.0), selectors: needed[..] + extras)
+  check_every_hall(windows_of([(768, 1024), (1366, 600)], 700.0), selectors: needed[..] + extras)
 }
 
 // The sizes include the smallest, and both sides of each at which the styles change. This walk is
@@ -237,7 +237,13 @@ test "a rival fits a phone with a complete walk, and watching it shows the plan 
 }
 
 // The player's walk is the rival's too. The plan has to stay put as it's drawn, and while watching.
-fn check_with_a_rival(tab: BrowserTab, query: Str, hall: Hall, windows: [Phone], selectors: [Str]) {
+fn check_with_a_rival(
+  tab: BrowserTab,
+  query: Str,
+  hall: Hall,
+  windows: [WindowSize],
+  selectors: [Str],
+) {
   route = hall.known_route
   walk = links.walk_text(Draft { seat: route.seat, marks: route.corners }) else panic("it's short")
   visit(tab, "/?{query}&walk={walk}")
@@ -250,16 +256,16 @@ fn check_with_a_rival(tab: BrowserTab, query: Str, hall: Hall, windows: [Phone],
   expect windows.map(window => check_the_fit(tab, selectors, window)) == plans
 }
 
-test "every hall fits its windows with a rival too" {
+test "every hall fits phones and roomy windows with a rival" {
   set_time_limit(600s)
-  (windows, selectors) = each<(List<Phone>, List<Str>)>(
+  (windows, selectors) = each<(List<WindowSize>, List<Str>)>(
     (
-      phones([(844, 390), (667, 375), (390, 700)], 360.0)
-        + phones([(360, 560)], 320.0)
-        + phones([(320, 450), (568, 260)], 240.0),
+      windows_of([(844, 390), (667, 375), (390, 700)], 360.0)
+        + windows_of([(360, 560)], 320.0)
+        + windows_of([(320, 450), (568, 260)], 240.0),
       with_a_rival,
     ),
-    (phones([(768, 1024), (1366, 600)], 700.0), with_a_rival + extras),
+    (windows_of([(768, 1024), (1366, 600)], 700.0), with_a_rival + extras),
   )
 
   tab = open_on_a_touch_screen()
@@ -271,9 +277,9 @@ test "every hall fits its windows with a rival too" {
 }
 
 // The Porch has the longest lesson, and a night the longest title.
-test "a rival fits the windows in between" {
+test "a rival fits on both sides of each size at which the styles change" {
   set_time_limit(600s)
-  (windows, selectors) = each<(List<Phone>, List<Str>)>(
+  (windows, selectors) = each<(List<WindowSize>, List<Str>)>(
     (grid([320, 368, 369, 440], [450, 512, 513, 608, 609, 950], 240.0), with_a_rival),
     (grid([568, 737, 896, 897, 950], [260, 304, 305, 352, 353, 440], 240.0), with_a_rival),
     (
@@ -291,7 +297,7 @@ test "a rival fits the windows in between" {
 
 test "what's wrong with a link fits in the line, and doesn't move the plan" {
   set_time_limit(240s)
-  windows = phones([(320, 450), (568, 260), (993, 481), (993, 609), (1201, 609)], 240.0)
+  windows = windows_of([(320, 450), (568, 260), (993, 481), (993, 609), (1201, 609)], 240.0)
   tab = open_on_a_touch_screen()
   visit(tab, porch_link)
   plans = windows.map(window => check_the_fit(tab, with_a_rival, window))
@@ -304,22 +310,22 @@ test "what's wrong with a link fits in the line, and doesn't move the plan" {
 
 test "the short candle's line fits in the window, and doesn't move the plan" {
   set_time_limit(240s)
-  (phone, selectors) = each<(Phone, List<Str>)>(
-    (Phone { width: 320, height: 450, plan_length: 240.0 }, needed),
-    (Phone { width: 568, height: 260, plan_length: 240.0 }, needed),
-    (Phone { width: 768, height: 1024, plan_length: 700.0 }, needed[..] + extras),
-    (Phone { width: 1366, height: 600, plan_length: 700.0 }, needed[..] + extras),
-    (Phone { width: 993, height: 481, plan_length: 560.0 }, needed[..] + extras),
-    (Phone { width: 993, height: 609, plan_length: 560.0 }, needed[..] + extras),
-    (Phone { width: 1201, height: 609, plan_length: 560.0 }, needed[..] + extras),
+  (window, selectors) = each<(WindowSize, List<Str>)>(
+    (WindowSize { width: 320, height: 450, plan_length: 240.0 }, needed),
+    (WindowSize { width: 568, height: 260, plan_length: 240.0 }, needed),
+    (WindowSize { width: 768, height: 1024, plan_length: 700.0 }, needed[..] + extras),
+    (WindowSize { width: 1366, height: 600, plan_length: 700.0 }, needed[..] + extras),
+    (WindowSize { width: 993, height: 481, plan_length: 560.0 }, needed[..] + extras),
+    (WindowSize { width: 993, height: 609, plan_length: 560.0 }, needed[..] + extras),
+    (WindowSize { width: 1201, height: 609, plan_length: 560.0 }, needed[..] + extras),
   )
 
   tab = open_on_a_touch_screen()
   visit(tab, each("/", porch_link))
-  plan = check_the_fit(tab, selectors, phone)
+  plan = check_the_fit(tab, selectors, window)
   tab.tap("Short candle")
-  expect check_the_fit(tab, selectors, phone) == plan
+  expect check_the_fit(tab, selectors, window) == plan
   tap_on(tab, long_way)
   expect text_of(tab, ".progress").starts_with("The short candle is out")
-  expect check_the_fit(tab, selectors, phone) == plan
+  expect check_the_fit(tab, selectors, window) == plan
 }

@@ -11,7 +11,7 @@ test "each hall and each night up to tomorrow has an address" {
   }
 }
 
-test "no other hall or night is on offer" {
+test "a link is refused unless it names one of the eight halls, or one night that's on offer" {
   for hall in ["0", "9", "-1", "", "1.0", "one", "99999999999999999999"] {
     expect Query { hall }.address(tonight) fails Fault.no_such_hall
   }

@@ -1,7 +1,7 @@
 // What the page tests do with the floor plan. Places are in the plan's centimeters.
 import test_tabs { BrowserTab, TestColor, css, open_tab, wait }
 import ./rules/geometry { Point }
-import ./vector { Vector }
+import ./vector { Vector, xy }
 
 pub fn open_game(address: Str = "/", browser: Str = "tab") -> BrowserTab {
   tab = open_tab(address, browser: browser)
@@ -27,6 +27,14 @@ pub fn open_on_a_phone() -> BrowserTab {
   tab
 }
 
+// The Apse's empty seat is at (1250, 520), and a finger reaches about 67 cm here.
+pub fn open_the_apse_on_a_phone() -> BrowserTab {
+  tab = open_game()
+  tab.resize(390, 800)
+  tab.click("The Apse")
+  tab
+}
+
 // The plan is centered in its canvas, and has its left side at the bottom if the canvas is tall.
 pub fn pixel(tab: BrowserTab, point: Point) -> (F64, F64) {
   box = tab.bounding_box(css("#plan"))
@@ -43,14 +51,6 @@ pub fn pixel(tab: BrowserTab, point: Point) -> (F64, F64) {
 pub fn point_at(tab: BrowserTab, point: Point) {
   (x, y) = pixel(tab, point)
   tab.point_at(css("#plan"), x, y)
-}
-
-pub fn drag_through(tab: BrowserTab, points: [Point]) {
-  point_at(tab, points[0])
-  tab.pointer_down()
-  for point in points[1..] { point_at(tab, point) }
-  tab.pointer_up()
-  let_the_bearer_arrive()
 }
 
 pub fn click_on(tab: BrowserTab, points: [Point]) {
@@ -96,6 +96,11 @@ pub fn trace_pixels(tab: BrowserTab, hand: Hand, pixels: [Vector]) {
   }
 }
 
+pub fn drag_through(tab: BrowserTab, points: [Point], hand: Hand = :mouse) {
+  trace_pixels(tab, hand, points.map(point => pixel(tab, point)).map(((x, y)) => xy(x, y)))
+  let_the_bearer_arrive()
+}
+
 pub fn let_the_bearer_arrive() { wait(1s) }
 
 pub fn walked(tab: BrowserTab) -> Text {
@@ -109,6 +114,10 @@ pub fn color_at(tab: BrowserTab, point: Point) -> TestColor {
 }
 
 pub fn text_of(tab: BrowserTab, selector: Str) -> Text { tab.texts(css(selector)).join(" | ") }
+
+pub fn flames_of_the_porch(tab: BrowserTab) -> Int {
+  tab.count(css("nav button:first-child .is-lit"))
+}
 
 // What percent of the picture is lit, going by the brightest color in each of 12 slices of its rim.
 pub fn percent_lit(tab: BrowserTab) -> Int {

@@ -18,7 +18,7 @@ fn copied_address(tab: BrowserTab) -> Text {
   "/?{(tab.copied() else "").cut('?').1 else ""}"
 }
 
-test "a friend who opens the link has a length to beat, and nothing else" {
+test "a friend who opens a challenge has a length to beat, and nothing else" {
   set_time_limit(120s)
   mine = open_game()
   click_on(mine, near_way)
@@ -31,7 +31,7 @@ test "a friend who opens the link has a length to beat, and nothing else" {
   expect to_beat(tab) == "13.52 m" and tab.count(css(".is-trouble")) == 0
 }
 
-test "a night's best has a link too" {
+test "the link to a night's best names that night" {
   set_time_limit(120s)
   tab = open_game("/?night=2027-02-14")
   click_on(tab, past_nights_way)
@@ -39,7 +39,7 @@ test "a night's best has a link too" {
 }
 
 // The clock reads noon UTC on 2027-03-09.
-test "it gives the same hall and length on a later date"
+test "a night's link gives the same hall and length on a later date"
     with Clock = FakeClock { ms: 1_804_593_600_000 } {
   set_time_limit(120s)
   tab = open_game(night_link)
@@ -91,7 +91,7 @@ test "Back doesn't bring back a rival that has been dismissed" {
   expect text_of(tab, "h2") == "The Porch" and to_beat(tab) == ""
 }
 
-test "a bad walk opens its hall, says what's wrong, and leaves the earlier rival" {
+test "a link with a bad walk opens its hall, says what's wrong, and leaves the earlier rival" {
   set_time_limit(240s)
   walks: List<(Text, Text)> = [
     ("0-640-520", "doesn't complete the picture. It lights 2 of 4."),

@@ -3,14 +3,13 @@ import test_tabs { BrowserTab, css, wait }
 import ./halls/masonry { at }
 import ./planning/draft { Draft }
 import ./player {
-  click_on, drag_through, let_the_bearer_arrive, open_game, point_at, text_of, visit,
+  click_on, drag_through, flames_of_the_porch, let_the_bearer_arrive, open_game, point_at, text_of,
+  visit,
 }
 import ./rules/geometry { Point }
 import ./samples { baptistery_way, known_way, long_way, porch_link }
 
 with test_tabs
-
-fn flames_of_the_porch(tab: BrowserTab) -> Int { tab.count(css("nav button:first-child .is-lit")) }
 
 test "the goals are 10% and 2% over the known walk of 13.51 m" {
   set_time_limit(120s)

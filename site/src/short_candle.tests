@@ -2,7 +2,8 @@ import test_tabs { BrowserTab, css, wait }
 import ./halls/levels { levels }
 import ./halls/masonry { at }
 import ./player {
-  click_on, let_the_bearer_arrive, open_game, percent_lit, point_at, reload, text_of, visit,
+  click_on, flames_of_the_porch, let_the_bearer_arrive, open_game, percent_lit, point_at, reload,
+  text_of, visit,
 }
 import ./samples { long_link, long_way, near_way, past_nights_way, porch_link }
 
@@ -17,15 +18,13 @@ fn figures(tab: BrowserTab) -> Text {
   text_of(tab, ".gauge dd")
 }
 
-fn flames_of_the_porch(tab: BrowserTab) -> Int { tab.count(css("nav button:first-child .is-lit")) }
-
 fn open_with_the_short_candle() -> BrowserTab {
   tab = open_game("/?hall=1")
   tab.click(switch)
   tab
 }
 
-test "the short candle has a fifth less wax, and S switches it too" {
+test "the short candle has a fifth less wax, and is chosen by the switch or by S" {
   set_time_limit(120s)
   tab = open_game()
   expect not tab.is_checked(switch) and text_of(tab, "#wax-left") == "22.00 m"
@@ -164,7 +163,7 @@ test "a walk that's completed by switching off in another hall counts on return"
 
 type NextMove = start_over | edit_by_keys | watch_and_leave
 
-test "it counts at once if a challenge opens its hall, whatever is done next" {
+test "a walk that switching off completed counts as soon as a challenge opens its hall" {
   set_time_limit(240s)
   next_move = each(NextMove.all)
   tab = switch_off_in_another_hall()
@@ -188,7 +187,7 @@ test "it counts at once if a challenge opens its hall, whatever is done next" {
   expect text_of(tab, "#lit") != "4 of 4" and text_of(tab, "#best") == "Your best: 18.92 m"
 }
 
-test "it replaces a longer best there too" {
+test "a walk that switching off completed replaces a longer best when a challenge opens its hall" {
   set_time_limit(120s)
   tab = open_game("/?hall=1")
   click_on(tab, [at(760, 520), at(760, 120), at(760, 620), at(1400, 620)])
@@ -234,7 +233,7 @@ test "the setting gives up its room to a best" {
   expect tab.stored_keys(:local) == ["filler", "records", "walk/The Porch"]
 }
 
-test "the help explains the switch, and lists its key" {
+test "the help explains the short candle, and lists its key" {
   set_time_limit(120s)
   tab = open_game()
   tab.click("How to play")

@@ -2,7 +2,9 @@
 import math { tau }
 import test_tabs { BrowserTab }
 import ./halls/masonry { at }
-import ./player { Hand, open_on_a_phone, pixel, tap_on, text_of, trace_pixels, walked }
+import ./player {
+  Hand, drag_through, open_on_a_phone, pixel, tap_on, text_of, trace_pixels, walked,
+}
 import ./rules/geometry { Point }
 import ./samples { near_way }
 import ./vector { Vector, xy }
@@ -13,10 +15,6 @@ with test_tabs
 fn press_and_slip(tab: BrowserTab, hand: Hand, point: Point, slips: [Vector]) {
   (x, y) = pixel(tab, point)
   trace_pixels(tab, hand, [xy(x, y)] + slips.map(slip => xy(x, y) + slip))
-}
-
-fn drag_by(tab: BrowserTab, hand: Hand, points: [Point]) {
-  trace_pixels(tab, hand, points.map(point => pixel(tab, point)).map(((x, y)) => xy(x, y)))
 }
 
 test "a press beside an earlier corner adds a leg, however it slips" {
@@ -54,7 +52,7 @@ test "a corner can be nudged, by a drag that goes out and comes back" {
   tab = open_on_a_phone()
   tap_on(tab, [at(440, 520), at(640, 420), at(940, 520)])
   expect walked(tab) == "8.40 m"
-  drag_by(tab, each(Hand.all), [at(640, 420), at(640, 300), at(640, 412)])
+  drag_through(tab, [at(640, 420), at(640, 300), at(640, 412)], hand: each(Hand.all))
   expect walked(tab) == "8.47 m"
 }
 
@@ -73,7 +71,7 @@ test "a finger removes a corner within 10 pixels of a neighbor, and a mouse with
   ]
 
   for (hand, place, length) in drops {
-    drag_by(tab, hand, [at(640, 420), place])
+    drag_through(tab, [at(640, 420), place], hand: hand)
     expect walked(tab) == length
     tab.click("Undo")
     expect walked(tab) == "8.40 m"

@@ -3,10 +3,9 @@ import random
 import test_tabs { BrowserTab, css, wait }
 import ./halls/masonry { at }
 import ./player {
-  click_on, color_at, let_the_bearer_arrive, open_game, pixel, point_at, tap_on, text_of, touch,
-  walked,
+  click_on, color_at, drag_through, let_the_bearer_arrive, open_game, open_the_apse_on_a_phone,
+  point_at, tap_on, text_of, touch, walked,
 }
-import ./rules/geometry { Point }
 
 with test_tabs
 
@@ -189,14 +188,6 @@ test "the arrow keys follow the screen when the plan is turned" {
   expect walked(tab) == "1.60 m" and text_of(tab, "#lit") == "1 of 4"
 }
 
-// The Apse's empty seat is at (1250, 520), and a finger reaches about 67 cm here.
-fn open_the_apse_on_a_phone() -> BrowserTab {
-  tab = open_game()
-  tab.resize(390, 800)
-  tab.click("The Apse")
-  tab
-}
-
 test "a tap in the middle of a seat moves the visitor, even with a corner beside it" {
   set_time_limit(120s)
   tab = open_the_apse_on_a_phone()
@@ -205,18 +196,11 @@ test "a tap in the middle of a seat moves the visitor, even with a corner beside
   expect text_of(tab, ".progress").ends_with("still dark. Walk into a gold wedge.")
 }
 
-fn swipe(tab: BrowserTab, from: Point, to: Point) {
-  touch(tab, from)
-  (x, y) = pixel(tab, to)
-  tab.finger_move(css("#plan"), x, y)
-  tab.finger_up()
-}
-
 test "a drag from the candle draws, even with a seat beside it" {
   set_time_limit(120s)
   tab = open_the_apse_on_a_phone()
-  swipe(tab, at(130, 520), at(1196, 520))
-  swipe(tab, at(1196, 520), at(1196, 320))
+  drag_through(tab, [at(130, 520), at(1196, 520)], hand: :finger)
+  drag_through(tab, [at(1196, 520), at(1196, 320)], hand: :finger)
   expect walked(tab) == "12.66 m"
   expect text_of(tab, ".progress").starts_with("The visitor can't see 2 patches")
 }

@@ -75,7 +75,7 @@ test "a click inside a seat's circle is the seat's, even once the walk has turne
   expect draft_after(marks + [at(300, 700)], marks[0]) == Draft { seat: 1, marks }
 }
 
-test "a click on a dot leaves the visitor be after the walk has ended too" {
+test "a click on a dot beside a seat leaves the visitor be, even once the walk has ended" {
   expect draft_after([at(1000, 400), at(350, 700)], at(350, 700))
     == Draft { marks: [at(1000, 400)] }
 }
@@ -134,7 +134,7 @@ test "the dots of each hall can be followed, whatever the reach" (seed: u16, ext
 }
 
 // 2028-03-13 has two dots that are 1 cm apart, and the two dates after it are nearly as close.
-test "so can those of the nights, even where dots are very close together" {
+test "the dots of a night can be followed, even where they're very close together" {
   set_time_limit(240s)
   january = List.filled_by(10, i => "2027-01-{(i + 1).zero_pad(2)}")
   for night in january + ["2028-03-13", "2027-07-06", "2029-07-08"] {

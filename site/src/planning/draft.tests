@@ -7,7 +7,7 @@ test "a wobbly stroke keeps only its real turns" {
   expect wobbly.straightened(plain_hall(), 0).marks == [at(600, 400), at(600, 500)]
 }
 
-test "the marks before the stroke are left alone" {
+test "straightening leaves the marks before the stroke alone" {
   draft = Draft { marks: [at(450, 400), at(500, 400), at(550, 400), at(600, 400)] }
   expect draft.straightened(plain_hall(), 2).marks == [at(450, 400), at(500, 400), at(600, 400)]
 }
@@ -46,7 +46,7 @@ test "straightening keeps a glint that the short candle only just reaches" {
 }
 
 // The last wedge begins within the short candle, but the first footfall in it is at 17.61 m.
-test "a walk has the same length with either candle, so this one is too long for the short" {
+test "a walk has the same length with either candle, so one of 17.61 m is too long for the short" {
   draft = Draft { marks: [at(800, 520), at(800, 200), at(800, 411), at(1398, 660)] }
   hall = levels[0].hall
   expect follow(hall.room, draft.route(hall.room), 17_600).ending == :complete

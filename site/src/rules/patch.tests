@@ -10,7 +10,7 @@ test "a patch glints from its wedge, up to the very edge" {
   expect flat.glints(at(770, 430), visitor, []) and not flat.glints(at(769, 430), visitor, [])
 }
 
-test "it doesn't glint from beside the visitor, from behind, or from its own place" {
+test "a patch doesn't glint from beside the visitor, from behind, or from its own place" {
   expect not flat.glints(at(210, 400), visitor, [])
   expect not flat.glints(at(450, 50), visitor, [])
   expect not flat.glints(flat.at, visitor, [])
