@@ -1,27 +1,12 @@
 import test_tabs { BrowserTab }
 import ./halls/masonry { at }
 import ./player {
-  click_on, open_game, open_on_a_phone, point_at, reload, tap_on, text_of, touch, visit, walked,
+  check_the_apse, click_on, draw_in_the_apse, open_game, open_on_a_phone, point_at, reload, tap_on,
+  text_of, touch, visit, walk_shown_in, walked,
 }
-import ./samples { long_way, near_way }
+import ./samples { near_way }
 
 with test_tabs
-
-fn walk_shown_in(tab: BrowserTab, hall: Str) -> Text {
-  tab.click(hall)
-  text_of(tab, "#walked")
-}
-
-fn draw_in_the_apse(tab: BrowserTab) {
-  expect walk_shown_in(tab, "The Apse") == "0.00 m"
-  tap_on(tab, [at(1250, 520), at(430, 520)])
-}
-
-// From the other seat, the line would say that patches are hidden.
-fn check_the_apse(tab: BrowserTab) {
-  expect walk_shown_in(tab, "The Apse") == "3.00 m"
-  expect text_of(tab, ".progress").ends_with("still dark. Walk into a gold wedge.")
-}
 
 test "each hall gives back its own walk and seat, after a look at another or a reload" {
   set_time_limit(120s)
@@ -127,55 +112,4 @@ test "with two tabs, the later change to a hall is kept, and each goes on showin
   click_on(second, [at(840, 520)])
   expect walked(first) == "4.00 m" and kept_in_the_porch() == "7.00 m"
   check_the_apse(second)
-}
-
-test "if the browser won't save, a walk is kept until a reload or another tab's change" {
-  set_time_limit(240s)
-  tab = open_game()
-  draw_in_the_apse(tab)
-  tab.click("The Porch")
-  tab.set_storage_full(true)
-  click_on(tab, near_way)
-  check_the_apse(tab)
-  expect walk_shown_in(tab, "The Porch") == "13.52 m"
-
-  tab.set_storage_full(false)
-  click_on(open_game(), [at(340, 520)])
-  check_the_apse(tab)
-  expect walk_shown_in(tab, "The Porch") == "2.00 m"
-  reload(tab)
-  check_the_apse(tab)
-}
-
-// Chromium holds 5,242,880 characters, and the walks take nearly all of the 1,000 that are left.
-test "kept walks give up as much room as a best needs" {
-  set_time_limit(240s)
-  tab = open_game()
-  tab.store(:local, "filler", "x".repeat(5_242_880 - 1000))
-  long_walk = Draft { marks: List.filled_by(46, i => at(200 + i, 520)) }
-  tab.store(:local, "walk/The Rotunda", json.encode(long_walk))
-  draw_in_the_apse(tab)
-  tab.click("The Porch")
-  click_on(tab, near_way)
-  expect tab.stored_keys(:local) == ["filler", "records", "walk/The Apse", "walk/The Porch"]
-  reload(tab)
-  tab.click("The Porch")
-  expect text_of(tab, "#walked, #best") == "13.52 m | Your best: 13.52 m"
-  check_the_apse(tab)
-}
-
-test "the page warns of each best that it can't save, even once a warning has been dismissed" {
-  set_time_limit(120s)
-  tab = open_game()
-  tab.set_storage_full(true)
-  click_on(tab, long_way)
-  expect warning_count(tab) == 1
-  for button in ["Dismiss", "Start over"] { tab.click(button) }
-  expect warning_count(tab) == 0
-  click_on(tab, near_way)
-  expect text_of(tab, "#best") == "Your best: 13.52 m" and warning_count(tab) == 1
-}
-
-fn warning_count(tab: BrowserTab) -> Int {
-  text_of(tab, "body").split_text("couldn't be saved on this device").list().size - 1
 }

@@ -1,5 +1,6 @@
 // What the page tests do with the floor plan. Places are in the plan's centimeters.
 import test_tabs { BrowserTab, TestColor, css, open_tab, wait }
+import ./halls/masonry { at }
 import ./rules/geometry { Point }
 import ./vector { Vector, xy }
 
@@ -132,3 +133,22 @@ pub fn percent_lit(tab: BrowserTab) -> Int {
 
   lit * 100 / 12
 }
+
+pub fn walk_shown_in(tab: BrowserTab, hall: Str) -> Text {
+  tab.click(hall)
+  text_of(tab, "#walked")
+}
+
+pub fn draw_in_the_apse(tab: BrowserTab) {
+  expect walk_shown_in(tab, "The Apse") == "0.00 m"
+  tap_on(tab, [at(1250, 520), at(430, 520)])
+}
+
+// From the other seat, the line would say that patches are hidden.
+pub fn check_the_apse(tab: BrowserTab) {
+  expect walk_shown_in(tab, "The Apse") == "3.00 m"
+  expect text_of(tab, ".progress").ends_with("still dark. Walk into a gold wedge.")
+}
+
+// It's empty if there's no rival.
+pub fn to_beat(tab: BrowserTab) -> Text { text_of(tab, "#to-beat").replace("To beat: ", "") }

@@ -1,17 +1,12 @@
 import clock { FakeClock }
-import json
 import test_tabs { BrowserTab, css }
 import ./halls/masonry { at }
-import ./planning/draft { Draft }
-import ./player { click_on, color_at, open_game, reload, text_of, visit }
+import ./player { click_on, color_at, open_game, reload, text_of, to_beat, visit }
 import ./samples {
   apse_link, known_way, long_link, long_way, near_way, night_link, past_nights_way, porch_link,
 }
 
 with test_tabs
-
-// It's empty if there's no rival.
-fn to_beat(tab: BrowserTab) -> Text { text_of(tab, "#to-beat").replace("To beat: ", "") }
 
 fn copied_address(tab: BrowserTab) -> Text {
   tab.click("Challenge a friend")
@@ -141,31 +136,4 @@ test "with two tabs, Dismiss doesn't forget a later rival that it hasn't shown" 
   second.click("Dismiss")
   reload(first)
   expect to_beat(first) == ""
-}
-
-test "a rival that the browser won't save lasts until it's dismissed" {
-  set_time_limit(120s)
-  tab = open_game(long_link)
-  tab.set_storage_full(true)
-  visit(tab, apse_link)
-  for hall in ["The Porch", "The Apse"] { tab.click(hall) }
-  expect to_beat(tab) == "20.65 m"
-  for button in ["Dismiss", "The Porch", "Dismiss", "The Apse"] { tab.click(button) }
-  expect to_beat(tab) == ""
-  tab.click("The Porch")
-  expect to_beat(tab) == ""
-}
-
-// Chromium holds 5,242,880 characters. Of the 1,100 that are left, a best needs more than the rival
-// and the walks leave, and then there's room for either the rival or the Rotunda's walk.
-test "rivals give up their room to a best, before kept walks do" {
-  set_time_limit(240s)
-  tab = open_game()
-  tab.store(:local, "filler", "x".repeat(5_242_880 - 1100))
-  long_walk = json.encode(Draft { marks: List.filled(25, at(200, 520)) })
-  for key in ["rival/The Nave", "walk/The Rotunda"] { tab.store(:local, key, long_walk) }
-  click_on(tab, near_way)
-  expect tab.stored_keys(:local) == ["filler", "records", "walk/The Porch", "walk/The Rotunda"]
-  visit(tab, "/?hall=1")
-  expect text_of(tab, "#walked, #best") == "13.52 m | Your best: 13.52 m"
 }

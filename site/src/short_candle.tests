@@ -211,28 +211,6 @@ test "another tab goes on with its own candle until it leaves its hall" {
   expect text_of(second, "#wax-left") == "22.80 m" and second.is_checked(switch)
 }
 
-test "a setting that the browser won't save lasts until a reload" {
-  set_time_limit(120s)
-  tab = open_game()
-  tab.set_storage_full(true)
-  tab.click(switch)
-  tab.click("The Crypt")
-  expect text_of(tab, "#wax-left") == "22.80 m"
-  reload(tab)
-  expect text_of(tab, "#wax-left") == "28.50 m"
-}
-
-// Chromium holds 5,242,880 characters, and this setting takes nearly all of the 1,000 that are
-// left.
-test "the setting gives up its room to a best" {
-  set_time_limit(120s)
-  tab = open_game()
-  tab.store(:local, "filler", "x".repeat(5_242_880 - 1000))
-  tab.store(:local, "candle", "x".repeat(850))
-  click_on(tab, near_way)
-  expect tab.stored_keys(:local) == ["filler", "records", "walk/The Porch"]
-}
-
 test "the help explains the short candle, and lists its key" {
   set_time_limit(120s)
   tab = open_game()
