@@ -3,10 +3,8 @@
 import random
 
 from support import chromium
+from support.samples import APSE_LINK, LONG_LINK, LONG_WAY, PORCH_LINK
 
-PORCH_LINK = "?hall=1&walk=0-541-384-794-260-1400-660"
-LONG_LINK = "?hall=1&walk=0-760-520-760-220-760-620-1400-620"
-APSE_LINK = "?hall=4&walk=1-114-272-354-917-563-876-1064-690-1437-619"
 RIVALS = {PORCH_LINK: "13.52", LONG_LINK: "18.92", APSE_LINK: "20.65"}
 BACK, FORWARD = -1, 1
 
@@ -23,11 +21,11 @@ def the_walk_and_the_rival_are_the_latest(tab):
     tab.expect("#walked", "1.62 m")
     tab.evaluate("window.isFirstPage = true")
     tab.visit(site + PORCH_LINK, "To beat")
-    tab.click_on((760, 520), (760, 220), (760, 620))
+    tab.click_on(*LONG_WAY[:3])
     tab.go(BACK)
     assert tab.evaluate("window.isFirstPage"), "the page didn't come from the cache"
     tab.expect("#to-beat, #lit, #walked", "To beat: 13.52 m | 3 of 4 | 13.22 m")
-    tab.click_on((1400, 620))
+    tab.click_on(LONG_WAY[3])
     for step in [tab.next_frame, lambda: tab.go(FORWARD), tab.reload]:
         step()
         tab.expect("#lit, #walked, #best", "4 of 4 | 18.94 m | Your best: 18.94 m")

@@ -7,9 +7,8 @@ import json
 import random
 
 from support import chromium
+from support.samples import BAPTISTERY_WAY, LONG_WAY, PORCH_LINK
 
-LINK = "?hall=1&walk=0-541-384-794-260-1400-660"
-LONG_WAY = [(760, 520), (760, 220), (760, 620), (1400, 620)]
 WARNING = "Your changes couldn't be saved on this device."
 
 # Chromium holds this many characters, keys included.
@@ -69,7 +68,7 @@ def draft(marks):
 
 def drawn_storage(rng):
     """Some walks and rivals, and bests that are missing, sound, damaged or not even JSON."""
-    baptistery = draft([(570, 863), (906, 939), (1017, 132)])
+    baptistery = draft(BAPTISTERY_WAY)
     bests = '{"bests":{"The Baptistery":{"length":16421,"draft":' + baptistery + "}}}"
     entries = {"records": rng.choice([None, None, bests, bests.replace("570", "-70"), bests[:-1]])}
     for key in ["walk/The Nave", "rival/The Nave", "rival/The Porch"]:
@@ -114,7 +113,7 @@ def only_a_saved_best_takes_room(tab, rng):
 
 site = chromium.serve()
 for check in [a_first_best_by_switching, a_first_best_by_a_click]:
-    with chromium.open_on_a_desktop(site + LINK) as tab:
+    with chromium.open_on_a_desktop(site + PORCH_LINK) as tab:
         check(tab)
 
 with chromium.open_on_a_desktop(site) as tab:

@@ -6,8 +6,7 @@ It goes by the painted pixels alone.
 import json
 
 from support import chromium
-
-LONG_WAY = [(760, 520), (760, 220), (760, 620), (1400, 620)]
+from support.samples import LONG_WAY, NEAR_WAY
 
 # Measures each part of a picture of `frame`, against the color just left of that part. It gives the
 # share that shows at all, and the share with the contrast that WCAG asks of a graphic.
@@ -71,8 +70,7 @@ def one_flame_in_the_porch(tab):
 
 def every_count_in_every_place(tab):
     """Each number of flames, on the open hall's button and on a closed one, and in the limits."""
-    walks = [[], LONG_WAY, [(620, 450), (760, 220), (1400, 620)],
-             [(541, 384), (794, 260), (1400, 660)]]
+    walks = [[], LONG_WAY, [(620, 450), (760, 220), (1400, 620)], NEAR_WAY]
     for earned, walk in enumerate(walks):
         tab.click_on(*walk)
         tab.click("Start over")

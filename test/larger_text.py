@@ -9,6 +9,7 @@ import pathlib
 import sys
 
 from support import chromium
+from support.samples import NEAR_WAY, PORCH_LINK
 
 # Lists what's wrong with the layout. Words are measured by themselves, since they can spill out of
 # a box that fits.
@@ -76,9 +77,7 @@ def screens(tab, site, way):
     """Goes through every hall, button and long line, and yields a name for each screen."""
     yield "start"
     plan = tab.plan()
-    for place in [(1140, 520), (240, 380), (1140, 420)]:
-        tab.tap(*place)
-
+    tab.tap_on((1140, 520), (240, 380), (1140, 420))
     tab.wait_for("The candle is out")
     yield "burnt out"
     tab.click("Short candle")
@@ -87,9 +86,7 @@ def screens(tab, site, way):
     assert tab.plan() == plan, "the plan has moved under the finger"
     tab.click("Short candle")
     tab.click("Start over")
-    for place in [(541, 384), (794, 260), (1400, 660)]:
-        tab.tap(*place)
-
+    tab.tap_on(*NEAR_WAY)
     tab.wait_for("Complete, and")
     tab.wait_for("8.48 m")
     tab.wait_for("Watch again")
@@ -104,10 +101,8 @@ def screens(tab, site, way):
         yield hall
 
     tab.click("Known walk")
-    for place in [(520, 520), (1098, 723), (1359, 647), (1376, 519), (1354, 423), (1098, 317),
-                  (927, 221), (776, 221), (476, 218), (245, 258)]:
-        tab.tap(*place)
-
+    tab.tap_on((520, 520), (1098, 723), (1359, 647), (1376, 519), (1354, 423), (1098, 317),
+               (927, 221), (776, 221), (476, 218), (245, 258))
     tab.wait_for("12 of 12")
     tab.wait_for("Play tonight's")
     yield "last"
@@ -122,7 +117,7 @@ def screens(tab, site, way):
     tab.visit(f"{site}?night=2026-01-12&walk=0-1193-473-1405-438", "To beat")
     enlarge(tab, way)
     yield "night's rival"
-    tab.visit(f"{site}?hall=1&walk=0-541-384-794-260-1400-660", "To beat")
+    tab.visit(site + PORCH_LINK, "To beat")
     enlarge(tab, way)
     yield "rival"
     tab.click("Watch theirs")

@@ -114,9 +114,10 @@ class Tab:
         scale = min(max(width, height) / 1600, min(width, height) / 1040)
         return {"x": box["x"] + width / 2 + right * scale, "y": box["y"] + height / 2 + down * scale}
 
-    def tap(self, x, y):
-        self.call("Input.dispatchTouchEvent", type="touchStart", touchPoints=[self.pixel(x, y)])
-        self.call("Input.dispatchTouchEvent", type="touchEnd", touchPoints=[])
+    def tap_on(self, *places):
+        for x, y in places:
+            self.call("Input.dispatchTouchEvent", type="touchStart", touchPoints=[self.pixel(x, y)])
+            self.call("Input.dispatchTouchEvent", type="touchEnd", touchPoints=[])
 
     def mouse(self, event, place):
         self.call("Input.dispatchMouseEvent", type=event, button="left", **self.pixel(*place))
