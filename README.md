@@ -42,7 +42,7 @@ Everything else is only tested:
 - **The halls.** Tests check that rooms are convex, that the glint rule agrees with trigonometry, and that wedges are drawn to within 4 cm. They check that a way around the columns is found and keeps your corners in order, that good routes are accepted, and that strokes do get straightened.
 - **The nights.** On a sample of dates, a hall is found, its dots can be followed, and it needs no more than four fifths of its wax. Making it uses floating point, which Stet's docs say is the same on every machine.
 - **The layouts.** Tests try every hall at nine sizes and the Porch at over a hundred, and most of those with a rival too. They try larger text at 390 × 800 alone, and high contrast in Chromium's emulation. No real phone has been tried.
-- **The sounds.** Nothing checks what they sound like.
+- **The sounds.** A test checks which bells ring and when, but nothing checks what they sound like.
 
 ## The rules
 

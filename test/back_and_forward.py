@@ -3,17 +3,13 @@
 import random
 
 from support import chromium
-from support.samples import APSE_LINK, LONG_LINK, LONG_WAY, PORCH_LINK
+from support.samples import APSE_LINK, KNOWN_WAY, LONG_LINK, LONG_WAY, PORCH_LINK
 
 RIVALS = {PORCH_LINK: "13.52", LONG_LINK: "18.92", APSE_LINK: "20.65"}
 BACK, FORWARD = -1, 1
 
 # Each hall's name and how far its door is from the plan's left side.
 HALLS = {"?hall=1": ("The Porch", 140), "?hall=4": ("The Apse", 130)}
-
-
-def is_short(tab):
-    return tab.evaluate("document.querySelector('[role=switch]').checked")
 
 
 def the_walk_and_the_rival_are_the_latest(tab):
@@ -37,11 +33,11 @@ def the_switch_is_as_it_was_last_set(tab):
     tab.click("Short candle")
     tab.go(BACK)
     tab.expect("h2, #wax-left", "The Porch | 17.60 m")
-    assert is_short(tab)
+    assert tab.is_short()
     tab.click("Short candle")
     tab.go(FORWARD)
     tab.expect("h2, #wax-left", "The Apse | 27.00 m")
-    assert not is_short(tab)
+    assert not tab.is_short()
 
 
 def a_drag_that_was_left_in_hand_saves_over_nothing(tab):
@@ -54,9 +50,33 @@ def a_drag_that_was_left_in_hand_saves_over_nothing(tab):
 
     # This page never heard the button lift, and the keys have to work all the same.
     for key in ["ArrowDown", "Enter"]:
-        tab.call("Input.dispatchKeyEvent", type="keyDown", key=key)
+        tab.press(key)
 
     tab.expect("#walked", "5.20 m")
+
+
+def a_cached_page_starts_as_a_loaded_one_does(tab):
+    tab.visit(site + PORCH_LINK, "To beat")
+    tab.click_on((640, 520))
+    tab.click("Known walk")
+    assert tab.is_pressed("Known walk") and not tab.is_disabled("Undo")
+    tab.click("Watch theirs")
+    tab.evaluate("window.isWatchingPage = true")
+    tab.visit(f"{site}?hall=3", "The Crypt")
+    tab.go(BACK)
+    assert tab.evaluate("window.isWatchingPage"), "the page didn't come from the cache"
+    tab.expect("h2, #to-beat, .progress, #walked", "The Porch | To beat: 13.52 m"
+               " | 2 patches still dark. Walk into a gold wedge. | 5.00 m")
+    assert not tab.is_pressed("Known walk") and tab.is_disabled("Undo")
+
+
+def a_cached_page_keeps_its_hall_and_forgets_a_bad_link(tab):
+    """By the time that it's returned to, this link would open the Baptistery."""
+    tab.visit(f"{site}?hall=9", "That link names no hall.")
+    tab.visit(f"{site}?hall=1", "The Porch")
+    tab.click_on(*KNOWN_WAY)
+    tab.go(BACK)
+    tab.expect("h2, .progress", "The Porch | Complete, and as short as the known walk.")
 
 
 def no_way_of_moving_loses_anything(tab, rng):
@@ -92,12 +112,14 @@ def no_way_of_moving_loses_anything(tab, rng):
 
         to_beat = f"To beat: {rivals[hall]} m | " if hall in rivals else ""
         tab.expect("h2, #to-beat, #walked", f"{HALLS[hall][0]} | {to_beat}{walks[hall] / 100:.2f} m")
-        assert is_short(tab) == short
+        assert tab.is_short() == short
 
 
 site = chromium.serve()
 for check in [the_walk_and_the_rival_are_the_latest, the_switch_is_as_it_was_last_set,
-              a_drag_that_was_left_in_hand_saves_over_nothing]:
+              a_drag_that_was_left_in_hand_saves_over_nothing,
+              a_cached_page_starts_as_a_loaded_one_does,
+              a_cached_page_keeps_its_hall_and_forgets_a_bad_link]:
     with chromium.open_on_a_desktop(f"{site}?hall=1") as tab:
         check(tab)
 

@@ -74,4 +74,4 @@ with chromium.open_on_a_phone(site) as tab:
     tab.click("Bring it back")
     tab.wait_for("Complete, and")
     press(tab, "Short candle", "Complete, and")
-    assert tab.evaluate("document.querySelector('[role=switch]').checked")
+    assert tab.is_short()

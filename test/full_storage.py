@@ -7,7 +7,7 @@ import json
 import random
 
 from support import chromium
-from support.samples import BAPTISTERY_WAY, LONG_WAY, PORCH_LINK
+from support.samples import BAPTISTERY_WAY, KNOWN_WAY, LONG_WAY, PORCH_LINK
 
 WARNING = "Your changes couldn't be saved on this device."
 
@@ -60,6 +60,24 @@ def a_first_best_by_a_click(tab):
         tab.expect("#best", "Your best: 18.92 m")
     else:
         tab.expect("#to-beat, #walked", "To beat: 13.52 m | 13.20 m")
+
+
+def a_second_best_takes_the_room_of_two_walks(tab):
+    tab.click("The Baptistery")
+    tab.click_on(*BAPTISTERY_WAY)
+    tab.click("The Porch")
+    tab.press("s")
+    tab.press("m")
+    tab.click_on(*KNOWN_WAY[:2])
+    fill(tab)
+    tab.click_on(KNOWN_WAY[2])
+    tab.expect("#walked, #best", "13.51 m | Your best: 13.51 m")
+    assert "couldn't be saved" not in tab.evaluate("document.body.innerText")
+    tab.reload()
+    tab.expect("#walked, #best", "0.00 m | Your best: 13.51 m")
+    tab.click("The Baptistery")
+    tab.expect("#walked, #best", "0.00 m | Your best: 16.43 m")
+    assert tab.is_short() and tab.is_pressed("Mute")
 
 
 def draft(marks):
@@ -115,6 +133,9 @@ site = chromium.serve()
 for check in [a_first_best_by_switching, a_first_best_by_a_click]:
     with chromium.open_on_a_desktop(site + PORCH_LINK) as tab:
         check(tab)
+
+with chromium.open_on_a_desktop(f"{site}?hall=1") as tab:
+    a_second_best_takes_the_room_of_two_walks(tab)
 
 with chromium.open_on_a_desktop(site) as tab:
     outcomes = [only_a_saved_best_takes_room(tab, random.Random(seed)) for seed in range(30)]

@@ -1,7 +1,11 @@
 import clock { FakeClock }
+import json
 import test_tabs { BrowserTab, css, wait }
+import ./halls/levels { levels }
 import ./halls/masonry { at }
+import ./planning/draft { Draft }
 import ./player { click_on, open_game, point_at, reload, text_of, visit, walked }
+import ./records { Records }
 import ./samples { near_way, past_nights_way }
 
 with test_tabs
@@ -79,6 +83,23 @@ test "a link that names no hall on offer opens as a bare address does, and says 
   expect text_of(tab, "h2, .progress") == "The Baptistery | {links[0].1}"
   tab.click("The Crypt")
   expect tab.count(css(".is-trouble")) == 0
+}
+
+test "with a best in every hall, a bare address opens the Porch, and so does a bad one" {
+  set_time_limit(120s)
+  var saved = Records()
+  for level in levels {
+    route = level.hall.known_route
+    saved.note(level, Draft { seat: route.seat, marks: route.corners })
+  }
+
+  tab = open_game("/?hall=3")
+  tab.store(:local, "records", json.encode(saved))
+  visit(tab, "/")
+  expect text_of(tab, "h2") == "The Porch" and tab.count(css("nav .is-lit")) == 24
+  visit(tab, "/?hall=9")
+  expect text_of(tab, "h2, .progress")
+    == "The Porch | That link names no hall. They go from 1 to 8."
 }
 
 test "an address may name tomorrow, which isn't tonight" {

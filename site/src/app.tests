@@ -1,9 +1,10 @@
 import test_tabs { wait }
 import ./halls/masonry { at }
 import ./player {
-  click_on, color_at, drag_through, let_the_bearer_arrive, open_game, point_at, text_of,
+  click_on, color_at, drag_through, flames_of_the_porch, let_the_bearer_arrive, open_game, point_at,
+  text_of, visit,
 }
-import ./samples { known_way }
+import ./samples { known_way, porch_link }
 
 with test_tabs
 
@@ -90,6 +91,33 @@ test "a replay walks slowly from the door, and a change to the walk ends it" {
   tab.click("Undo")
   let_the_bearer_arrive()
   expect text_of(tab, "#lit") == "3 of 4" and not tab.is_visible("Watch again")
+}
+
+test "a replay goes on slowly after K, but S hurries it to the end" {
+  set_time_limit(120s)
+  tab = open_game("/?hall=1")
+  click_on(tab, known_way)
+  for (key, lit) in [("k", "1 of 4"), ("s", "4 of 4")] {
+    tab.click("Watch again")
+    tab.press(key)
+    wait(1.5s)
+    expect text_of(tab, "#lit") == lit
+    wait(5s)
+    expect text_of(tab, "#lit") == "4 of 4"
+  }
+}
+
+test "the README's first hall gives the figures and the lines that it promises" {
+  set_time_limit(120s)
+  tab = open_game("/?hall=1")
+  expect text_of(tab, "h2, #lit, #wax-left") == "The Porch | 0 of 4 | 22.00 m"
+  tab.click("Known walk")
+  click_on(tab, known_way)
+  expect text_of(tab, ".gauge dd") == "4 of 4 | 13.51 m | 8.49 m" and flames_of_the_porch(tab) == 3
+  expect text_of(tab, ".progress") == "Complete, and as short as the known walk."
+  visit(tab, porch_link)
+  expect text_of(tab, "#to-beat, .progress")
+    == "To beat: 13.52 m | Complete, and 0.01 m shorter than the rival's walk!"
 }
 
 test "the help opens and closes, and its keys don't reach the walk behind it" {

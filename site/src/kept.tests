@@ -2,9 +2,9 @@ import test_tabs { BrowserTab }
 import ./halls/masonry { at }
 import ./player {
   check_the_apse, click_on, draw_in_the_apse, open_game, open_on_a_phone, point_at, reload, tap_on,
-  text_of, touch, visit, walk_shown_in, walked,
+  text_of, to_beat, touch, visit, walk_shown_in, walked,
 }
-import ./samples { near_way }
+import ./samples { apse_link, known_way, near_way }
 
 with test_tabs
 
@@ -112,4 +112,43 @@ test "with two tabs, the later change to a hall is kept, and each goes on showin
   click_on(second, [at(840, 520)])
   expect walked(first) == "4.00 m" and kept_in_the_porch() == "7.00 m"
   check_the_apse(second)
+}
+
+const saved_texts: List<(Text, Text)> = [
+  ("candle", "short"),
+  ("muted", "true"),
+  (
+    "records",
+    `{"bests":{"The Porch":{"length":13510,"draft":{"seat":0,"marks":[`
+      + `{"x":541,"y":384},{"x":794,"y":260},{"x":1334,"y":614}]}}}}`,
+  ),
+  (
+    "rival/The Apse",
+    `{"seat":1,"marks":[{"x":114,"y":272},{"x":354,"y":917},{"x":563,"y":876},`
+      + `{"x":1064,"y":690},{"x":1437,"y":619}]}`,
+  ),
+  ("walk/The Porch", `{"seat":0,"marks":[{"x":640,"y":520}]}`),
+]
+
+test "all that's saved has the keys and the texts that players' browsers already hold" {
+  set_time_limit(120s)
+  tab = open_game("/?hall=1")
+  click_on(tab, known_way)
+  tab.click("Start over")
+  click_on(tab, [at(640, 520)])
+  visit(tab, apse_link)
+  for key in ["s", "m"] { tab.press(key) }
+  expect tab.stored_keys(:local) == saved_texts.map(((key, _)) => key)
+  for (key, text) in saved_texts { expect tab.stored(:local, key) == text }
+}
+
+test "a fresh browser that's given a player's saved texts has their walk, best, rival, candle and Mute" {
+  set_time_limit(120s)
+  tab = open_game()
+  for (key, text) in saved_texts { tab.store(:local, key, text) }
+  visit(tab, "/?hall=1")
+  expect text_of(tab, "#walked, #wax-left, #best") == "5.00 m | 12.60 m | Your best: 13.51 m"
+  expect tab.attribute("Mute", "aria-pressed") == "true"
+  tab.click("The Apse")
+  expect to_beat(tab) == "20.65 m"
 }

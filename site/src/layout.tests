@@ -145,6 +145,22 @@ test "a laptop has the plan on the left, and a column of 307 pixels beside it" {
   expect places == ["24 105 897 628", "949 74 307 307", "949 746 307 40"]
 }
 
+test "with a rival, the plan and the picture have their own sizes in each layout" {
+  set_time_limit(120s)
+  tab = open_game(porch_link)
+  layouts: List<(Int, Int, Text)> = [
+    (320, 450, "296 176 72"), (390, 800, "366 494 90"), (568, 260, "318 161 28"),
+    (844, 390, "574 286 74"), (768, 1024, "744 670 177"), (1366, 600, "1012 496 180"),
+    (1280, 800, "897 600 307"),
+  ]
+
+  for (width, height, sizes) in layouts {
+    tab.resize(width, height)
+    (plan, picture) = (tab.bounding_box(css("#plan")), tab.bounding_box(css("#picture")))
+    expect [plan.width, plan.height, picture.width].map(it => it.to_fixed(0)).join(" ") == sizes
+  }
+}
+
 fn check_the_calendar(tab: BrowserTab, width: Int, height: Int) {
   tab.resize(width, height)
   expect out_of_sight(tab, ["dialog", "dialog *"], width, height) == []

@@ -13,6 +13,12 @@ import threading
 import time
 
 
+def button(label):
+    """The code that finds a button, or the label of a switch."""
+    return f"""[...document.querySelectorAll('button, label')]
+      .find(it => (it.ariaLabel ?? it.textContent) == {json.dumps(label)})"""
+
+
 class Tab:
     """Speaks Chromium's DevTools protocol, whose messages are JSON and end in a zero byte."""
 
@@ -99,9 +105,21 @@ class Tab:
         self.evaluate("new Promise(done => requestAnimationFrame(() => setTimeout(done)))")
 
     def click(self, label):
-        self.evaluate(f"""[...document.querySelectorAll('button, label')]
-          .find(it => (it.ariaLabel ?? it.textContent) == {json.dumps(label)}).click()""")
+        self.evaluate(f"{button(label)}.click()")
         self.next_frame()
+
+    def press(self, key):
+        self.call("Input.dispatchKeyEvent", type="keyDown", key=key)
+        self.next_frame()
+
+    def is_short(self):
+        return self.evaluate("document.querySelector('[role=switch]').checked")
+
+    def is_pressed(self, label):
+        return self.evaluate(f"{button(label)}.ariaPressed") == "true"
+
+    def is_disabled(self, label):
+        return self.evaluate(f"{button(label)}.disabled")
 
     def plan(self):
         return self.evaluate("document.querySelector('#plan').getBoundingClientRect().toJSON()")
