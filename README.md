@@ -144,6 +144,12 @@ Everything else is only tested:
     stet test --thorough --scripts   # runs the tests, and needs Chromium and Python
     stet release                     # writes the site to site/dist
 
+The code uses the player's word for a thing, such as *best* and *known walk*. Only storage still calls the bests `records`. These words are close, but differ:
+
+- A *room* is a floor plan, with its walls, columns, seats and patches. A *hall* is a room with a known route and enough wax for it. A *level* is a hall with its title, lesson and picture, and is what the player calls a hall.
+- A *mark* is a place that the player chose, which the page calls a corner. In the code, a *corner* is any turn of a route, so it's either a mark or a turn that the bearer takes to get around something.
+- A *draft* is a seat and marks, and is what's saved and sent. A *route* is a seat and corners. A *walk* is what comes of following a route: its glints, its length and its ending. The known walk's length is `par`.
+
 | In site/src | |
 |-|-|
 | rules/ | Geometry, glints, walks, halls and flames, with their claims. Anywhere, a file that ends in _proofs has only proofs |
@@ -151,7 +157,7 @@ Everything else is only tested:
 | halls/ | The eight halls, the nightly one, and the outlines of wedges |
 | mosaic/ | The pictures, and how they're laid in tiles |
 | paint/ | Canvas drawing, which knows nothing of the page's state |
-| records.stet | The saved best walks |
+| bests.stet | The saved best walks |
 | kept.stet | The walk that was left in each hall, its rival, and which candle is chosen |
 | snapshot.stet | Puts storage back as it was, after a best couldn't be saved |
 | links.stet, rival.stet | How a link names a hall and holds a walk, and what makes that a rival |

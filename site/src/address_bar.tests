@@ -1,11 +1,11 @@
 import clock { FakeClock }
 import json
 import test_tabs { BrowserTab, css, wait }
+import ./bests { Bests }
 import ./halls/levels { levels }
 import ./halls/masonry { at }
 import ./planning/draft { Draft }
 import ./player { click_on, open_game, point_at, reload, text_of, visit, walked }
-import ./records { Records }
 import ./samples { near_way, past_nights_way }
 
 with test_tabs
@@ -87,7 +87,7 @@ test "a link that names no hall on offer opens as a bare address does, and says 
 
 test "with a best in every hall, a bare address opens the Porch, and so does a bad one" {
   set_time_limit(120s)
-  var saved = Records()
+  var saved = Bests()
   for level in levels {
     route = level.hall.known_route
     saved.note(level, Draft { seat: route.seat, marks: route.corners })

@@ -71,7 +71,7 @@ view Page() {
 
 view Progress() {
   live dark_count = game.room.patches.size - game.lit_count
-  live is_guiding = game.shows_hint and game.editor.draft.marks.is_empty()
+  live is_guiding = game.shows_known_walk and game.editor.draft.marks.is_empty()
   live is_on_ringed_seat = game.editor.draft.seat == game.level.hall.known_route.seat
   live is_trouble = game.fault is not none
     or not @is_guiding and (game.hidden_count > 0 or game.ending is :burnt_out | :blocked)

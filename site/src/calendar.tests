@@ -1,10 +1,10 @@
 import json
 import test_tabs { BrowserTab, becomes_true, css, open_blank_tab, wait }
+import ./bests { Bests }
 import ./halls/masonry { at }
 import ./halls/nightly
 import ./planning/draft { Draft }
 import ./player { click_on, open_game, reload, text_of }
-import ./records { Records }
 import ./samples { past_nights_way }
 
 with test_tabs
@@ -56,7 +56,7 @@ test "a past night keeps its walk and has its own flames, which aren't the moon'
 
 test "nights that were saved before have their flames, if their walks hold up" {
   set_time_limit(120s)
-  var saved = Records()
+  var saved = Bests()
   for day in [3, 28] {
     level = nightly.level(Date { year: 2027, month: 2, day })
     saved.note(level, Draft { marks: level.hall.known_route.corners })
@@ -71,7 +71,7 @@ test "nights that were saved before have their flames, if their walks hold up" {
   expect becomes_true(10s, () => tab.count(css(".month .flames")) == 28)
   expect lit_nights(tab) == [3, 3, 3]
 
-  // Another tab sets a record.
+  // Another tab sets a best.
   tab.store(:local, "records", json.encode(saved))
   expect becomes_true(10s, () => tab.count(css(".month .is-lit")) == 6)
   expect lit_nights(tab) == [3, 3, 3, 28, 28, 28]

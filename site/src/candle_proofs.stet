@@ -1,8 +1,8 @@
 // What the choice of candle can change, and what it can't.
+import ./bests { Bests }
 import ./halls/levels { Level }
 import ./planning/draft { Draft }
 import ./planning/editor { Editor }
-import ./records { Records }
 import ./rules/hall { Hall }
 
 // The full candle cuts nothing off.
@@ -31,13 +31,13 @@ pub proof fn a_walk_has_one_length(editor: Editor) {
 
 // This is a function because a lemma can't edit. Nothing calls it.
 pub fn a_complete_walk_counts_with_either_candle(
-  take records: Records,
+  take bests: Bests,
   level: Level,
   editor: Editor,
 ) -> ProofOnly<Bool> {
   require editor.hall == level.hall and editor.walk.ending == :complete
   claim result
 
-  records.note(level, editor.draft)
-  proof_only(records.best_in(level) is some(best) and best.length <= editor.walk.burned)
+  bests.note(level, editor.draft)
+  proof_only(bests.best_in(level) is some(best) and best.length <= editor.walk.burned)
 }

@@ -1,8 +1,8 @@
 import json
 import test_tabs { BrowserTab }
+import ./bests { Best }
 import ./halls/masonry { at }
 import ./player { click_on, open_game, text_of }
-import ./records { Best }
 import ./samples { near_way, porch_link }
 
 with test_tabs

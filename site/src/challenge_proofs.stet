@@ -1,9 +1,9 @@
 // What a friend gets from a link to the player's best.
 import time { Date }
+import ./bests { Bests }
 import ./halls/levels { Level }
 import ./links { Address, Query }
 import ./planning/draft { Draft }
-import ./records { Records }
 import ./rival { Rival }
 
 // Any hall or night that I can be playing is on offer to a friend whose date has come within a day
@@ -23,8 +23,8 @@ pub proof fn a_link_holds_the_same_walk(draft: Draft) {
   }
 }
 
-pub proof fn a_best_is_a_rival_of_the_same_length(records: Records, level: Level) {
-  claim if records.best_in(level) returns some(best) {
+pub proof fn a_best_is_a_rival_of_the_same_length(bests: Bests, level: Level) {
+  claim if bests.best_in(level) returns some(best) {
     Rival.of(level.hall, best.draft) returns rival and rival.walk.burned == best.length
   }
 }

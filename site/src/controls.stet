@@ -4,13 +4,13 @@ import widgets/shortcuts { Command }
 import ./chimes
 import ./game
 
-pub type Action = undo | redo | start_over | cancel | hint | candle | mute
+pub type Action = undo | redo | start_over | cancel | known_walk | candle | mute
 
 pub const commands: List<Command<Action>> = [
   Command { id: :undo, label: "Undo", keys: "mod+z" },
   Command { id: :redo, label: "Redo", keys: "mod+shift+z" },
   Command { id: :start_over, label: "Start over", keys: "r" },
-  Command { id: :hint, label: "Show or hide the known walk", keys: "k" },
+  Command { id: :known_walk, label: "Show or hide the known walk", keys: "k" },
   Command { id: :candle, label: "Switch the short candle on or off", keys: "s" },
   Command { id: :mute, label: "Turn the sound off or on", keys: "m" },
   Command { id: :cancel, label: "Cancel a drag, or stop watching", keys: "escape" },
@@ -22,7 +22,7 @@ pub fn run(action: Action) {
     :redo => game.redo()
     :start_over => game.start_over()
     :cancel => if game.is_watching { game.stop_watching() } else { game.cancel() }
-    :hint => game.toggle_hint()
+    :known_walk => game.toggle_known_walk()
     :candle => game.switch_candle()
     :mute => chimes.toggle()
   }
@@ -54,8 +54,8 @@ pub view Toolbar() {
     <button
       class="ghost"
       class.is-hidden={game.is_watching}
-      aria-pressed={game.shows_hint}
-      on.click={run(:hint)}
+      aria-pressed={game.shows_known_walk}
+      on.click={run(:known_walk)}
     >
       <Icon name={icons.footprints}/><span>"Known walk"</span>
     </button>

@@ -2,6 +2,7 @@
 import storage
 import time { Date }
 import widgets/toasts
+import ./bests { Bests }
 import ./chimes
 import ./halls/levels { Level, levels }
 import ./halls/masonry
@@ -13,7 +14,6 @@ import ./nights
 import ./planning/draft { Draft }
 import ./planning/editor { Editor }
 import ./procession { Pace, Procession }
-import ./records { Records }
 import ./rival { Rival }
 import ./rules/geometry { Point }
 import ./rules/hall { Candle }
@@ -49,9 +49,9 @@ live watched = if @is_watching { @rival } else { none }
 
 tested claim if @is_watching { @rival is not none and not @editor.is_held() }
 
-var wants_hint = false
-pub live shows_hint = @wants_hint and not @is_watching
-pub live dots: List<Point> = if @shows_hint { @level.hall.known_route.corners } else { [] }
+var wants_known_walk = false
+pub live shows_known_walk = @wants_known_walk and not @is_watching
+pub live dots: List<Point> = if @shows_known_walk { @level.hall.known_route.corners } else { [] }
 
 // The draft that's being replayed. Any change to the draft ends the replay.
 var replayed: Draft? = none
@@ -65,8 +65,8 @@ tested claim @editor.is_held() or @editor.draft == @settled
 // The ending that last had its sound. A walk that's given back has had it already.
 var sounded = @editor.walk.ending
 
-live records = storage.slot("records", Records(), from_text: Records.from_text)
-pub live best = @records.value.best_in(@level)
+live bests = storage.slot("records", Bests(), from_text: Bests.from_text)
+pub live best = @bests.value.best_in(@level)
 
 // A complete walk has counted by the time that it's put down, so no later change can lose it.
 tested claim if @editor.walk.ending == :complete and not @editor.is_held() {
@@ -119,13 +119,13 @@ pub fn start_in(next: Address) {
   @editor = as_it_was_left(@level)
   @rival = kept.rival_in(@level)
   @settled = @editor.draft
-  @wants_hint = false
+  @wants_known_walk = false
   @fault = none
   show_own_walk()
 
   // Switching off in another hall may have completed this walk, or its best may not have been
   // saved.
-  note_record()
+  note_best()
 }
 
 fn show_own_walk() {
@@ -166,11 +166,11 @@ pub fn dismiss_rival() {
   if @rival.take() is some(dismissed) { kept.forget_rival(@level, dismissed) }
 }
 
-pub fn has_played(night: Date) -> Bool { @records.value.has_entry(nightly.title(night)) }
+pub fn has_played(night: Date) -> Bool { @bests.value.has_entry(nightly.title(night)) }
 
 // A saved walk has no flames until there's a hall to walk it in.
 task show_tonights_flames {
-  restart on @records.value, nights.today
+  restart on @bests.value, nights.today
 
   if has_played(nights.today) { _ = nights.level(nights.today) }
 }
@@ -208,9 +208,9 @@ pub fn replay() {
   @replayed = @editor.draft
 }
 
-pub fn toggle_hint() {
+pub fn toggle_known_walk() {
   if @is_watching { return }
-  @wants_hint = not @wants_hint
+  @wants_known_walk = not @wants_known_walk
   @fault = none
 }
 
@@ -248,32 +248,32 @@ pub fn switch_candle() {
 }
 
 fn settle() {
-  note_record()
+  note_best()
   if @editor.draft == @settled { return }
   @settled = @editor.draft
   @fault = none
   kept.keep(@level, @settled)
 }
 
-fn note_record() {
+fn note_best() {
   if @editor.walk.ending != :complete { return }
-  if not @records.value.is_beaten_by(@level, @editor.walk.burned) { return }
+  if not @bests.value.is_beaten_by(@level, @editor.walk.burned) { return }
   (played, drawn) = (@level, @editor.draft)
-  had_failed = @records.has_failed
+  had_failed = @bests.has_failed
   kept.save_with_priority(() => {
-    @records.change(it => it.note(played, drawn))
-    not @records.has_failed
+    @bests.change(it => it.note(played, drawn))
+    not @bests.has_failed
   })
 
   // The slot's own notice is only for the first failure of a run, and may have been dismissed.
-  if had_failed and @records.has_failed {
+  if had_failed and @bests.has_failed {
     toasts.show(words.unsaved_again, kind: :warning, duration: 10s)
   }
 }
 
 pub fn flames_in(other: Level) -> Flames {
-  record = @records.value.best_in(other) else return 0
-  rating.flames(record.length, other.hall.par)
+  length = @bests.value.best_in(other)?.length else return 0
+  rating.flames(length, other.hall.par)
 }
 
 pub fn restore_best() {

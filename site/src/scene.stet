@@ -60,7 +60,7 @@ pub fn paint(pen: Pen, edit layers: Layers, aim: Aim?, time: F64) {
   pen.draw_image(layers.lit_floor.canvas, 0, 0)
   look_at_plan(pen)
   paint_wedges(pen, aim)
-  if game.shows_hint { trail.paint_known_route(pen, game.level.hall) }
+  if game.shows_known_walk { trail.paint_known_walk(pen, game.level.hall) }
   trail.paint_walk(
     pen,
     game.shown_walk,

@@ -107,7 +107,7 @@ test "a saved walk is as long as it is to walk, whatever length was saved with i
   expect text_of(tab, "#best") == "Your best: 13.51 m" and flames_of_the_porch(tab) == 3
 }
 
-test "one damaged entry doesn't take the other halls' records with it" {
+test "one damaged entry doesn't take the other halls' bests with it" {
   set_time_limit(120s)
   tab = open_game()
   porch =
@@ -123,7 +123,7 @@ test "one damaged entry doesn't take the other halls' records with it" {
   expect tab.stored(:local, "records.replaced")?.contains(nave) == true
 }
 
-test "two tabs keep each other's records" {
+test "two tabs keep each other's bests" {
   set_time_limit(120s)
   (first, second) = (open_game(), open_game())
   second.click("The Baptistery")
@@ -139,7 +139,7 @@ test "two tabs keep each other's records" {
   expect text_of(first, "#best") == "Your best: 16.43 m"
 }
 
-test "a walk that a change of seat completes is a record, even if that's undone before the lift" {
+test "a walk that a change of seat completes is a best, even if that's undone before the lift" {
   set_time_limit(120s)
   tab = open_game()
   tab.click("The Apse")

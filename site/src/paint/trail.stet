@@ -6,7 +6,7 @@ import ../rules/hall { Hall }
 import ../rules/walk { Walk }
 import ../vector { Vector }
 
-const hint_color = "#5fe3c4"
+const known_walk_color = "#5fe3c4"
 
 // The corners of the part of a walk that lies between two distances from the door.
 fn stretch(walk: Walk, from: Int, to: Int) -> List<Vector> {
@@ -51,15 +51,15 @@ pub fn paint_ring(pen: Pen, place: Vector, radius: F64) {
   stroke(pen, flame.css(0.85), 3.0)
 }
 
-// The ring shows which seat the known route is for.
-pub fn paint_known_route(pen: Pen, hall: Hall) {
+// The ring shows which seat the known walk is for.
+pub fn paint_known_walk(pen: Pen, hall: Hall) {
   (room, route) = (hall.room, hall.known_route)
   trace_line(pen, ([room.door] + route.corners).map(vector.of))
   stroke(pen, "#07161499", 10.0)
-  stroke(pen, hint_color, 4.0, dash: 12.0)
-  for corner in route.corners { disc(pen, vector.of(corner), 7.0, hint_color) }
+  stroke(pen, known_walk_color, 4.0, dash: 12.0)
+  for corner in route.corners { disc(pen, vector.of(corner), 7.0, known_walk_color) }
   if room.seats.size > 1 {
     trace_circle(pen, vector.of(room.seats[route.seat]), 40.0)
-    stroke(pen, hint_color, 4.0)
+    stroke(pen, known_walk_color, 4.0)
   }
 }

@@ -10,28 +10,26 @@ pub data Best { length: Size, draft: Draft }
 Best is Json
 
 // The keys are the halls' titles. The map is private, so that nothing can believe a saved length.
-pub type Records { bests: Map<Text, Best> = Map() }
-pub Records is Json
+pub type Bests { bests: Map<Text, Best> = Map() }
+pub Bests is Json
 
-pub fn Records.new() -> Records { Records {} }
+pub fn Bests.new() -> Bests { Bests {} }
 
-pub fn Records.from_text(text: Str) -> Records? {
-  json.try_decode<Records>(text) else salvaged(text)
-}
+pub fn Bests.from_text(text: Str) -> Bests? { json.try_decode<Bests>(text) else salvaged(text) }
 
-// This reads each entry by itself, so a damaged one costs no other hall its record.
-fn salvaged(text: Str) -> Records? {
+// This reads each entry by itself, so a damaged one costs no other hall its best.
+fn salvaged(text: Str) -> Bests? {
   saved = json.parse(text) catch _ { return none }
-  var records = Records()
+  var readable = Bests()
   for entry in try saved.at("bests").as_object() {
     draft = entry.value.at("draft").decode<Draft>() catch _ { continue }
 
     // A saved length is never believed, so a walk does as well without one.
     length = entry.value.at("length").decode<Size>() catch _ { 0 }
-    records.bests[entry.name] = Best { length, draft }
+    readable.bests[entry.name] = Best { length, draft }
   }
 
-  records
+  readable
 }
 
 spec fn completes(draft: Draft, hall: Hall) -> Bool {
@@ -45,9 +43,9 @@ fn measured(draft: Draft, hall: Hall) -> Best? {
   Best { length: walk.burned, draft }
 }
 
-pub fn Records.has_entry(self, title: Str) -> Bool { @bests.has(title) }
+pub fn Bests.has_entry(self, title: Str) -> Bool { @bests.has(title) }
 
-pub fn Records.best_in(self, level: Level) -> Best? {
+pub fn Bests.best_in(self, level: Level) -> Best? {
   spec saved = @bests.get(level.title)?.draft
   claim (result is not none) == (saved is some(draft) and completes(draft, level.hall))
   claim if result is some(best) {
@@ -57,14 +55,14 @@ pub fn Records.best_in(self, level: Level) -> Best? {
   measured(try @bests.get(level.title)?.draft, level.hall)
 }
 
-pub fn Records.is_beaten_by(self, level: Level, length: Size) -> Bool {
+pub fn Bests.is_beaten_by(self, level: Level, length: Size) -> Bool {
   claim result == not (@best_in(level) is some(best) and best.length <= length)
 
   best = @best_in(level) else return true
   length < best.length
 }
 
-pub fn Records.note(edit self, level: Level, draft: Draft) {
+pub fn Bests.note(edit self, level: Level, draft: Draft) {
   // Whatever was saved before, the hall's best is now no longer than a complete walk that's noted.
   claim if completes(draft, level.hall) {
     @best_in(level) is some(best) and best.length <= draft.walk(level.hall).burned
@@ -73,7 +71,7 @@ pub fn Records.note(edit self, level: Level, draft: Draft) {
   claim identical(self, old self)
     or completes(draft, level.hall) and @best_in(level)?.draft == draft
 
-  // Nobody ever loses a record, in this hall or any other.
+  // Nobody ever loses a best, in this hall or any other.
   claim if old @best_in(level) is some(before) {
     identical(self, old self) or @best_in(level) is some(after) and after.length < before.length
   }
