@@ -30,7 +30,7 @@ Here a *leg* is a straight part of a walk, and a *footfall* is a place where the
 - **Your corners.** Whatever you do, the walk is the one that the rules give for your seat, corners and candle. It turns at each of your corners, and nowhere else if nothing is in the way. A press that only slips leaves what a still one does, and one that has gone further stays a drag.
 - **Dots.** A press finds a dot exactly when one is in reach, and picks it as described below. If you've followed the dots so far and can go on, a click in reach of the next adds exactly that dot, unless the click is inside a seat's circle or the dot is where the last one was. The ringed seat and all the dots complete the picture at the known walk's length, in any hall and with either candle.
 - **Flames and bests.** Flames follow their limits to the centimeter, and a shorter walk never earns fewer. A hall has a best exactly when its saved walk completes the picture, and its length is what that walk burns. Once a complete walk is offered, the best is at least that short. Only a shorter walk replaces a best, and other halls' are left alone.
-- **What's kept.** A hall that's given a kept walk starts with its seat and corners, or afresh if that seat isn't there, with nothing to undo or redo. The walks, the rivals, the bests and the candle all have different storage keys, given that no two halls share a title. Saving a rival or the candle writes only to its own key.
+- **What's kept.** A hall that's given a kept walk starts with its seat and corners, or afresh if that seat isn't there, with nothing to undo or redo. The walks, the rivals, the bests, the candle and Mute all have different storage keys, given that no two halls share a title. Saving a rival or the candle writes only to its own key.
 - **Links.** A hall or a night that's on offer is read back as itself from a link's parameters. Other nights are refused, and so is a link with both. A walk can be sent exactly when it has at most 500 corners, and is read back unchanged. It's accepted as a rival exactly when its seat is there and it completes the picture, so a best always is, at the same length.
 
 Two more rules are checked on every call, and the proof is that the check can't be skipped. A hall is only made once its known route has completed the picture within its wax, with nothing in the way. A straightened stroke is only used if it keeps every glint and burns no more wax.
@@ -157,9 +157,8 @@ The code uses the player's word for a thing, such as *best* and *known walk*. On
 | halls/ | The eight halls, the nightly one, and the outlines of wedges |
 | mosaic/ | The pictures, and how they're laid in tiles |
 | paint/ | Canvas drawing, which knows nothing of the page's state |
-| bests.stet | The saved best walks |
-| kept.stet | The walk that was left in each hall, its rival, and which candle is chosen |
-| snapshot.stet | Puts storage back as it was, after a best couldn't be saved |
+| saving/ | The storage keys, the saved bests, what each hall keeps, and what's done when storage is full |
+| bests.stet | Which walk is a hall's best |
 | links.stet, rival.stet | How a link names a hall and holds a walk, and what makes that a rival |
 | nights.stet | Today's date, and the nights' halls, which the calendar makes in a worker |
 | address_bar.stet | Keeps the hall that's open and the address in step |

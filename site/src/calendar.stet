@@ -6,6 +6,7 @@ import ./address_bar
 import ./game
 import ./links { first_night }
 import ./nights
+import ./saving/saved_bests
 import ./score { FlameRow }
 
 // The night in the calendar that's nearest to a date.
@@ -45,7 +46,7 @@ pub view Calendar(on.close) {
 
   live month = @cursor.year_month()
   live dates = @month.first_day().through(@month.last_day())
-  live played = @dates.filter(date => date <= nights.today and game.has_played(date))
+  live played = @dates.filter(date => date <= nights.today and saved_bests.has_played(date))
   live has_earlier = @month.first_day() > first_night
   live has_later = @month.last_day() < nights.today
 
@@ -127,8 +128,8 @@ view Night(date: Date, has_cursor: Bool, on.click) {
   // It's none for a night to come, and for one whose hall is still being made.
   live flames: Int? = match @level {
     _ if date > nights.today => none
-    some(level) => game.flames_in(level)
-    none => if game.has_played(date) { none } else { 0 }
+    some(level) => saved_bests.flames_in(level)
+    none => if saved_bests.has_played(date) { none } else { 0 }
   }
 
   <button

@@ -1,8 +1,9 @@
 // A small bell for each glint. The notes climb as the picture fills in.
 import browser
 import storage
+import ./saving/keys
 
-live preference = storage.slot("muted", false)
+live preference = storage.slot(keys.muted, false)
 pub live is_muted = @preference.value
 
 // A browser allows sound only after a click or a key press, so this is made for the first note.

@@ -1,14 +1,9 @@
 // The state of play, and the things that a player can do to it.
-import storage
-import time { Date }
-import widgets/toasts
-import ./bests { Bests }
 import ./chimes
 import ./halls/levels { Level, levels }
 import ./halls/masonry
 import ./halls/nightly
 import ./halls/wedge
-import ./kept
 import ./links { Address, Fault, HallNumber }
 import ./nights
 import ./planning/draft { Draft }
@@ -17,10 +12,10 @@ import ./procession { Pace, Procession }
 import ./rival { Rival }
 import ./rules/geometry { Point }
 import ./rules/hall { Candle }
-import ./rules/rating { Flames }
 import ./rules/room { Room }
+import ./saving/kept
+import ./saving/saved_bests
 import ./vector { Vector }
-import ./words
 
 pub var address = Address.hall(1)
 pub var level = levels[0]
@@ -65,8 +60,7 @@ tested claim @editor.is_held() or @editor.draft == @settled
 // The ending that last had its sound. A walk that's given back has had it already.
 var sounded = @editor.walk.ending
 
-live bests = storage.slot("records", Bests(), from_text: Bests.from_text)
-pub live best = @bests.value.best_in(@level)
+pub live best = saved_bests.best_in(@level)
 
 // A complete walk has counted by the time that it's put down, so no later change can lose it.
 tested claim if @editor.walk.ending == :complete and not @editor.is_held() {
@@ -125,7 +119,7 @@ pub fn start_in(next: Address) {
 
   // Switching off in another hall may have completed this walk, or its best may not have been
   // saved.
-  note_best()
+  offer_as_best()
 }
 
 fn show_own_walk() {
@@ -166,18 +160,9 @@ pub fn dismiss_rival() {
   if @rival.take() is some(dismissed) { kept.forget_rival(@level, dismissed) }
 }
 
-pub fn has_played(night: Date) -> Bool { @bests.value.has_entry(nightly.title(night)) }
-
-// A saved walk has no flames until there's a hall to walk it in.
-task show_tonights_flames {
-  restart on @bests.value, nights.today
-
-  if has_played(nights.today) { _ = nights.level(nights.today) }
-}
-
 // A player who comes back starts in the first hall that they haven't finished.
 pub fn first_unfinished() -> Address {
-  :hall((levels.find_where(it => flames_in(it) == 0) else 0) + 1)
+  :hall((levels.find_where(it => saved_bests.flames_in(it) == 0) else 0) + 1)
 }
 
 pub fn advance(seconds: F64) {
@@ -248,32 +233,16 @@ pub fn switch_candle() {
 }
 
 fn settle() {
-  note_best()
+  offer_as_best()
   if @editor.draft == @settled { return }
   @settled = @editor.draft
   @fault = none
-  kept.keep(@level, @settled)
+  kept.keep_walk(@level, @settled)
 }
 
-fn note_best() {
+fn offer_as_best() {
   if @editor.walk.ending != :complete { return }
-  if not @bests.value.is_beaten_by(@level, @editor.walk.burned) { return }
-  (played, drawn) = (@level, @editor.draft)
-  had_failed = @bests.has_failed
-  kept.save_with_priority(() => {
-    @bests.change(it => it.note(played, drawn))
-    not @bests.has_failed
-  })
-
-  // The slot's own notice is only for the first failure of a run, and may have been dismissed.
-  if had_failed and @bests.has_failed {
-    toasts.show(words.unsaved_again, kind: :warning, duration: 10s)
-  }
-}
-
-pub fn flames_in(other: Level) -> Flames {
-  length = @bests.value.best_in(other)?.length else return 0
-  rating.flames(length, other.hall.par)
+  saved_bests.offer(@level, @editor.draft, @editor.walk.burned)
 }
 
 pub fn restore_best() {

@@ -4,7 +4,16 @@ import ./address_bar
 import ./game
 import ./halls/levels { Level, levels }
 import ./nights
+import ./saving/saved_bests
 import ./score { FlameRow }
+
+// A saved walk has no flames until there's a hall to walk it in.
+task show_tonights_flames {
+  run while saved_bests.has_played(nights.today)
+  restart on nights.today
+
+  _ = nights.level(nights.today)
+}
 
 pub view HallList() {
   <nav aria-label="Halls">
@@ -33,6 +42,6 @@ view Niche(title: Str, level: Level?, children: view(), on.click) {
     on.click={on.click()}
   >
     children()
-    if level is some(made) { <FlameRow count={game.flames_in(made)}/> }
+    if level is some(made) { <FlameRow count={saved_bests.flames_in(made)}/> }
   </button>
 }

@@ -4,6 +4,7 @@ import icons { Icon }
 import ./challenge { Challenge }
 import ./game
 import ./rules/rating { Flames }
+import ./saving/saved_bests
 import ./words
 
 pub view FlameRow(count: Flames) {
@@ -16,7 +17,7 @@ pub view FlameRow(count: Flames) {
 
 pub view Score() {
   live par = game.level.hall.par
-  live earned = game.flames_in(game.level)
+  live earned = saved_bests.flames_in(game.level)
 
   <section class="score" aria-label="Flames to earn">
     <ul>

@@ -1,10 +1,10 @@
 import test_tabs { BrowserTab }
-import ./halls/masonry { at }
-import ./player {
+import ../halls/masonry { at }
+import ../player {
   check_the_apse, click_on, draw_in_the_apse, open_game, open_on_a_phone, point_at, reload, tap_on,
   text_of, to_beat, touch, visit, walk_shown_in, walked,
 }
-import ./samples { apse_link, known_way, near_way }
+import ../samples { apse_link, known_way, near_way }
 
 with test_tabs
 
