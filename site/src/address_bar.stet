@@ -4,6 +4,7 @@ import router
 import ./game
 import ./links { Address, Fault, Query }
 import ./nights
+import ./play/bad_link
 
 live query = Query {
   hall: router.query("hall"),
@@ -26,8 +27,8 @@ pub fn link_to(walk: Str) -> Text {
 task follow_the_address {
   restart on @query
 
-  game.report(none)
-  open_the_link() catch fault { game.report(fault) }
+  bad_link.report(none)
+  open_the_link() catch fault { bad_link.report(fault) }
 }
 
 // The browser may keep a page that's left, and show it again at Back or Forward. Meanwhile, the
@@ -35,7 +36,9 @@ task follow_the_address {
 task catch_up_on_return {
   loop {
     shown = await window.next_pageshow()
-    if shown.persisted { game.start_in(game.address) }
+    if not shown.persisted { continue }
+    game.start_in(game.address)
+    bad_link.report(none)
   }
 }
 

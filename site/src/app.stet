@@ -12,6 +12,7 @@ import ./gauge { Gauge }
 import ./hall_list { HallList }
 import ./help { Help }
 import ./medallion { Medallion }
+import ./play/bad_link
 import ./rival_bar { RivalBar }
 import ./score { Score }
 import ./stage { Stage }
@@ -73,11 +74,11 @@ view Progress() {
   live dark_count = game.room.patches.size - game.lit_count
   live is_guiding = game.shows_known_walk and game.editor.draft.marks.is_empty()
   live is_on_ringed_seat = game.editor.draft.seat == game.level.hall.known_route.seat
-  live is_trouble = game.fault is not none
+  live is_trouble = bad_link.fault is not none
     or not @is_guiding and (game.hidden_count > 0 or game.ending is :burnt_out | :blocked)
   live sentence: Text = match game.ending {
     _ if game.is_watching => words.watching
-    _ if game.fault is some(fault) => words.bad_link(fault)
+    _ if bad_link.fault is some(fault) => words.bad_link(fault)
     _ if @is_guiding and @is_on_ringed_seat => words.follow_the_dots
     _ if @is_guiding => words.take_the_seat
     _ if game.hidden_count > 0 => words.hidden(game.hidden_count)

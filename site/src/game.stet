@@ -35,16 +35,14 @@ tested claim @procession.shone_for.size == @level.hall.room.patches.size
 
 pub live is_tonight = @address == :night(nights.today)
 
-// What was wrong with the link that opened the page, until the player goes on.
-pub var fault: Fault? = none
-
 // While the rival is watched, the editor stays as it was left.
 pub var is_watching = false
+pub var times_watched = 0
 live watched = if @is_watching { @rival } else { none }
 
 tested claim if @is_watching { @rival is not none and not @editor.is_held() }
 
-var wants_known_walk = false
+pub var wants_known_walk = false
 pub live shows_known_walk = @wants_known_walk and not @is_watching
 pub live dots: List<Point> = if @shows_known_walk { @level.hall.known_route.corners } else { [] }
 
@@ -53,7 +51,7 @@ var replayed: Draft? = none
 
 // The draft as the last finished change left it. Only a change is kept, or a tab that's merely
 // showing a hall would save over what another tab has drawn there.
-var settled = @editor.draft
+pub var settled = @editor.draft
 
 tested claim @editor.is_held() or @editor.draft == @settled
 
@@ -114,7 +112,6 @@ pub fn start_in(next: Address) {
   @rival = kept.rival_in(@level)
   @settled = @editor.draft
   @wants_known_walk = false
-  @fault = none
   show_own_walk()
 
   // Switching off in another hall may have completed this walk, or its best may not have been
@@ -127,8 +124,6 @@ fn show_own_walk() {
   @procession = at_the_end(@editor)
   @sounded = @editor.walk.ending
 }
-
-pub fn report(fault: Fault?) { @fault = fault }
 
 pub fn receive_rival(draft: Draft) fails Fault {
   claim never uses Storage.set except [kept.keep_rival]
@@ -144,7 +139,7 @@ pub fn watch_rival() {
   if @editor.is_held() { put_down() }
   @is_watching = true
   @procession = at_the_door(@room)
-  @fault = none
+  @times_watched += 1
 }
 
 pub fn stop_watching() {
@@ -196,7 +191,6 @@ pub fn replay() {
 pub fn toggle_known_walk() {
   if @is_watching { return }
   @wants_known_walk = not @wants_known_walk
-  @fault = none
 }
 
 // Everything that can begin or finish a change to the draft goes through here.
@@ -229,14 +223,12 @@ pub fn switch_candle() {
   kept.keep_candle(other)
   play(editor => editor.switch_to(other))
   @replayed = none
-  @fault = none
 }
 
 fn settle() {
   offer_as_best()
   if @editor.draft == @settled { return }
   @settled = @editor.draft
-  @fault = none
   kept.keep_walk(@level, @settled)
 }
 
