@@ -2,9 +2,12 @@
 import browser
 import router
 import ./game
+import ./halls/levels { levels }
 import ./links { Address, Fault, Query }
 import ./nights
 import ./play/bad_link
+import ./play/open_hall
+import ./saving/saved_bests
 
 live query = Query {
   hall: router.query("hall"),
@@ -21,7 +24,7 @@ fn href(address: Address) -> Href {
 
 // A whole link to a walk in the hall that's open.
 pub fn link_to(walk: Str) -> Text {
-  "{window.origin}{window.location.pathname}{href(game.address)}&walk={walk}"
+  "{window.origin}{window.location.pathname}{href(open_hall.address)}&walk={walk}"
 }
 
 task follow_the_address {
@@ -37,21 +40,26 @@ task catch_up_on_return {
   loop {
     shown = await window.next_pageshow()
     if not shown.persisted { continue }
-    game.start_in(game.address)
+    game.drop_and_open(open_hall.address)
     bad_link.report(none)
   }
 }
 
 fn open_the_link() fails Fault {
   named = @query.address(nights.date_now()) catch fault {
-    arrive_at(game.first_unfinished())
+    arrive_at(first_unfinished())
     fail fault
   }
 
-  arrive_at(named else game.first_unfinished())
+  arrive_at(named else first_unfinished())
 
   // A link that's only returned to has given its rival already, and there may be a later one.
   if @query.walk is some(text) and not is_a_return() { game.receive_rival(links.read_walk(text)) }
+}
+
+// A player who comes back starts in the first hall that they haven't finished.
+fn first_unfinished() -> Address {
+  :hall((levels.find_where(it => saved_bests.flames_in(it) == 0) else 0) + 1)
 }
 
 fn is_a_return() -> Bool {
@@ -61,20 +69,24 @@ fn is_a_return() -> Bool {
 }
 
 fn arrive_at(address: Address) {
-  if router.arrival == :loaded { game.start_in(address) } else { game.enter(address) }
+  if router.arrival == :loaded {
+    game.drop_and_open(address)
+  } else {
+    game.put_down_and_open(address)
+  }
 }
 
 pub fn choose(address: Address) {
   // Back has to return to just this hall. By then, a bare address may mean another, and a link's
   // rival may have been dismissed.
-  if @query != links.query_for(game.address) { router.replace(href(game.address)) }
-  if address != game.address { router.step(href(address)) }
-  game.enter(address)
+  if @query != links.query_for(open_hall.address) { router.replace(href(open_hall.address)) }
+  if address != open_hall.address { router.step(href(address)) }
+  game.put_down_and_open(address)
 }
 
 pub fn choose_tonight() { choose(:night(nights.date_now())) }
 
 pub fn dismiss_rival() {
   game.dismiss_rival()
-  if @query.walk is not none { router.replace(href(game.address)) }
+  if @query.walk is not none { router.replace(href(open_hall.address)) }
 }

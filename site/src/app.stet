@@ -13,6 +13,12 @@ import ./hall_list { HallList }
 import ./help { Help }
 import ./medallion { Medallion }
 import ./play/bad_link
+import ./play/bearer
+import ./play/drawing
+import ./play/known_walk
+import ./play/open_hall
+import ./play/rivalry
+import ./play/shown
 import ./rival_bar { RivalBar }
 import ./score { Score }
 import ./stage { Stage }
@@ -57,11 +63,11 @@ view Page() {
     </header>
     <main>
       <hgroup>
-        <h2>{game.level.title}</h2><p class="lesson">{game.level.lesson}</p><RivalBar/>
+        <h2>{open_hall.level.title}</h2><p class="lesson">{open_hall.level.lesson}</p><RivalBar/>
       </hgroup>
-      <div class="stage"><Stage key={game.level.title}/></div>
+      <div class="stage"><Stage key={open_hall.level.title}/></div>
       <footer><Progress/><Toolbar/></footer>
-      <aside><Medallion key={game.level.title}/><Gauge/><Score/><Onward/></aside>
+      <aside><Medallion key={open_hall.level.title}/><Gauge/><Score/><Onward/></aside>
     </main>
     <tooltips.Tooltips/>
     <toasts.ToastList dismiss_label="Close"/>
@@ -71,23 +77,23 @@ view Page() {
 }
 
 view Progress() {
-  live dark_count = game.room.patches.size - game.lit_count
-  live is_guiding = game.shows_known_walk and game.editor.draft.marks.is_empty()
-  live is_on_ringed_seat = game.editor.draft.seat == game.level.hall.known_route.seat
+  live dark_count = open_hall.room.patches.size - bearer.lit_count
+  live is_guiding = known_walk.is_shown and drawing.editor.draft.marks.is_empty()
+  live is_on_ringed_seat = drawing.editor.draft.seat == open_hall.level.hall.known_route.seat
   live is_trouble = bad_link.fault is not none
-    or not @is_guiding and (game.hidden_count > 0 or game.ending is :burnt_out | :blocked)
-  live sentence: Text = match game.ending {
-    _ if game.is_watching => words.watching
+    or not @is_guiding and (shown.hidden_count > 0 or bearer.ending is :burnt_out | :blocked)
+  live sentence: Text = match bearer.ending {
+    _ if rivalry.is_watching => words.watching
     _ if bad_link.fault is some(fault) => words.bad_link(fault)
     _ if @is_guiding and @is_on_ringed_seat => words.follow_the_dots
     _ if @is_guiding => words.take_the_seat
-    _ if game.hidden_count > 0 => words.hidden(game.hidden_count)
-    :unfinished if game.editor.draft.marks.is_empty() => words.invitation
+    _ if shown.hidden_count > 0 => words.hidden(shown.hidden_count)
+    :unfinished if drawing.editor.draft.marks.is_empty() => words.invitation
     :unfinished => words.still_dark(@dark_count)
-    :complete if game.rival is some(rival) =>
-      words.against_the_rival(game.walked, rival.walk.burned)
-    :complete => words.verdict(game.walked, game.level.hall.par)
-    :burnt_out => words.burnt_out(game.editor.candle, @dark_count)
+    :complete if rivalry.rival is some(rival) =>
+      words.against_the_rival(bearer.walked, rival.walk.burned)
+    :complete => words.verdict(bearer.walked, open_hall.level.hall.par)
+    :burnt_out => words.burnt_out(drawing.editor.candle, @dark_count)
     :blocked => words.blocked
   }
 
@@ -95,7 +101,7 @@ view Progress() {
     role="status"
     class="progress"
     class.is-trouble={@is_trouble}
-    class.is-watching={game.is_watching}
+    class.is-watching={rivalry.is_watching}
   >
     {@sentence}
   </p>
@@ -103,13 +109,13 @@ view Progress() {
 
 view Onward() {
   <div class="onward">
-    if game.is_watching {
+    if rivalry.is_watching {
       <button class="primary" on.click={game.stop_watching()}>"Back to mine"</button>
-    } else if game.editor.walk.ending == :complete {
-      <button on.click={game.replay()}>"Watch again"</button>
-      if game.next_hall() is some(next) {
+    } else if drawing.editor.walk.ending == :complete {
+      <button on.click={bearer.replay()}>"Watch again"</button>
+      if open_hall.next() is some(next) {
         <button class="primary" on.click={address_bar.choose(next)}>"Next hall"</button>
-      } else if not game.is_tonight {
+      } else if not open_hall.is_tonight {
         <button class="primary" on.click={address_bar.choose_tonight()}>"Play tonight's"</button>
       }
     }

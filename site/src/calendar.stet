@@ -3,9 +3,9 @@ import icons { Icon }
 import time { Date }
 import widgets/dialog
 import ./address_bar
-import ./game
 import ./links { first_night }
 import ./nights
+import ./play/open_hall
 import ./saving/saved_bests
 import ./score { FlameRow }
 
@@ -40,7 +40,7 @@ fn month_name(date: Date) -> Str { time.month_names[date.month - 1] }
 pub view Calendar(on.close) {
   // The night that the keys are on, whose month is shown.
   var cursor = within_the_calendar(
-    if game.address is :night(date) { date } else { nights.today },
+    if open_hall.address is :night(date) { date } else { nights.today },
     nights.today,
   )
 
@@ -138,7 +138,7 @@ view Night(date: Date, has_cursor: Bool, on.click) {
     style.grid-column="{date.weekday()}"
     aria-label="{month_name(date)} {date.day}, {date.year}"
     aria-description={@flames.map(count => count.with_noun("flame"))}
-    aria-current={if game.address == :night(date) { "true" }}
+    aria-current={if open_hall.address == :night(date) { "true" }}
     tabindex={if has_cursor { 0 } else { -1 }}
     disabled={date > nights.today}
     on.click={on.click()}

@@ -3,9 +3,9 @@ import browser
 import widgets/dialog
 import widgets/toasts
 import ./address_bar
-import ./game
 import ./links
 import ./planning/draft { Draft }
+import ./play/open_hall
 import ./words
 
 pub view Challenge() {
@@ -26,7 +26,7 @@ pub view Challenge() {
   }
 
   <div class="challenge">
-    if game.best is some(best) {
+    if open_hall.best is some(best) {
       <button class="link" on.click={send(best.draft)}>"Challenge a friend"</button>
     }
   </div>

@@ -3,6 +3,9 @@ import icons { Icon }
 import widgets/shortcuts { Command }
 import ./chimes
 import ./game
+import ./play/drawing
+import ./play/known_walk
+import ./play/rivalry
 
 pub type Action = undo | redo | start_over | cancel | known_walk | candle | mute
 
@@ -18,11 +21,11 @@ pub const commands: List<Command<Action>> = [
 
 pub fn run(action: Action) {
   match action {
-    :undo => game.undo()
-    :redo => game.redo()
-    :start_over => game.start_over()
-    :cancel => if game.is_watching { game.stop_watching() } else { game.cancel() }
-    :known_walk => game.toggle_known_walk()
+    :undo => drawing.undo()
+    :redo => drawing.redo()
+    :start_over => drawing.start_over()
+    :cancel => if rivalry.is_watching { game.stop_watching() } else { drawing.cancel() }
+    :known_walk => known_walk.toggle()
     :candle => game.switch_candle()
     :mute => chimes.toggle()
   }
@@ -32,29 +35,29 @@ pub view Toolbar() {
   <div class="toolbar">
     <button
       class="ghost"
-      disabled={game.is_watching or not game.editor.can_undo()}
+      disabled={rivalry.is_watching or not drawing.editor.can_undo()}
       on.click={run(:undo)}
     >
       <Icon name={icons.undo_2}/><span>"Undo"</span>
     </button>
     <button
       class="ghost"
-      disabled={game.is_watching or not game.editor.can_redo()}
+      disabled={rivalry.is_watching or not drawing.editor.can_redo()}
       on.click={run(:redo)}
     >
       <Icon name={icons.redo_2}/><span>"Redo"</span>
     </button>
     <button
       class="ghost"
-      disabled={game.is_watching or game.editor.draft.marks.is_empty()}
+      disabled={rivalry.is_watching or drawing.editor.draft.marks.is_empty()}
       on.click={run(:start_over)}
     >
       <Icon name={icons.rotate_ccw}/><span>"Start over"</span>
     </button>
     <button
       class="ghost"
-      class.is-hidden={game.is_watching}
-      aria-pressed={game.shows_known_walk}
+      class.is-hidden={rivalry.is_watching}
+      aria-pressed={known_walk.is_shown}
       on.click={run(:known_walk)}
     >
       <Icon name={icons.footprints}/><span>"Known walk"</span>

@@ -1,9 +1,9 @@
 // The row of buttons for choosing a hall.
 import icons { Icon }
 import ./address_bar
-import ./game
 import ./halls/levels { Level, levels }
 import ./nights
+import ./play/open_hall
 import ./saving/saved_bests
 import ./score { FlameRow }
 
@@ -38,7 +38,7 @@ view Niche(title: Str, level: Level?, children: view(), on.click) {
     class="plain"
     data-tip={title}
     aria-label={title}
-    aria-current={if level?.title == game.level.title { "true" }}
+    aria-current={if level?.title == open_hall.level.title { "true" }}
     on.click={on.click()}
   >
     children()

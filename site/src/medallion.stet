@@ -1,9 +1,10 @@
 // The picture as the visitor sees it. Each patch that glints lights one piece.
 import browser
-import ./game
 import ./mosaic/tiling { Tile }
 import ./paint/brush { Pen, fit_to_screen, layer, pen_of, shimmer_time }
 import ./paint/tiles { kindling_seconds }
+import ./play/bearer
+import ./play/open_hall
 
 // There are too many tiles to paint in every frame, so the ones that aren't changing are kept here.
 data Backing { pen: Pen, is_lit: List<Bool> }
@@ -22,7 +23,7 @@ fn new_backing(size: Int, pieces: [List<Tile>], is_lit: [Bool]) -> Backing {
 }
 
 fn settled_pieces() -> List<Bool> {
-  game.procession.shone_for.map(age => age is some(seconds) and seconds >= kindling_seconds)
+  bearer.procession.shone_for.map(age => age is some(seconds) and seconds >= kindling_seconds)
 }
 
 fn paint(pen: Pen, backing: Backing, pieces: [List<Tile>], time: F64) {
@@ -30,7 +31,7 @@ fn paint(pen: Pen, backing: Backing, pieces: [List<Tile>], time: F64) {
   pen.draw_image(backing.pen.canvas, 0, 0)
   tiles.look_at_picture(pen)
   for i, piece in pieces {
-    seconds = game.procession.shone_for[i] else continue
+    seconds = bearer.procession.shone_for[i] else continue
     for tile in piece {
       if backing.is_lit[i] {
         tiles.paint_twinkle(pen, tile, time)
@@ -43,8 +44,8 @@ fn paint(pen: Pen, backing: Backing, pieces: [List<Tile>], time: F64) {
 
 fn animate(canvas: HTMLCanvasElement) {
   pen = pen_of(canvas)
-  count = game.room.patches.size
-  all_tiles = tiling.lay(game.level.picture.shapes())
+  count = open_hall.room.patches.size
+  all_tiles = tiling.lay(open_hall.level.picture.shapes())
   pieces = List.filled_by(count, piece => all_tiles.filter(tile => tile.piece(count) == piece))
   var backing = new_backing(canvas.width, pieces, settled_pieces())
   loop {
@@ -58,7 +59,7 @@ fn animate(canvas: HTMLCanvasElement) {
 }
 
 pub view Medallion() {
-  live is_complete = game.ending == :complete
+  live is_complete = bearer.ending == :complete
 
   <figure class="medallion" class.is-complete={@is_complete}>
     <canvas
@@ -70,10 +71,10 @@ pub view Medallion() {
     <figcaption>
       if not @is_complete {
         "What the visitor sees"
-      } else if game.is_tonight {
+      } else if open_hall.is_tonight {
         "Tonight's Rose"
       } else {
-        {game.level.picture.title()}
+        {open_hall.level.picture.title()}
       }
     </figcaption>
   </figure>

@@ -3,6 +3,7 @@ import browser
 import icons { Icon }
 import ./address_bar
 import ./game
+import ./play/rivalry
 import ./words
 
 // On a phone, the page may have been scrolled so that the plan is partly out of sight.
@@ -12,7 +13,7 @@ fn watch() {
 }
 
 pub view RivalBar() {
-  rival = game.rival else return
+  rival = rivalry.rival else return
 
   <p class="rival">
     <span id="to-beat">"To beat: {words.meters(rival.walk.burned)}"</span>

@@ -3,6 +3,9 @@ import browser
 import icons { Icon }
 import ./challenge { Challenge }
 import ./game
+import ./play/drawing
+import ./play/open_hall
+import ./play/rivalry
 import ./rules/rating { Flames }
 import ./saving/saved_bests
 import ./words
@@ -16,8 +19,8 @@ pub view FlameRow(count: Flames) {
 }
 
 pub view Score() {
-  live par = game.level.hall.par
-  live earned = saved_bests.flames_in(game.level)
+  live par = open_hall.level.hall.par
+  live earned = saved_bests.flames_in(open_hall.level)
 
   <section class="score" aria-label="Flames to earn">
     <ul>
@@ -30,10 +33,10 @@ pub view Score() {
       </Goal>
     </ul>
     <p class="best">
-      if game.best is some(best) {
+      if open_hall.best is some(best) {
         <span id="best">"Your best: {words.meters(best.length)}"</span>
-        if best.draft != game.editor.draft {
-          <button class="link" disabled={game.is_watching} on.click={game.restore_best()}>
+        if best.draft != drawing.editor.draft {
+          <button class="link" disabled={rivalry.is_watching} on.click={drawing.bring_back_best()}>
             "Bring it back"
           </button>
         }
@@ -61,8 +64,8 @@ view CandleSwitch() {
     <input
       type="checkbox"
       role="switch"
-      checked={game.editor.candle == :short}
-      disabled={game.is_watching}
+      checked={drawing.editor.candle == :short}
+      disabled={rivalry.is_watching}
       on.change={switch_candle()}
     />
   </label>

@@ -1,8 +1,12 @@
 // The canvas with the floor plan, and the pointer and the keys that draw on it.
 import browser
-import ./game
 import ./paint/brush { fit_to_screen, pen_of, shimmer_time }
 import ./paint/viewport { Viewport }
+import ./play/bearer
+import ./play/drawing
+import ./play/known_walk
+import ./play/open_hall
+import ./play/rivalry
 import ./scene { Aim }
 import ./vector { Vector, xy }
 
@@ -32,15 +36,16 @@ var pointer_id: Int? = none
 // This is measured on the window, since the plan can move under a pointer that's held still.
 var pressed_pixel = xy(0.0, 0.0)
 
-live aim = if @cursor is some(cursor) and not game.editor.is_held() and not game.is_watching {
+live aim = if @cursor is some(cursor) and not drawing.editor.is_held() and not rivalry.is_watching {
   aim_of(cursor)
 } else {
   none
 }
 
 fn aim_of(cursor: Cursor) -> Aim {
-  target = game.editor.target(cursor.place, cursor.reach, dots: game.dots)
-  if target == :floor and game.editor.dot_near(cursor.place, cursor.reach, game.dots) is some(dot) {
+  target = drawing.editor.target(cursor.place, cursor.reach, dots: known_walk.dots)
+  if target == :floor
+      and drawing.editor.dot_near(cursor.place, cursor.reach, known_walk.dots) is some(dot) {
     return Aim { place: vector.of(dot), target }
   }
 
@@ -68,31 +73,31 @@ fn press(event: PointerEvent) {
   if event.button != 0 { return }
 
   // A mark that was picked up by the keys is put down first.
-  if @pointer_id is none { game.put_down() }
-  if game.editor.is_held() { return }
+  if @pointer_id is none { drawing.put_down() }
+  if drawing.editor.is_held() { return }
   @pointer_id = event.id
   @pressed_pixel = pixel_of(event)
   drop_reach = if event.touch { finger_drop_reach / viewport_of(event).scale() } else { 0.0 }
-  game.press(cursor_of(event).place, cursor_of(event).reach, drop_reach: drop_reach)
+  drawing.press(cursor_of(event).place, cursor_of(event).reach, drop_reach: drop_reach)
 }
 
 fn move(event: PointerEvent) {
   @cursor = if event.touch { none } else { cursor_of(event) }
   if @pointer_id != event.id { return }
   is_slip = vector.distance(@pressed_pixel, pixel_of(event)) <= greatest_slip
-  game.drag(cursor_of(event).place, is_slip: is_slip)
+  drawing.drag(cursor_of(event).place, is_slip: is_slip)
 }
 
 fn release(event: PointerEvent) {
   if @pointer_id != event.id { return }
   @pointer_id = none
-  game.release()
+  drawing.release()
 }
 
 fn cancel(event: PointerEvent) {
   if @pointer_id != event.id { return }
   @pointer_id = none
-  game.cancel()
+  drawing.cancel()
 }
 
 table arrow(key: Str) -> Vector? {
@@ -116,26 +121,29 @@ fn use_key(event: KeyEvent) {
 
 // The keys go on from the ring, whichever hand put it there, or else from the end of the walk.
 fn key_cursor() -> Cursor {
-  @cursor else Cursor { place: vector.of(game.editor.draft.tip(game.level.hall)), reach: key_reach }
+  @cursor else Cursor {
+    place: vector.of(drawing.editor.draft.tip(open_hall.level.hall)),
+    reach: key_reach,
+  }
 }
 
 fn nudge(step: Vector) {
   place =
     vector.of(vector.nearest_point(key_cursor().place + painted_viewport().plan_direction(step)))
   @cursor = Cursor { place, reach: key_reach }
-  game.drag_by_key(place)
+  drawing.drag_by_key(place)
 }
 
 // This is a whole click, except on a mark, which stays in hand until the key is pressed again.
 fn click_by_key() {
-  if game.editor.is_held() { return game.release() }
-  game.press(key_cursor().place, key_cursor().reach)
-  if game.editor.held_mark() is none { game.release() }
+  if drawing.editor.is_held() { return drawing.release() }
+  drawing.press(key_cursor().place, key_cursor().reach)
+  if drawing.editor.held_mark() is none { drawing.release() }
 }
 
 fn lose_focus() {
   @cursor = none
-  if @pointer_id is none and game.editor.is_held() { game.put_down() }
+  if @pointer_id is none and drawing.editor.is_held() { drawing.put_down() }
 }
 
 fn forget_the_pointer() { (@cursor, @pointer_id) = (none, none) }
@@ -153,7 +161,7 @@ fn animate(canvas: HTMLCanvasElement) {
     now = await Window.next_frame()
 
     // A hidden tab gets no frames, so a long gap counts as a short one.
-    game.advance(min(now - last_frame, 250.0) / 1000.0)
+    bearer.advance(min(now - last_frame, 250.0) / 1000.0)
     last_frame = now
     if fit_to_screen(canvas) { layers = scene.new_layers(canvas) }
     scene.paint(pen, edit layers, @aim, shimmer_time(now))
