@@ -162,7 +162,7 @@ The code uses the player's word for a thing, such as *best* and *known walk*. On
 | bests.stet | Which walk is a hall's best |
 | links.stet, rival.stet | How a link names a hall and holds a walk, and what makes that a rival |
 | nights.stet | Today's date, and the nights' halls, which the calendar makes in a worker |
-| address_bar.stet | Keeps the hall that's open and the address in step |
+| address_bar.stet | Keeps the hall that's open and the address in step, however the page arrived |
 | game.stet | The moves that change several parts of play/ at once. The files beside it are mostly views |
 
 The page uses Stet's look, icons, dialog, toasts, tooltips, shortcuts and extra/undo. It leaves widgets/tabs for the row of halls, since there an arrow key selects as it passes, which would empty Undo and Redo. It leaves extra/zoomable, since a drag on the plan has to draw and not pan. The calendar is its own, since extra/date_picker isn't in this copy of Stet, and widgets/list_keys moves within one list, while these keys cross from month to month.

@@ -8,6 +8,7 @@ import ./nights
 import ./play/bad_link
 import ./play/open_hall
 import ./saving/saved_bests
+import ./stage
 
 live query = Query {
   hall: router.query("hall"),
@@ -16,64 +17,12 @@ live query = Query {
 }
 
 fn href(address: Address) -> Href {
-  match address {
-    :hall(number) => "?hall={number}"
-    :night(date) => "?night={date}"
-  }
+  safe_href(links.query_for(address).text()) else panic("a query is a relative address")
 }
 
 // A whole link to a walk in the hall that's open.
-pub fn link_to(walk: Str) -> Text {
-  "{window.origin}{window.location.pathname}{href(open_hall.address)}&walk={walk}"
-}
-
-task follow_the_address {
-  restart on @query
-
-  bad_link.report(none)
-  open_the_link() catch fault { bad_link.report(fault) }
-}
-
-// The browser may keep a page that's left, and show it again at Back or Forward. Meanwhile, the
-// tab's other pages may have changed the walk, the rival and the candle.
-task catch_up_on_return {
-  loop {
-    shown = await window.next_pageshow()
-    if not shown.persisted { continue }
-    game.drop_and_open(open_hall.address)
-    bad_link.report(none)
-  }
-}
-
-fn open_the_link() fails Fault {
-  named = @query.address(nights.date_now()) catch fault {
-    arrive_at(first_unfinished())
-    fail fault
-  }
-
-  arrive_at(named else first_unfinished())
-
-  // A link that's only returned to has given its rival already, and there may be a later one.
-  if @query.walk is some(text) and not is_a_return() { game.receive_rival(links.read_walk(text)) }
-}
-
-// A player who comes back starts in the first hall that they haven't finished.
-fn first_unfinished() -> Address {
-  :hall((levels.find_where(it => saved_bests.flames_in(it) == 0) else 0) + 1)
-}
-
-fn is_a_return() -> Bool {
-  if router.arrival != :loaded { return router.arrival == :back_forward }
-  load = window.performance.get_entries_by_type("navigation").first() else return false
-  load.as<PerformanceNavigationTiming>()?.type == :back_forward
-}
-
-fn arrive_at(address: Address) {
-  if router.arrival == :loaded {
-    game.drop_and_open(address)
-  } else {
-    game.put_down_and_open(address)
-  }
+pub fn link_to(walk: Text) -> Text {
+  "{window.origin}{window.location.pathname}{links.query_for(open_hall.address, walk: walk).text()}"
 }
 
 pub fn choose(address: Address) {
@@ -89,4 +38,73 @@ pub fn choose_tonight() { choose(:night(nights.date_now())) }
 pub fn dismiss_rival() {
   game.dismiss_rival()
   if @query.walk is not none { router.replace(href(open_hall.address)) }
+}
+
+// How the page came to its address:
+// - `opened`: by a link or a reload.
+// - `loaded_on_return`: by Back or Forward from another page, and it had to be loaded again.
+// - `cached`: by Back or Forward from another page, and the browser had kept it as it was left.
+// - `within_the_page`: by choosing a hall, or by Back or Forward between halls that were chosen.
+type Arrival = opened | loaded_on_return | cached | within_the_page
+
+task follow_the_address {
+  restart on @query
+
+  arrive(how_the_query_came())
+}
+
+fn how_the_query_came() -> Arrival {
+  if router.arrival != :loaded { return :within_the_page }
+  load = window.performance.get_entries_by_type("navigation").first() else return :opened
+  is_a_return = load.as<PerformanceNavigationTiming>()?.type == :back_forward
+  if is_a_return { :loaded_on_return } else { :opened }
+}
+
+// A cached page has the query that it was left with, so the task above doesn't hear it come back.
+task follow_the_cache {
+  // A page that has been left won't hear the pointer lift.
+  window.on_pagehide(_ => stage.forget_the_pointer())
+  loop {
+    shown = await window.next_pageshow()
+    if shown.persisted { arrive(:cached) }
+  }
+}
+
+fn arrive(arrival: Arrival) {
+  bad_link.report(none)
+  open_for(arrival) catch fault { bad_link.report(fault) }
+}
+
+fn open_for(arrival: Arrival) fails Fault {
+  match arrival {
+    :opened => {
+      open_the_named_hall(game.drop_and_open)
+      take_the_rival()
+    }
+
+    // A link that's only returned to has given its rival already, and there may be a later one.
+    :loaded_on_return => open_the_named_hall(game.drop_and_open)
+    :within_the_page => open_the_named_hall(game.put_down_and_open)
+
+    // It stays in its hall, but other pages may have changed the walk, the rival and the candle.
+    :cached => game.drop_and_open(open_hall.address)
+  }
+}
+
+fn open_the_named_hall(open: fn(Address)) fails Fault {
+  named = @query.address(nights.date_now()) catch fault {
+    open(first_unfinished())
+    fail fault
+  }
+
+  open(named else first_unfinished())
+}
+
+fn take_the_rival() fails Fault {
+  if @query.walk is some(text) { game.receive_rival(links.read_walk(text)) }
+}
+
+// A player who comes back starts in the first hall that they haven't finished.
+fn first_unfinished() -> Address {
+  :hall((levels.find_where(it => saved_bests.flames_in(it) == 0) else 0) + 1)
 }

@@ -2,7 +2,7 @@
 import time { Date }
 import ./bests { Bests }
 import ./halls/levels { Level }
-import ./links { Address, Query }
+import ./links { Address }
 import ./planning/draft { Draft }
 import ./rival { Rival }
 
@@ -13,7 +13,7 @@ pub proof fn a_link_names_the_same_hall(address: Address, walk: Text?, friends_d
     night >= links.first_night and night.day_number() <= friends_date.day_number() + 1
   }
 
-  claim Query { ..links.query_for(address), walk }.address(friends_date) returns named
+  claim links.query_for(address, walk: walk).address(friends_date) returns named
     and named == address
 }
 

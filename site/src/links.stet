@@ -23,11 +23,18 @@ pub type Fault =
 // The parameters of a link that the page reads.
 pub data Query { hall: Text? = none, night: Text? = none, walk: Text? = none }
 
-pub fn query_for(address: Address) -> Query {
+// Every address that the page writes is made here, both for the address bar and for a challenge.
+pub fn query_for(address: Address, walk: Text? = none) -> Query {
   match address {
-    :hall(number) => Query { hall: "{number}" }
-    :night(date) => Query { night: "{date}" }
+    :hall(number) => Query { hall: "{number}", walk }
+    :night(date) => Query { night: "{date}", walk }
   }
+}
+
+// Nothing is escaped, since a hall, a night and a walk have only digits and hyphens.
+pub fn Query.text(self) -> Text {
+  parameters = [("hall", @hall), ("night", @night), ("walk", @walk)]
+  "?" + parameters.filter_map(((name, value)) => value.map(it => "{name}={it}")).join("&")
 }
 
 // Tomorrow is for a friend in another time zone. The moon works even if the device's date is wrong.

@@ -1,4 +1,4 @@
-import ./samples { tonight }
+import ./samples { near_way, past_night, porch_link, tonight }
 
 test "each hall and each night up to tomorrow has an address" {
   expect Query {}.address(tonight) is none
@@ -26,6 +26,12 @@ test "a link is refused unless it names one of the eight halls, or one night tha
 
 test "tonight is on offer whatever the device's date" (today: Date) {
   expect query_for(:night(today)).address(today) == :night(today)
+}
+
+test "a query is written with its hall or night first, and then any walk" {
+  expect query_for(:hall(3)).text() == "?hall=3"
+  expect query_for(:night(past_night)).text() == "?night=2027-02-14"
+  expect "/" + query_for(:hall(1), walk: walk_text(Draft { marks: near_way })).text() == porch_link
 }
 
 test "a walk that's sent is read back" (draft: Draft) {

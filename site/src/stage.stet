@@ -146,14 +146,11 @@ fn lose_focus() {
   if @pointer_id is none and drawing.editor.is_held() { drawing.put_down() }
 }
 
-fn forget_the_pointer() { (@cursor, @pointer_id) = (none, none) }
+pub fn forget_the_pointer() { (@cursor, @pointer_id) = (none, none) }
 
 fn animate(canvas: HTMLCanvasElement) {
   pen = pen_of(canvas)
   forget_the_pointer()
-
-  // A page that has been left won't hear the pointer lift.
-  window.on_pagehide(_ => forget_the_pointer())
   _ = fit_to_screen(canvas)
   var layers = scene.new_layers(canvas)
   var last_frame = await Window.next_frame()
