@@ -14,6 +14,36 @@
 
 body { background: var(--night); }
 
+.page dialog { border: 1px solid var(--rule); background: #15111d; }
+
+/* A button that opens a hall, in the header or in the calendar. */
+.hall-button {
+  display: grid;
+  place-content: center;
+  justify-items: center;
+  gap: 0.15rem;
+  border: 1px solid var(--rule);
+  font: 1.05rem / 1 var(--font-heading);
+  font-variant-numeric: lining-nums;
+  cursor: pointer;
+}
+
+.hall-button[aria-current] { border-color: var(--gold); background: #f2c46d1c; color: var(--gold); }
+
+@media (forced-colors: active) {
+  .hall-button[aria-current] { border-color: Highlight; background: Highlight; color: HighlightText; }
+}
+
+/* The words beside a button's icon. Inside anything that sets `--icon-only: ;`, they're left to
+   screen readers. Elsewhere that variable is undefined, which voids each of these lines. */
+.words {
+  position: var(--icon-only) absolute;
+  width: var(--icon-only) 1px;
+  height: var(--icon-only) 1px;
+  overflow: var(--icon-only) hidden;
+  clip-path: var(--icon-only) inset(50%);
+}
+
 .page {
   container-type: inline-size;
   display: grid;
@@ -99,14 +129,14 @@ main > footer {
 }
 
 @media (max-width: 46rem), (orientation: landscape) and (max-width: 62rem), (max-height: 30rem) {
-  .toolbar span { position: absolute; width: 1px; height: 1px; overflow: hidden; clip-path: inset(50%); }
+  .toolbar { --icon-only: ; }
 }
 
 /* Where the header is full, its buttons are narrower, and the title may take two lines. */
 @media (max-width: 62rem) {
   h1 { flex: 1; line-height: 1.1; }
   .settings button { width: 2.1rem; min-width: 0; padding-inline: 0; }
-  .nights span { position: absolute; width: 1px; height: 1px; overflow: hidden; clip-path: inset(50%); }
+  .nights { --icon-only: ; }
 }
 
 /* On a small screen, all that's needed to play shares the window, and the plan takes what's left.

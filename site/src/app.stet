@@ -40,7 +40,7 @@ view Page() {
       <HallList/>
       <div class="settings">
         <button class="ghost nights" data-tip="Play any night" on.click={@shows_calendar = true}>
-          <Icon name={icons.calendar_days}/><span>"Nights"</span>
+          <Icon name={icons.calendar_days}/><span class="words">"Nights"</span>
         </button>
         <button
           class="ghost icon"

@@ -5,8 +5,6 @@
   height: min(25rem, 100dvh - 0.5rem);
   max-height: none;
   padding: min(1rem, 2vmin);
-  border: 1px solid var(--rule);
-  background: #15111d;
 }
 
 .calendar[open] { display: grid; grid-template: auto minmax(0, 1fr) / minmax(0, 1fr); gap: 0; }
@@ -19,29 +17,13 @@ h2:focus-visible { border-radius: 0.2rem; outline: 2px solid var(--ring); }
 .month { display: grid; grid-template: auto repeat(6, minmax(0, 1fr)) / repeat(7, minmax(0, 1fr)); gap: 2px; margin: 0; }
 .month > span { color: var(--dim); font-size: 0.75rem; text-align: center; }
 
-.month button {
-  display: grid;
-  grid-template-rows: auto 0.7rem;
-  place-content: center;
-  justify-items: center;
-  gap: 0.15rem;
-  min-width: 0;
-  min-height: 0;
-  border: 1px solid var(--rule);
-  border-radius: 0.4rem;
-  font: 1.05rem / 1 var(--font-heading);
-  font-variant-numeric: lining-nums;
-  cursor: pointer;
-}
-
+.month button { grid-template-rows: auto 0.7rem; min-width: 0; min-height: 0; border-radius: 0.4rem; }
 .month button:enabled:hover { border-color: var(--dim); }
-.month button:disabled { border-color: transparent; color: var(--dim); opacity: 0.5; cursor: default; }
-.month button[aria-current] { border-color: var(--gold); background: #f2c46d1c; color: var(--gold); }
+.month button:disabled { opacity: 0.5; cursor: default; }
 .month button > :global(.flames) { font-size: min(0.6rem, 2.8vw); }
 
-@media (forced-colors: active) {
-  .month button[aria-current] { border-color: Highlight; background: Highlight; color: HighlightText; }
-}
+/* An address may name tomorrow, which is then both disabled and open. */
+.month button:disabled:not([aria-current]) { border-color: transparent; color: var(--dim); }
 
 /* On a phone on its side, a night's flames go beside its number. */
 @media (max-height: 22rem) {

@@ -134,7 +134,7 @@ view Night(date: Date, has_cursor: Bool, on.click) {
 
   <button
     id="night-{date}"
-    class="plain"
+    class="plain hall-button"
     style.grid-column="{date.weekday()}"
     aria-label="{month_name(date)} {date.day}, {date.year}"
     aria-description={@flames.map(count => count.with_noun("flame"))}

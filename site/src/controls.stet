@@ -38,21 +38,21 @@ pub view Toolbar() {
       disabled={rivalry.is_watching or not drawing.editor.can_undo()}
       on.click={run(:undo)}
     >
-      <Icon name={icons.undo_2}/><span>"Undo"</span>
+      <Icon name={icons.undo_2}/><span class="words">"Undo"</span>
     </button>
     <button
       class="ghost"
       disabled={rivalry.is_watching or not drawing.editor.can_redo()}
       on.click={run(:redo)}
     >
-      <Icon name={icons.redo_2}/><span>"Redo"</span>
+      <Icon name={icons.redo_2}/><span class="words">"Redo"</span>
     </button>
     <button
       class="ghost"
       disabled={rivalry.is_watching or drawing.editor.draft.marks.is_empty()}
       on.click={run(:start_over)}
     >
-      <Icon name={icons.rotate_ccw}/><span>"Start over"</span>
+      <Icon name={icons.rotate_ccw}/><span class="words">"Start over"</span>
     </button>
     <button
       class="ghost"
@@ -60,7 +60,7 @@ pub view Toolbar() {
       aria-pressed={known_walk.is_shown}
       on.click={run(:known_walk)}
     >
-      <Icon name={icons.footprints}/><span>"Known walk"</span>
+      <Icon name={icons.footprints}/><span class="words">"Known walk"</span>
     </button>
   </div>
 }

@@ -35,7 +35,7 @@ pub view HallList() {
 // `level` is none for a hall that hasn't been made yet.
 view Niche(title: Str, level: Level?, children: view(), on.click) {
   <button
-    class="plain"
+    class="plain hall-button"
     data-tip={title}
     aria-label={title}
     aria-current={if level?.title == open_hall.level.title { "true" }}

@@ -1,4 +1,4 @@
-.help { width: min(34rem, 100vw - 2rem); border: 1px solid var(--rule); background: #15111d; }
+.help { width: min(34rem, 100vw - 2rem); }
 h2 { color: var(--gold); outline: none; }
 p, ul { margin: 0.75rem 0; }
 ul { padding-left: 1.1rem; list-style: disc; }

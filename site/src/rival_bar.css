@@ -11,13 +11,11 @@ button { flex: none; height: 1.75rem; min-height: 0; padding: 0 0.5rem; }
 }
 
 @media (max-width: 23rem), (max-width: 56rem) and (max-height: 38rem) and (orientation: landscape), (max-height: 22rem) {
-  button { width: 2.25rem; }
+  button { --icon-only: ; width: 2.25rem; }
   button :global(svg) { display: block; }
-  button span { position: absolute; width: 1px; height: 1px; overflow: hidden; clip-path: inset(50%); }
 }
 
 @container (max-width: 17.5rem) {
-  button { width: 1.75rem; }
+  button { --icon-only: ; width: 1.75rem; }
   button :global(svg) { display: block; }
-  button span { position: absolute; width: 1px; height: 1px; overflow: hidden; clip-path: inset(50%); }
 }

@@ -18,10 +18,10 @@ pub view RivalBar() {
   <p class="rival">
     <span id="to-beat">"To beat: {words.meters(rival.walk.burned)}"</span>
     <button class="ghost" data-tip="Play the rival's walk" on.click={watch()}>
-      <Icon name={icons.eye}/><span>"Watch theirs"</span>
+      <Icon name={icons.eye}/><span class="words">"Watch theirs"</span>
     </button>
     <button class="ghost" data-tip="Forget this rival" on.click={address_bar.dismiss_rival()}>
-      <Icon name={icons.x}/><span>"Dismiss"</span>
+      <Icon name={icons.x}/><span class="words">"Dismiss"</span>
     </button>
   </p>
 }
