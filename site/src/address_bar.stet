@@ -16,20 +16,17 @@ live query = Query {
   walk: router.query("walk"),
 }
 
-fn href(address: Address) -> Href {
-  safe_href(links.query_for(address).text()) else panic("a query is a relative address")
-}
-
 // A whole link to a walk in the hall that's open.
 pub fn link_to(walk: Text) -> Text {
-  "{window.origin}{window.location.pathname}{links.query_for(open_hall.address, walk: walk).text()}"
+  "{window.origin}{window.location.pathname}{links.query_for(open_hall.address, walk: walk).href()}"
 }
 
 pub fn choose(address: Address) {
   // Back has to return to just this hall. By then, a bare address may mean another, and a link's
   // rival may have been dismissed.
-  if @query != links.query_for(open_hall.address) { router.replace(href(open_hall.address)) }
-  if address != open_hall.address { router.step(href(address)) }
+  here = links.query_for(open_hall.address)
+  if @query != here { router.replace(here.href()) }
+  if address != open_hall.address { router.step(links.query_for(address).href()) }
   game.put_down_and_open(address)
 }
 
@@ -37,7 +34,7 @@ pub fn choose_tonight() { choose(:night(nights.date_now())) }
 
 pub fn dismiss_rival() {
   game.dismiss_rival()
-  if @query.walk is not none { router.replace(href(open_hall.address)) }
+  if @query.walk is not none { router.replace(links.query_for(open_hall.address).href()) }
 }
 
 // How the page came to its address:

@@ -31,10 +31,15 @@ pub fn query_for(address: Address, walk: Text? = none) -> Query {
   }
 }
 
-// Nothing is escaped, since a hall, a night and a walk have only digits and hyphens.
-pub fn Query.text(self) -> Text {
-  parameters = [("hall", @hall), ("night", @night), ("walk", @walk)]
-  "?" + parameters.filter_map(((name, value)) => value.map(it => "{name}={it}")).join("&")
+// This is for a query that `query_for` has made, which has either a hall or a night.
+pub fn Query.href(self) -> Href {
+  place: Href = match (@hall, @night) {
+    (some(hall), none) => "?hall={hall}"
+    (none, some(night)) => "?night={night}"
+    else => panic("`query_for` names either a hall or a night")
+  }
+
+  if @walk is some(walk) { "{place}&walk={walk}" } else { place }
 }
 
 // Tomorrow is for a friend in another time zone. The moon works even if the device's date is wrong.

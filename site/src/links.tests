@@ -29,9 +29,9 @@ test "tonight is on offer whatever the device's date" (today: Date) {
 }
 
 test "a query is written with its hall or night first, and then any walk" {
-  expect query_for(:hall(3)).text() == "?hall=3"
-  expect query_for(:night(past_night)).text() == "?night=2027-02-14"
-  expect "/" + query_for(:hall(1), walk: walk_text(Draft { marks: near_way })).text() == porch_link
+  expect query_for(:hall(3)).href() == "?hall=3"
+  expect query_for(:night(past_night)).href() == "?night=2027-02-14"
+  expect "/{query_for(:hall(1), walk: walk_text(Draft { marks: near_way })).href()}" == porch_link
 }
 
 test "a walk that's sent is read back" (draft: Draft) {
