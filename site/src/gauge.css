@@ -54,7 +54,8 @@ dd { margin: 0; font: 1.3rem var(--font-heading); font-variant-numeric: lining-n
   .flame { animation: none; }
 }
 
-@media (max-width: 46rem), (orientation: portrait) and (max-width: 62rem), (max-height: 38rem) {
+/* In the Compact layout of style.css, the figures are in one row, beside a smaller candle. */
+@container compact (width > 0) {
   .gauge { gap: 0.6rem; }
   dl { grid-template-columns: repeat(3, 1fr); align-items: end; }
   dl div { display: block; white-space: nowrap; }

@@ -2,7 +2,6 @@
 
 canvas {
   display: block;
-  width: min(100%, max(9rem, 100dvh - 27rem));
   aspect-ratio: 1;
   margin: auto;
   border-radius: 50%;
@@ -14,11 +13,3 @@ figcaption { margin-top: 0.5rem; color: var(--dim); font: italic 1.1rem var(--fo
 
 .is-complete canvas { box-shadow: 0 0 3.5rem #f2b13d55; }
 .is-complete figcaption { color: var(--gold); }
-
-@media (max-width: 46rem), (orientation: portrait) and (max-width: 62rem), (max-height: 38rem) {
-  figcaption { display: none; }
-}
-
-@media (max-height: 38rem) and (orientation: landscape) {
-  canvas { width: clamp(2rem, 100dvh - 18rem - var(--rival-row, 0rem), 100%); }
-}

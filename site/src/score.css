@@ -1,4 +1,3 @@
-section { padding-top: 0.9rem; border-top: 1px solid var(--rule); }
 ul { display: grid; gap: 0.25rem; margin: 0; padding: 0; list-style: none; }
 li { display: flex; align-items: center; justify-content: space-between; color: var(--dim); }
 li.is-met { color: var(--gold); }
