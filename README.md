@@ -27,21 +27,21 @@ Here a *leg* is a straight part of a walk, and a *footfall* is a place where the
 - **Endings.** A walk stops before the first leg that comes too near a wall, a column or a seat, though rounding may put a footfall a little nearer. An incomplete walk is burnt out exactly when it has used all the wax. Otherwise it's blocked if it has such a leg, and unfinished if it hasn't.
 - **The bearer.** The bearer stands at the last footfall reached, and just the patches that have glinted by then are lit. Their count never falls, and is full only at the end of a complete walk.
 - **The short candle.** It has the length that's given below, and only cuts the full candle's walk off. So a complete walk is just as long with either candle, and can be a best with either. Switching between gestures leaves the seat, the corners, Undo and Redo alone.
-- **Your corners.** Whatever you do, the walk is the one that the rules give for your seat, corners and candle. It turns at each of your corners, and nowhere else if nothing is in the way. A press that only slips leaves what a still one does, and one that has gone further stays a drag.
+- **Your corners.** Whatever you do, the walk is the one that the rules give for your seat, corners and candle. Its route turns at each of your corners, and nowhere else if nothing is in the way. A press that only slips leaves what a still one does, and one that has gone further stays a drag.
 - **Dots.** A press finds a dot exactly when one is in reach, and picks it as described below. If you've followed the dots so far and can go on, a click in reach of the next adds exactly that dot, unless the click is inside a seat's circle or the dot is where the last one was. The ringed seat and all the dots complete the picture at the known walk's length, in any hall and with either candle.
 - **Flames and bests.** Flames follow their limits to the centimeter, and a shorter walk never earns fewer. A hall has a best exactly when its saved walk completes the picture, and its length is what that walk burns. Once a complete walk is offered, the best is at least that short. Only a shorter walk replaces a best, and other halls' are left alone.
 - **What's kept.** A hall that's given a kept walk starts with its seat and corners, or afresh if that seat isn't there, with nothing to undo or redo. The walks, the rivals, the bests, the candle and Mute all have different storage keys, given that no two halls share a title. Saving a rival or the candle writes only to its own key.
-- **Links.** A hall or a night that's on offer is read back as itself from a link's parameters. Other nights are refused, and so is a link with both. A walk can be sent exactly when it has at most 500 corners, and is read back unchanged. It's accepted as a rival exactly when its seat is there and it completes the picture, so a best always is, at the same length.
+- **Links.** A hall, or a night from 2026-01-01 to the reader's tomorrow, is read back as itself from a link's parameters. Any other night is refused, unless it's the device's own tonight, and so is a link with both a hall and a night. A walk can be sent exactly when it has at most 500 corners, and is read back unchanged. It's accepted as a rival exactly when its seat is there and it completes the picture, so a best always is, at the same length.
 
 Two more rules are checked on every call, and the proof is that the check can't be skipped. A hall is only made once its known route has completed the picture within its wax, with nothing in the way. A straightened stroke is only used if it keeps every glint and burns no more wax.
 
 Everything else is only tested:
 
-- **The page.** Tests check that it gives the rules the right hall, dots, reach and slips, offers every complete walk as a best, and shows the answers. They also cover the gestures, the keys, the calendar, watching a rival, the drawing, and writing a link's parameters into an address.
+- **The page.** Tests check that it gives the rules the right hall and dots, measures reach and slips, offers every complete walk as a best, and shows the answers. They also cover what takes a press, the keys, the calendar, the drawing, writing a link's parameters into an address, and that a rival never becomes your walk or your best.
 - **Saving.** Tests try reloads, damage, two tabs, full storage, and Back and Forward with and without the browser's cache.
-- **The halls.** Tests check that rooms are convex, that the glint rule agrees with trigonometry, and that wedges are drawn to within 4 cm. They check that a way around the columns is found and keeps your corners in order, that good routes are accepted, and that strokes do get straightened.
+- **The halls.** Tests check that rooms are convex, that the glint rule agrees with trigonometry, and that wedges are drawn to within 4 cm, apart from the hairlines under Known limits. They check that a way around the columns is found and keeps your corners in order, that good routes are accepted, and that strokes do get straightened.
 - **The nights.** On a sample of dates, a hall is found, its dots can be followed, and it needs no more than four fifths of its wax. Making it uses floating point, which Stet's docs say is the same on every machine.
-- **The layouts.** Tests try every hall at nine sizes and the Porch at over a hundred, and most of those with a rival too. They try larger text at 390 × 800 alone, and high contrast in Chromium's emulation. No real phone has been tried.
+- **The layouts.** Tests try every hall at nine sizes and the Porch at over a hundred. With a rival, they try every hall at eight and the Porch at 69 more. They try larger text at 390 × 800 alone, and high contrast in Chromium's emulation. No real phone has been tried.
 - **The sounds.** A test checks which bells ring and when, but nothing checks what they sound like.
 
 ## The rules
@@ -93,7 +93,7 @@ Everything else is only tested:
 - Challenge a friend copies a link to the best, or shows the link if copying is refused. It gives the friend the same hall and the same length. Its `walk` is the seat, from 0, and then each corner that the player placed. A best with over 500 corners can't be sent.
 - The sent walk is worked out with the full candle, and if it completes the picture, it's the hall's rival. A hall keeps its latest rival until Dismiss, which also takes it out of the address.
 - With a rival, the line under a complete walk compares the two, by their lengths as shown.
-- Watch theirs plays the rival from the door, and only then do its route and seat show. Until Back to mine, Escape, Dismiss or leaving the hall, nothing edits a walk, the switch does nothing, and the known walk and its button are hidden.
+- Watch theirs plays the rival from the door with the full candle, and only then do its route and seat show. Until Back to mine, Escape, Dismiss or leaving the hall, nothing edits a walk, the switch does nothing, and the known walk and its button are hidden.
 - Opening, watching or dismissing a rival never changes the player's walks.
 
 ### Addresses
@@ -117,7 +117,7 @@ Everything else is only tested:
 - **What's saved.** The browser saves the candle and Mute, and each hall's best, rival and walk. The walk is kept however it ends, after each finished gesture, Undo, Redo, Start over or Bring it back. Keeping it never loses or worsens a best. On return, Undo and Redo start empty.
 - **Damage.** Every saved walk is walked again before it's believed, whatever length was saved with it. A best or a rival that can't be read or doesn't complete the picture is left out. A kept walk that can't be read or names a missing seat gives a fresh start, and a candle that can't be read is the full one. Damage costs nothing else, except that no hall has a best if the text of the bests isn't JSON at all.
 - **Full storage.** Rivals give up their room to a new best, then kept walks do, and then the candle, but only if the best then gets saved. Otherwise the page warns, and they all stay. A walk, a rival or a candle that the browser won't save lasts until a reload, with no warning.
-- **Two tabs.** The later change is the one that's kept. The other tab goes on with its own walk, rival and candle until it leaves its hall, and Dismiss there doesn't forget a later rival.
+- **Two tabs.** They share their bests. Of two changes to a walk, a rival or the candle, the later is kept. The other tab goes on with its own until it leaves its hall, and Dismiss there doesn't forget a later rival.
 
 ### Layout
 
@@ -164,5 +164,7 @@ The code uses the player's word for a thing, such as *best* and *known walk*. On
 | nights.stet | Today's date, and the nights' halls, which the calendar makes in a worker |
 | address_bar.stet | Keeps the hall that's open and the address in step, however the page arrived |
 | game.stet | The moves that change several parts of play/ at once. The files beside it are mostly views |
+
+The top of site/style.css says which layout a window gets. The page tests share their gestures in player.tests, and their walks and links in samples.tests. The scripts in test/ drive the built site in Chromium, for what a page test can't do.
 
 The page uses Stet's look, icons, dialog, toasts, tooltips, shortcuts and extra/undo. It leaves widgets/tabs for the row of halls, since there an arrow key selects as it passes, which would empty Undo and Redo. It leaves extra/zoomable, since a drag on the plan has to draw and not pan. The calendar is its own, since extra/date_picker isn't in this copy of Stet, and widgets/list_keys moves within one list, while these keys cross from month to month.
